@@ -1,0 +1,1 @@
+// Lays out a sale on narrow fixed-width paper, for a checkout program in C.
