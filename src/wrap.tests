@@ -1,0 +1,74 @@
+fn rows(text: Str, width: RowWidth) -> List<Text> { wrap(text, width).map(row => row.text) }
+
+test "text wraps at spaces, and a row may be exactly full" {
+  expect rows("Organic free range eggs", 12) == ["Organic free", "range eggs"]
+  expect rows("Organic free range eggs", 11) == ["Organic", "free range", "eggs"]
+  expect rows("  a   b\tc  ", 9) == ["a b c"]
+  expect rows("\u{3000}a", 9) == ["a"]
+  expect rows(" ,", 2) == [","]
+  expect rows("", 9) == [""]
+  expect rows("a\r\n\nb", 9) == ["a", "", "b"]
+}
+
+test "a double-width character takes two columns, and is never halved" {
+  expect rows("北海道産牛乳", 5) == ["北海", "道産", "牛乳"]
+  expect rows("a北海道", 4) == ["a北", "海道"]
+  expect rows("抹茶", 2) == ["抹", "茶"]
+}
+
+test "closing punctuation doesn't begin a row" {
+  expect rows("緑茶です。", 8) == ["緑茶で", "す。"]
+}
+
+test "a long word is cut, but not inside a number or an accented letter" {
+  expect rows("Donaudampfschiff", 6) == ["Donaud", "ampfsc", "hiff"]
+  expect rows("SAVE12.50NOW", 7) == ["SAVE", "12.50NO", "W"]
+  expect rows("cafe\u{301}s", 4) == ["cafe\u{301}", "s"]
+  expect rows("1234567", 4) == ["1234", "567"]
+}
+
+test "a name can't send the printer a command" {
+  expect rows("a\u{1b}p\u{0}b\u{202e}c", 9) == ["a p b c"]
+}
+
+test "characters whose width printers disagree on are left out" {
+  expect rows("tea\u{ad}pot \u{2764}\u{fe0f}", 9) == ["teapot \u{2764}"]
+}
+
+table Piece | text: Str {
+  word      | "tea"
+  space     | " "
+  line_feed | "\n"
+  wide      | "茶"
+  stop      | "。"
+  wide_gap  | "\u{3000}"
+  accent    | "\u{301}"
+  number    | "12.50"
+  dash      | "-"
+  escape    | "\u{1b}"
+  family    | "👨\u{200d}👩\u{200d}👧"
+  heart     | "\u{2764}\u{fe0f}"
+  flag      | "🇯🇵"
+}
+
+type Narrow = Int where 2 <= it <= 12
+
+fn ink(text: Str) -> List<Char> {
+  text.char_list().filter(c => {
+    not c.is_space() and not c.is_unsafe_to_print() and c is not '\u{ad}' | '\u{fe0f}'
+  })
+}
+
+fn expect_whole_and_fitting(text: Str, width: Narrow) {
+  wrapped = rows(text, width)
+  expect ink(wrapped.join("")) == ink(text)
+  expect wrapped.all(row => unicode.display_width(row) <= width and row == row.trim())
+}
+
+test "no letter of mixed text is lost, and each row fits" (pieces: List<Piece>, width: Narrow) {
+  expect_whole_and_fitting(pieces.map(piece => piece.text).join(""), width)
+}
+
+test "no letter of any text is lost, and each row fits" (text: Text, width: Narrow) {
+  expect_whole_and_fitting(text, width)
+}
