@@ -74,3 +74,12 @@ fn amount_off(price: Price, reduction: Reduction) -> Price {
     :percent(percent) => percent_of(price, percent)
   }
 }
+
+pub fn add_up(prices: [Price]) -> Price fails Problem {
+  claim fails == (prices.sum(price => price.units) > Int.max_value())
+  claim if succeeds { result.units == prices.sum(price => price.units) }
+
+  var total: Price = 0
+  for price in prices { total = total.checked_add(price) else fail :too_large }
+  total
+}

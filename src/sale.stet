@@ -27,9 +27,32 @@ pub data Item {
   discounts: List<Discount> = [],
 }
 
+// `code` is the character that's printed beside the group's items, such as A or 軽.
+pub data TaxGroup { code: Char, rate: Percent }
+
+// Whether prices already include tax, or it's added to them.
+pub type Taxation = included | added
+
+pub data Payment { name: Text, amount: Price }
+
+pub data Sale {
+  items: List<Item>,
+  // These apply to the whole basket, in order, after the items' own discounts.
+  basket_discounts: List<Discount> = [],
+  tax_groups: List<TaxGroup>,
+  taxation: Taxation = :included,
+  payments: List<Payment> = [],
+}
+
 // Positions count from 0.
 pub type Problem =
   // An amount doesn't fit in 64 bits.
   | too_large
   // The discounts of the item at this position come to more than its price.
   | item_below_zero(Size)
+  // The basket's discounts come to more than its items do.
+  | basket_below_zero
+  // No tax group has the code of the item at this position.
+  | unknown_tax_code(Size)
+  // The tax group at this position has a code that's invisible, or that an earlier one has.
+  | bad_tax_code(Size)
