@@ -1,0 +1,59 @@
+import ./samples { coupon, groceries, item, sale_of }
+
+fn summary(sale: Sale) -> List<Text> {
+  Bill.of(sale).groups.map(each => {
+    "{each.group.code} {each.taxed.net} + {each.taxed.tax} = {each.taxed.gross}"
+  })
+}
+
+// A's goods cost 13.64 and B's 19.99, so they bear 1.22 and 1.78 of the basket's 3.00.
+test "tax that's included comes out of each group's discounted goods" {
+  expect summary(groceries()) == ["A 11.61 + 0.81 = 12.42", "B 15.30 + 2.91 = 18.21"]
+  expect Bill.of(groceries()).total.gross == 30.63
+}
+
+test "tax that's added goes on each group's discounted goods" {
+  sale = Sale { ..groceries(), taxation: :added }
+  expect summary(sale) == ["A 12.42 + 0.87 = 13.29", "B 18.21 + 3.46 = 21.67"]
+  expect Bill.of(sale).total.gross == 34.96
+}
+
+test "a group is summed up only if it has items, even free ones" {
+  expect summary(sale_of([item("Bag", 0, 'B')])) == ["B 0.00 + 0.00 = 0.00"]
+  expect summary(sale_of([])) == []
+}
+
+test "many small discounts don't all land on one group" {
+  goods = sale_of([item("Tea", 0.02), item("Mug", 0.02, 'B')])
+  sale = Sale { ..goods, basket_discounts: List.filled(2, coupon(0.01)) }
+  expect Bill.of(sale).groups.map(each => each.taxed.gross) == [0.01, 0.01]
+}
+
+test "discounts that come to more than the goods are refused" {
+  tea = item("Tea", 2)
+  expect Bill.of(sale_of([tea, Item { ..tea, discounts: [coupon(2.01)] }])) fails :item_below_zero(
+    1
+  )
+  expect Bill.of(Sale {
+    ..sale_of([tea]),
+    basket_discounts: [coupon(2.01)],
+  }) fails :basket_below_zero
+
+  expect Bill.of(Sale { ..sale_of([tea]), basket_discounts: [coupon(2)] }).total.gross == 0
+}
+
+test "an item needs a tax group" {
+  expect Bill.of(sale_of([item("Tea", 2), item("Mug", 5, 'C')])) fails :unknown_tax_code(1)
+}
+
+test "a tax code has to be visible, and unlike the others" {
+  code: Char = each('A', ' ', '\u{0}', '\u{1b}', '\u{301}', '\u{ad}', '\u{3164}')
+  tax_groups: List<TaxGroup> = [TaxGroup { code: 'A', rate: 7 }, TaxGroup { code, rate: 19 }]
+  expect Bill.of(Sale { items: [], tax_groups }) fails :bad_tax_code(1)
+}
+
+test "a total that doesn't fit in 64 bits is refused" {
+  largest = item("Moon", Price.units(Int.max_value()))
+  expect Bill.of(sale_of([largest])).total.gross == largest.unit_price
+  expect Bill.of(sale_of([largest, item("Tea", 0.01, 'B')])) fails :too_large
+}

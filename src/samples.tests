@@ -1,0 +1,32 @@
+// Sales for the tests of several modules.
+import ./sale { Discount, Item, Payment, Price, Sale, TaxGroup }
+
+pub fn item(name: Str, unit_price: Price, tax_code: Char = 'A') -> Item {
+  Item { name, unit_price, tax_code }
+}
+
+pub fn coupon(amount: Price) -> Discount { Discount { name: "Coupon", off: :amount(amount) } }
+
+pub fn sale_of(items: [Item]) -> Sale {
+  Sale { items, tax_groups: [TaxGroup { code: 'A', rate: 7 }, TaxGroup { code: 'B', rate: 19 }] }
+}
+
+pub fn groceries() -> Sale {
+  member = Discount { name: "Member 10%", off: :percent(10) }
+  items = [
+    item("Milk", 1.29),
+    Item { ..item("Eggs", 3.10), quantity: :count(2) },
+    Item { ..item("Bananas", 1.99), quantity: :kilograms(0.752), discounts: [member] },
+    item("宇治抹茶入り玄米茶ティーバッグ", 4.80),
+    Item {
+      ..item("Stainless steel vacuum flask with two cups", 24.99, 'B'),
+      discounts: [coupon(5)],
+    },
+  ]
+
+  Sale {
+    ..sale_of(items),
+    basket_discounts: [Discount { name: "Spring sale", off: :amount(3) }],
+    payments: [Payment { name: "Voucher", amount: 10 }, Payment { name: "Cash", amount: 25 }],
+  }
+}
