@@ -1,5 +1,6 @@
-// Pieces of a printed line, which know how wide they are.
+// Pieces of a printed line, which know how wide they are and which amounts they hold.
 import unicode
+import ./amount { Amount, shows, written }
 
 // How many columns a printer uses for `text`. A printer doesn't join emoji as a terminal does, so
 // each character counts for itself.
@@ -17,28 +18,70 @@ spec fn char_at(code: Int) -> Char {
   if 0 <= code <= 0x10_ffff { Char.of(u32(code)) else '?' } else { '?' }
 }
 
-pub type Span { pub readonly text: Text = "", pub readonly width: Int = 0 }
+pub type Span {
+  pub readonly text: Text = "",
+  pub readonly width: Int = 0,
+  pub readonly amounts: List<Amount> = [],
+}
   claim @width == width_of(@text) and @width >= 0
   claim is_inert(@text)
+  claim every amount in @amounts { shows(@text, amount) }
 
 pub fn Span.empty() -> Span { Span {} }
 
 // A character that a printer would act on becomes a space.
 pub fn Span.words(text: Str) -> Span {
+  claim result.amounts == []
+
   var span = Span {}
   for c in text.chars { span.append(Span.character(c)) }
   span
 }
 
 pub fn Span.character(c: Char) -> Span {
-  claim result.width <= 2
+  claim result.width <= 2 and result.amounts == []
 
   printed: Char = if c.is_unsafe_to_print() { ' ' } else { c }
   Span { text: Text.from_chars([printed]), width: unicode.char_width(printed) }
 }
 
+pub fn Span.amount(amount: Amount) -> Span {
+  claim result.width == width_of(written(amount)) and result.amounts == [amount]
+
+  text = amount.value.text()
+  prove every byte in text.bytes { '-' <= byte <= '9' }
+  proof ascii_is_its_own_code(text)
+  proof parts_one(text, ' ')
+  Span { text, width: text.char_list().sum(c => unicode.char_width(c)), amounts: [amount] }
+}
+
+// Puts `other` after this span, with `gap` spaces between them.
+pub fn Span.then(self, gap: Int, other: Span) -> Span {
+  proved require gap >= 1
+  claim result.width == @width + gap + other.width and result.amounts == @amounts + other.amounts
+
+  var joined = copy self
+  for _ in 1..gap { joined.add_after_space(Span.empty()) }
+  joined.add_after_space(other)
+  joined
+}
+
+fn Span.add_after_space(edit self, other: Span) {
+  claim @width == old @width + 1 + other.width and @amounts == old @amounts + other.amounts
+
+  proof joined_text(@text, " ")
+  proof joined_text(@text + " ", other.text)
+  proof parts_join(@text, ' ', other.text)
+  @text.push(' ')
+  @text.add(other.text)
+  @width += 1 + other.width
+  @amounts.extend(other.amounts)
+}
+
+// Only words can be joined without a space, which would otherwise run into an amount.
 pub fn Span.append(edit self, other: Span) {
-  claim @width == old @width + other.width
+  proved require @amounts == [] and other.amounts == []
+  claim @width == old @width + other.width and @amounts == []
 
   proof joined_text(@text, other.text)
   @text.add(other.text)
@@ -50,4 +93,12 @@ proof fn joined_text(a: Str, b: Str) {
   claim if is_inert(a) and is_inert(b) { is_inert(a + b) }
 
   utf8_chars_join(a, b)
+}
+
+proof fn ascii_is_its_own_code(text: [u8]) {
+  require every byte in text { byte < 128 }
+  claim utf8_chars(text).size == text.size
+  claim every at in 0..text.size { utf8_chars(text)[at] == text[at] }
+
+  if text.size > 0 { ascii_is_its_own_code(text[1..]) }
 }

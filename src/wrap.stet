@@ -6,11 +6,13 @@ import ./span { Span }
 // Any one character fits in two columns.
 pub type RowWidth = Int where it >= 2
 
+pub spec fn is_row(span: Span, width: Int) -> Bool { span.width <= width and span.amounts == [] }
+
 // Wraps at spaces, and where Unicode allows it in text that has none, such as Japanese. A line feed
 // begins a new row, and a run of spaces prints as one.
 pub fn wrap(text: Str, width: RowWidth) -> List<Span> {
   claim result.size >= 1
-  claim every row in result { row.width <= width }
+  claim every row in result { is_row(row, width) }
 
   var rows = Rows { width }
   for paragraph in tidy(text).split('\n') {
@@ -46,26 +48,27 @@ type Rows {
   current: Span = Span.empty(),
   is_space_due: Bool = false,
 }
-  claim @current.width <= @width and every row in @done { row.width <= @width }
+  claim is_row(@current, @width) and every row in @done { is_row(row, @width) }
 
 // A word that's wider than a row is cut into the largest parts that fit, so a number or a letter
 // with its accents is only cut if it's wider than a row itself.
 fn Rows.add_word(edit self, word: Str) {
-  if word.is_empty() or @try_add(Span.words(word)) { return }
+  if word.is_empty() or @try_add(word) { return }
   for part in numbers_and_letters(word) {
-    if @try_add(Span.words(part)) { continue }
+    if @try_add(part) { continue }
     for c in part.chars { @add(Span.character(c)) }
   }
 }
 
-fn Rows.try_add(edit self, span: Span) -> Bool {
+fn Rows.try_add(edit self, text: Str) -> Bool {
+  span = Span.words(text)
   fits = span.width <= @width
   if fits { @add(span) }
   fits
 }
 
 fn Rows.add(edit self, span: Span) {
-  proved require span.width <= @width
+  proved require is_row(span, @width)
 
   space = Span.words(if @is_space_due and not @current.text.is_empty() { " " } else { "" })
   if space.width + span.width <= @width - @current.width {
