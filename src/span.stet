@@ -27,6 +27,8 @@ pub type Span {
   claim is_inert(@text)
   claim every amount in @amounts { shows(@text, amount) }
 
+pub spec fn amounts_in(spans: [Span]) -> [Amount] { spans.flat_map(span => span.amounts) }
+
 pub fn Span.empty() -> Span { Span {} }
 
 // A character that a printer would act on becomes a space.
@@ -64,6 +66,13 @@ pub fn Span.then(self, gap: Int, other: Span) -> Span {
   for _ in 1..gap { joined.add_after_space(Span.empty()) }
   joined.add_after_space(other)
   joined
+}
+
+pub fn Span.moved_right(self, columns: Int) -> Span {
+  proved require columns >= 0
+  claim result.width == columns + @width and result.amounts == @amounts
+
+  if columns == 0 { self } else { Span.empty().then(columns, self) }
 }
 
 fn Span.add_after_space(edit self, other: Span) {

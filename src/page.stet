@@ -1,0 +1,47 @@
+// The lines that go to the printer. A page only takes a line that fits its paper.
+import ./amount { Amount, shows }
+import ./span { Span, amounts_in, is_inert, width_of }
+
+// Four columns hold the narrowest amount, or an indented double-width character.
+pub type Columns = Int where it >= 4
+
+// `wide` is the printer's double-width mode, in which each character takes twice its columns.
+pub type Style = plain | bold | wide
+
+// `text` is already aligned with spaces, so print it from the left edge. `amounts` are the ones
+// that it shows, from left to right.
+pub data Line { text: Text, style: Style, amounts: List<Amount> }
+
+pub spec fn scale(style: Style) -> Int {
+  if style is :wide { 2 } else { 1 }
+}
+
+pub spec fn is_printable(line: Line, columns: Int) -> Bool {
+  width_of(line.text) * scale(line.style) <= columns
+    and is_inert(line.text)
+    and every amount in line.amounts { shows(line.text, amount) }
+}
+
+pub spec fn amounts_on(lines: [Line]) -> [Amount] { lines.flat_map(line => line.amounts) }
+
+pub type Page { pub readonly columns: Columns, pub readonly lines: List<Line> = [] }
+  claim every line in @lines { is_printable(line, @columns) }
+
+pub fn Page.new(columns: Columns) -> Page { Page { columns } }
+
+pub fn Page.print(edit self, span: Span, style: Style) {
+  proved require span.width * scale(style) <= @columns
+  claim amounts_on(@lines) == amounts_on(old @lines) + span.amounts and @columns == old @columns
+
+  @lines.push(Line { text: span.text, style, amounts: span.amounts })
+}
+
+pub fn Page.print_all(edit self, spans: [Span], style: Style) {
+  proved require every span in spans { span.width * scale(style) <= @columns }
+  claim amounts_on(@lines) == amounts_on(old @lines) + amounts_in(spans)
+  claim @columns == old @columns
+
+  for span in spans { @print(span, style) }
+}
+
+pub fn Page.into_lines(take self) -> List<Line> { take @lines }
