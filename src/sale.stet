@@ -46,6 +46,8 @@ pub data Sale {
 
 // Positions count from 0.
 pub type Problem =
+  // The paper can't hold one of the amounts whole. It would need this many columns.
+  | too_narrow(Int)
   // An amount doesn't fit in 64 bits.
   | too_large
   // The discounts of the item at this position come to more than its price.

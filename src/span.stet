@@ -47,6 +47,16 @@ pub fn Span.character(c: Char) -> Span {
   Span { text: Text.from_chars([printed]), width: unicode.char_width(printed) }
 }
 
+pub fn Span.rule(width: Int) -> Span {
+  proved require width >= 0
+  claim result.width == width and result.amounts == []
+
+  dash = Span.character('-')
+  var rule = Span {}
+  for _ in 0..width { rule.append(dash) }
+  rule
+}
+
 pub fn Span.amount(amount: Amount) -> Span {
   claim result.width == width_of(written(amount)) and result.amounts == [amount]
 

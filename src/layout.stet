@@ -1,0 +1,86 @@
+// Fits a receipt's blocks to a roll of paper.
+import ./amount { Amount, written }
+import ./entry { Entry, all_fit }
+import ./page { Columns, Line, Page, Style, amounts_on, is_printable }
+import ./sale { Problem }
+import ./span { Span, width_of }
+import ./wrap { wrap }
+
+// A part of a receipt, before any paper is chosen.
+pub type Block = title(Text) | centered(Text) | rule | entry(Entry)
+
+pub fn Block.amounts(self) -> List<Amount> {
+  match self {
+    :title(_) | :centered(_) | :rule => []
+    :entry(entry) => entry.amounts()
+  }
+}
+
+fn Block.margin(self) -> Int {
+  claim 0 <= result <= 3
+
+  if self is :entry(entry) { entry.margin() } else { 0 }
+}
+
+pub spec fn amounts_of(blocks: [Block]) -> [Amount] { blocks.flat_map(block => block.amounts()) }
+
+// Amounts are aligned in one column, with a margin to its right for the tax codes. It fails if the
+// paper can't hold the widest amount and that margin, since words can be wrapped and amounts can't.
+pub fn lay_out(blocks: [Block], columns: Columns) -> List<Line> fails Problem {
+  claim if succeeds {
+    every line in result { is_printable(line, columns) }
+  }
+
+  claim if succeeds { amounts_on(result) == amounts_of(blocks) }
+  claim if all_fit(amounts_of(blocks), columns - 3) { succeeds }
+
+  margin = blocks.map(block => block.margin()).max() else 0
+  needed = widest(blocks.flat_map(block => block.amounts())) + margin
+  if needed > columns { fail :too_narrow(needed) }
+
+  var page = Page.new(columns)
+  for at, block in blocks {
+    invariant page.columns == columns and amounts_on(page.lines) == amounts_of(blocks[..at])
+
+    block.print(edit page, columns - margin)
+  }
+
+  page.into_lines()
+}
+
+fn widest(amounts: [Amount]) -> Int {
+  claim result >= 0 and all_fit(amounts, result)
+  claim result == 0 or any amount in amounts { width_of(written(amount)) == result }
+
+  var width = 0
+  for amount in amounts { width = max(width, Span.amount(amount).width) }
+  width
+}
+
+fn Block.print(self, edit page: Page, edge: Int) {
+  proved require all_fit(@amounts(), edge) and edge + @margin() <= page.columns
+  claim amounts_on(page.lines) == amounts_on(old page.lines) + @amounts()
+  claim page.columns == old page.columns
+
+  match self {
+    :title(text) => {
+      is_wide = wrap(text, page.columns / 2).size == 1
+      print_centered(edit page, text, if is_wide { :wide } else { :bold })
+    }
+    :centered(text) => print_centered(edit page, text, :plain)
+    :rule => page.print(Span.rule(page.columns), :plain)
+    :entry(entry) => entry.print(edit page, edge)
+  }
+}
+
+fn print_centered(edit page: Page, text: Str, style: Style) {
+  claim amounts_on(page.lines) == amounts_on(old page.lines) and page.columns == old page.columns
+
+  width = if style is :wide { page.columns / 2 } else { page.columns }
+  for row in wrap(text, width) {
+    page.print(
+      if row.text.is_empty() { row } else { row.moved_right((width - row.width) / 2) },
+      style,
+    )
+  }
+}
