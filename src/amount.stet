@@ -29,3 +29,8 @@ pub spec fn written(amount: Amount) -> [u8] { fixed_point_text(amount.value.unit
 
 // True if all of the amount is in `text`, with a space or the end of the text on each side.
 pub spec fn shows(text: [u8], amount: Amount) -> Bool { text.parts(' ').has(written(amount)) }
+
+// What the amounts that have this role add up to, in cents.
+pub spec fn sum_of(amounts: [Amount], role: Role) -> Int {
+  amounts.sum(amount => if amount.role == role { amount.value.units } else { 0 })
+}

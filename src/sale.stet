@@ -12,6 +12,15 @@ pub type Count = Int where it >= 1
 
 pub type Quantity = count(Count) | kilograms(Weight) | pounds(Weight)
 
+// The quantity as it's printed, such as 2 or 0.752 kg.
+pub fn Quantity.label(self) -> Text {
+  match self {
+    :count(count) => "{count}"
+    :kilograms(weight) => "{weight} kg"
+    :pounds(weight) => "{weight} lb"
+  }
+}
+
 // A percentage is taken of what's left after the discounts before it.
 pub type Reduction = amount(Price) | percent(Percent)
 
@@ -36,12 +45,17 @@ pub type Taxation = included | added
 pub data Payment { name: Text, amount: Price }
 
 pub data Sale {
+  // The shop's name, which is printed large.
+  shop: Text = "",
+  // Lines under the name, such as the address, the date and the receipt's number.
+  header: List<Text> = [],
   items: List<Item>,
   // These apply to the whole basket, in order, after the items' own discounts.
   basket_discounts: List<Discount> = [],
   tax_groups: List<TaxGroup>,
   taxation: Taxation = :included,
   payments: List<Payment> = [],
+  footer: List<Text> = [],
 }
 
 // Positions count from 0.

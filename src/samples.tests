@@ -26,7 +26,10 @@ pub fn groceries() -> Sale {
 
   Sale {
     ..sale_of(items),
+    shop: "Corner Shop",
+    header: ["12 Mill Lane", "2027-01-06 14:05 #4711"],
     basket_discounts: [Discount { name: "Spring sale", off: :amount(3) }],
     payments: [Payment { name: "Voucher", amount: 10 }, Payment { name: "Cash", amount: 25 }],
+    footer: ["Thank you!"],
   }
 }

@@ -1,0 +1,66 @@
+import ./src/sale { Payment }
+import ./src/samples { groceries, item, sale_of }
+
+fn paper(printed: [Line]) -> Text {
+  printed
+    .map(line => if line.style is :plain { line.text } else { "{line.text} <{line.style}>" })
+    .join("\n")
+}
+
+test "a receipt on 58 mm paper" {
+  expect paper(lines(groceries(), 32)) == """
+      Corner Shop <wide>
+              12 Mill Lane
+         2027-01-06 14:05 #4711
+    --------------------------------
+    Milk                      1.29 A
+    Eggs  2 x 3.10            6.20 A
+    Bananas  0.752 kg x 1.99  1.50 A
+      Member 10%             -0.15
+    宇治抹茶入り玄米茶ティーバッグ
+                              4.80 A
+    Stainless steel vacuum flask
+    with two cups            24.99 B
+      Coupon                 -5.00
+    --------------------------------
+    Subtotal                 33.63
+    Spring sale              -3.00
+    TOTAL     30.63 <wide>
+    Voucher                  10.00
+    Cash                     25.00
+    Change                    4.37
+    --------------------------------
+               Thank you!
+    """
+
+  expect total(groceries()) == 30.63
+}
+
+test "added tax comes before the total, and what isn't paid is still due" {
+  payments: List<Payment> = [Payment { name: "Card", amount: 10 }]
+  sale = Sale { ..sale_of([item("Tea", 10)]), taxation: :added, payments }
+  expect paper(lines(sale, 18)) == """
+    Tea        10.00 A
+    ------------------
+    Subtotal   10.00
+    Tax         0.70
+    TOTAL      10.70 <bold>
+    Card       10.00
+    Still due   0.70
+    """
+}
+
+test "a plain sale that's paid exactly has no subtotal and no change" {
+  sale = Sale { ..sale_of([item("Tea", 2)]), payments: [Payment { name: "Card", amount: 2 }] }
+  expect paper(lines(sale, 12)) == """
+    Tea   2.00 A
+    ------------
+    TOTAL 2.00 <bold>
+    Card  2.00
+    """
+}
+
+test "payments that don't fit in 64 bits are refused" {
+  payments = List.filled(2, Payment { name: "Gold", amount: Price.units(Int.max_value()) })
+  expect lines(Sale { ..groceries(), payments }, 48) fails :too_large
+}

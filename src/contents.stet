@@ -1,0 +1,144 @@
+// Chooses what a receipt says, and in what order.
+import ./amount { Amount, Role, sum_of }
+import ./bill { Bill, Charge }
+import ./entry { Detail, Entry, Rank }
+import ./layout { Block, amounts_of }
+import ./pricing { Saving, add_up }
+import ./sale { Item, Money, Payment, Price, Problem, Sale }
+
+// The sums that a customer could check with a pencil.
+pub spec fn adds_up(printed: [Amount]) -> Bool {
+  goods = sum_of(printed, :item) + sum_of(printed, :item_discount)
+  total = sum_of(printed, :total)
+
+  goods + sum_of(printed, :basket_discount) + sum_of(printed, :added_tax) == total
+    and sum_of(printed, :payment) - sum_of(printed, :change) + sum_of(printed, :due) == total
+}
+
+pub fn receipt_blocks(sale: Sale, bill: Bill) -> List<Block> fails Problem {
+  claim if succeeds { adds_up(amounts_of(result)) }
+  claim if succeeds { sum_of(amounts_of(result), :total) == bill.total.gross.units }
+
+  var draft = Draft {}
+  draft.add_heading(sale.shop, sale.header)
+  for at, charge in bill.charges {
+    invariant draft.sum(:item) + draft.sum(:item_discount)
+      == bill.charges[..at].sum(each => each.price.after.units)
+    invariant every role: Role {
+      role is :unit_price | :item | :item_discount or draft.sum(role) == 0
+    }
+
+    draft.add_charge(charge)
+  }
+
+  draft.add_totals(bill)
+  draft.add_payments(sale.payments, bill.total.gross)
+  draft.add_footer(sale.footer)
+  draft.blocks
+}
+
+type Draft { blocks: List<Block> = [] }
+
+spec fn Draft.sum(self, role: Role) -> Int {
+  opaque
+  sum_of(amounts_of(@blocks), role)
+}
+
+// How much has been printed for a role since `before`.
+spec fn Draft.added(self, before: Draft, role: Role) -> Int { @sum(role) - before.sum(role) }
+
+fn Draft.add(edit self, take block: Block) {
+  claim every role: Role { @added(old self, role) == sum_of(block.amounts(), role) }
+
+  @blocks.push(block)
+}
+
+fn Draft.add_line(edit self, label: Str, role: Role, value: Money, rank: Rank = :ordinary) {
+  claim every each: Role {
+    @added(old self, each) == if each == role { value.units } else { 0 }
+  }
+
+  @add(:entry(Entry { label, amount: Amount { role, value }, rank }))
+}
+
+fn Draft.add_heading(edit self, shop: Str, header: [Text]) {
+  claim every role: Role { @added(old self, role) == 0 }
+
+  if not shop.is_blank() { @add(:title(shop)) }
+  for text in header { @add(:centered(text)) }
+  if not @blocks.is_empty() { @add(:rule) }
+}
+
+fn Draft.add_footer(edit self, footer: [Text]) {
+  claim every role: Role { @added(old self, role) == 0 }
+
+  if not footer.is_empty() { @add(:rule) }
+  for text in footer { @add(:centered(text)) }
+}
+
+// An item, with its discounts under it.
+fn Draft.add_charge(edit self, charge: Charge) {
+  claim @added(old self, :item) + @added(old self, :item_discount) == charge.price.after.units
+  claim every role: Role {
+    role is :unit_price | :item | :item_discount or @added(old self, role) == 0
+  }
+
+  item = charge.item
+  amount = Amount { role: :item, value: charge.price.before }
+  @add(:entry(Entry { label: item.name, detail: detail_of(item), amount, mark: item.tax_code }))
+  @add_savings(charge.price.savings, :item_discount, :nested)
+}
+
+// One piece needs no detail, since its amount is its price.
+fn detail_of(item: Item) -> Detail? {
+  if item.quantity == :count(1) { return none }
+  unit_price = Amount { role: :unit_price, value: item.unit_price }
+  Detail { quantity: "{item.quantity.label()} x", unit_price }
+}
+
+fn Draft.add_savings(edit self, savings: [Saving], role: Role, rank: Rank) {
+  claim @added(old self, role) == -savings.sum(saving => saving.amount.units)
+  claim every other: Role { other == role or @added(old self, other) == 0 }
+
+  for saving in savings { @add_line(saving.name, role, -saving.amount, rank) }
+}
+
+// The way from the items to the total. There's no subtotal if nothing comes between them.
+fn Draft.add_totals(edit self, bill: Bill) {
+  claim @added(old self, :total) == bill.total.gross.units
+  claim @added(old self, :basket_discount) + @added(old self, :added_tax)
+    == bill.total.gross.units - bill.basket.before.units
+  claim every role: Role {
+    role is :subtotal | :basket_discount | :added_tax | :total or @added(old self, role) == 0
+  }
+
+  @add(:rule)
+  if not bill.basket.savings.is_empty() or bill.taxation is :added {
+    @add_line("Subtotal", :subtotal, bill.basket.before)
+  }
+
+  @add_savings(bill.basket.savings, :basket_discount, :ordinary)
+  if bill.taxation is :added { @add_line("Tax", :added_tax, bill.total.tax) }
+  @add_line("TOTAL", :total, bill.total.gross, :prominent)
+}
+
+fn Draft.add_payments(edit self, payments: [Payment], total: Price) fails Problem {
+  claim if succeeds {
+    @added(old self, :payment) - @added(old self, :change) + @added(old self, :due) == total.units
+  }
+
+  claim every role: Role {
+    role is :payment | :change | :due or @added(old self, role) == 0
+  }
+
+  paid = add_up(payments.map(payment => payment.amount))
+  for at, payment in payments {
+    invariant @added(old self, :payment) == payments[..at].sum(each => each.amount.units)
+    invariant every role: Role { role is :payment or @added(old self, role) == 0 }
+
+    @add_line(payment.name, :payment, payment.amount)
+  }
+
+  if paid > total { @add_line("Change", :change, paid - total) }
+  if paid < total { @add_line("Still due", :due, total - paid) }
+}
