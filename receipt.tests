@@ -30,6 +30,11 @@ test "a receipt on 58 mm paper" {
     Cash                     25.00
     Change                    4.37
     --------------------------------
+    Rate        Net    Tax   Gross
+    A 7%      11.61   0.81   12.42
+    B 19%     15.30   2.91   18.21
+    All       26.91   3.72   30.63
+    --------------------------------
                Thank you!
     """
 
@@ -47,16 +52,26 @@ test "added tax comes before the total, and what isn't paid is still due" {
     TOTAL      10.70 <bold>
     Card       10.00
     Still due   0.70
+    ------------------
+    A 7%
+      Net      10.00
+      Tax       0.70
+      Gross    10.70
+    All
+      Net      10.00
+      Tax       0.70
+      Gross    10.70
     """
 }
 
 test "a plain sale that's paid exactly has no subtotal and no change" {
   sale = Sale { ..sale_of([item("Tea", 2)]), payments: [Payment { name: "Card", amount: 2 }] }
-  expect paper(lines(sale, 12)) == """
+  expect paper(lines(sale, 12)[..5]) == """
     Tea   2.00 A
     ------------
     TOTAL 2.00 <bold>
     Card  2.00
+    ------------
     """
 }
 

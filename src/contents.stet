@@ -1,10 +1,12 @@
 // Chooses what a receipt says, and in what order.
 import ./amount { Amount, Role, sum_of }
-import ./bill { Bill, Charge }
+import ./bill { Bill, Charge, GroupTotal }
 import ./entry { Detail, Entry, Rank }
 import ./layout { Block, amounts_of }
 import ./pricing { Saving, add_up }
 import ./sale { Item, Money, Payment, Price, Problem, Sale }
+import ./tax { Taxed }
+import ./tax_table { TaxRow, table_amounts }
 
 // The sums that a customer could check with a pencil.
 pub spec fn adds_up(printed: [Amount]) -> Bool {
@@ -15,8 +17,24 @@ pub spec fn adds_up(printed: [Amount]) -> Bool {
     and sum_of(printed, :payment) - sum_of(printed, :change) + sum_of(printed, :due) == total
 }
 
+// The tax summary adds up down each column and across its last row, and ends in the total.
+pub spec fn summary_adds_up(printed: [Amount]) -> Bool {
+  net = sum_of(printed, :summary_net)
+  tax = sum_of(printed, :summary_tax)
+  gross = sum_of(printed, :summary_gross)
+
+  sum_of(printed, :group_net) == net
+    and sum_of(printed, :group_tax) == tax
+    and sum_of(printed, :group_gross) == gross
+    and net + tax == gross
+    and gross == sum_of(printed, :total)
+}
+
 pub fn receipt_blocks(sale: Sale, bill: Bill) -> List<Block> fails Problem {
-  claim if succeeds { adds_up(amounts_of(result)) }
+  claim if succeeds {
+    adds_up(amounts_of(result)) and summary_adds_up(amounts_of(result))
+  }
+
   claim if succeeds { sum_of(amounts_of(result), :total) == bill.total.gross.units }
 
   var draft = Draft {}
@@ -33,6 +51,7 @@ pub fn receipt_blocks(sale: Sale, bill: Bill) -> List<Block> fails Problem {
 
   draft.add_totals(bill)
   draft.add_payments(sale.payments, bill.total.gross)
+  draft.add_tax_summary(bill)
   draft.add_footer(sale.footer)
   draft.blocks
 }
@@ -141,4 +160,66 @@ fn Draft.add_payments(edit self, payments: [Payment], total: Price) fails Proble
 
   if paid > total { @add_line("Change", :change, paid - total) }
   if paid < total { @add_line("Still due", :due, total - paid) }
+}
+
+fn Draft.add_tax_summary(edit self, bill: Bill) {
+  claim every role: Role { @added(old self, role) == summary_sum(bill.total, role) }
+
+  @add(:rule)
+  @add(:tax_table(summary_rows(bill)))
+}
+
+spec fn summary_sum(total: Taxed, role: Role) -> Int {
+  match role {
+    :group_net | :summary_net => total.net.units
+    :group_tax | :summary_tax => total.tax.units
+    :group_gross | :summary_gross => total.gross.units
+    else => 0
+  }
+}
+
+// A row for each group, and one for them all.
+fn summary_rows(bill: Bill) -> List<TaxRow> {
+  claim every role: Role {
+    sum_of(table_amounts(result), role) == summary_sum(bill.total, role)
+  }
+
+  rows = group_rows(bill.groups)
+  last = TaxRow {
+    label: "All",
+    net: Amount { role: :summary_net, value: bill.total.net },
+    tax: Amount { role: :summary_tax, value: bill.total.tax },
+    gross: Amount { role: :summary_gross, value: bill.total.gross },
+  }
+
+  prove table_amounts(rows + [last]) == table_amounts(rows) + [last.net, last.tax, last.gross]
+  prove every role: Role {
+    sum_of(table_amounts(rows + [last]), role)
+      == sum_of(table_amounts(rows), role) + sum_of([last.net, last.tax, last.gross], role)
+  }
+
+  rows + [last]
+}
+
+fn group_rows(groups: [GroupTotal]) -> List<TaxRow> {
+  claim every role: Role {
+    sum_of(table_amounts(result), role) == match role {
+      :group_net => groups.sum(each => each.taxed.net.units)
+      :group_tax => groups.sum(each => each.taxed.tax.units)
+      :group_gross => groups.sum(each => each.taxed.gross.units)
+      else => 0
+    }
+  }
+
+  var rows = List<TaxRow>()
+  for GroupTotal { group, taxed } in groups {
+    rows.push(TaxRow {
+      label: "{group.code} {group.rate.text().without_trailing_zeros()}%",
+      net: Amount { role: :group_net, value: taxed.net },
+      tax: Amount { role: :group_tax, value: taxed.tax },
+      gross: Amount { role: :group_gross, value: taxed.gross },
+    })
+  }
+
+  rows
 }

@@ -1,18 +1,20 @@
 // Fits a receipt's blocks to a roll of paper.
-import ./amount { Amount, written }
+import ./amount { Amount }
 import ./entry { Entry, all_fit }
 import ./page { Columns, Line, Page, Style, amounts_on, is_printable }
 import ./sale { Problem }
-import ./span { Span, width_of }
+import ./span { Span }
+import ./tax_table { TaxRow, print_tax_table, table_amounts }
 import ./wrap { wrap }
 
 // A part of a receipt, before any paper is chosen.
-pub type Block = title(Text) | centered(Text) | rule | entry(Entry)
+pub type Block = title(Text) | centered(Text) | rule | entry(Entry) | tax_table(List<TaxRow>)
 
-pub fn Block.amounts(self) -> List<Amount> {
+pub spec fn Block.amounts(self) -> [Amount] {
   match self {
     :title(_) | :centered(_) | :rule => []
     :entry(entry) => entry.amounts()
+    :tax_table(rows) => table_amounts(rows)
   }
 }
 
@@ -35,7 +37,7 @@ pub fn lay_out(blocks: [Block], columns: Columns) -> List<Line> fails Problem {
   claim if all_fit(amounts_of(blocks), columns - 3) { succeeds }
 
   margin = blocks.map(block => block.margin()).max() else 0
-  needed = widest(blocks.flat_map(block => block.amounts())) + margin
+  needed = (blocks.map(block => block.widest_amount()).max() else 0) + margin
   if needed > columns { fail :too_narrow(needed) }
 
   var page = Page.new(columns)
@@ -48,9 +50,22 @@ pub fn lay_out(blocks: [Block], columns: Columns) -> List<Line> fails Problem {
   page.into_lines()
 }
 
+spec fn is_widest(width: Int, amounts: [Amount]) -> Bool {
+  width >= 0 and all_fit(amounts, width) and (width == 0 or not all_fit(amounts, width - 1))
+}
+
+fn Block.widest_amount(self) -> Int {
+  claim is_widest(result, @amounts())
+
+  match self {
+    :title(_) | :centered(_) | :rule => 0
+    :entry(entry) => widest(entry.amounts())
+    :tax_table(rows) => widest(rows.flat_map(row => row.amounts()))
+  }
+}
+
 fn widest(amounts: [Amount]) -> Int {
-  claim result >= 0 and all_fit(amounts, result)
-  claim result == 0 or any amount in amounts { width_of(written(amount)) == result }
+  claim is_widest(result, amounts)
 
   var width = 0
   for amount in amounts { width = max(width, Span.amount(amount).width) }
@@ -70,6 +85,7 @@ fn Block.print(self, edit page: Page, edge: Int) {
     :centered(text) => print_centered(edit page, text, :plain)
     :rule => page.print(Span.rule(page.columns), :plain)
     :entry(entry) => entry.print(edit page, edge)
+    :tax_table(rows) => print_tax_table(edit page, rows, edge)
   }
 }
 
