@@ -1,0 +1,65 @@
+// A small checkout, which rings up one sale and prints it on standard output.
+//
+//     checkout COLUMNS
+#include <stdio.h>
+#include <stdlib.h>
+#include "sample.h"
+
+// A real checkout would switch the printer to the line's style here, and convert the UTF-8 to the
+// printer's character set. This one imitates double width with a space before each character.
+static void print_line(const receipt_Line *line) {
+  for (size_t at = 0; at < line->text.size; at++) {
+    unsigned char byte = (unsigned char)line->text.data[at];
+    if (line->style == receipt_Style_wide && (byte & 0xc0) != 0x80) putchar(' ');
+    putchar(byte);
+  }
+  putchar('\n');
+}
+
+static int refuse(receipt_Problem problem) {
+  if (problem.kind == receipt_Problem_too_narrow) {
+    fprintf(stderr, "This sale needs paper of %lld columns.\n", (long long)problem.too_narrow);
+  } else {
+    fprintf(stderr, "The sale was refused, with problem %d.\n", problem.kind);
+  }
+  return 1;
+}
+
+// A call stops if an argument breaks its type's rule, as a negative price or bad UTF-8 does. The
+// try_ functions report that, where the plain ones would abort the program.
+static int stopped(void) {
+  fprintf(stderr, "%s\n", receipt_stopped());
+  return 1;
+}
+
+static int check_out(receipt_Heap *heap, int64_t columns) {
+  receipt_Sale sale = sample_sale;
+  receipt_Decimal2OrProblem total;
+  if (receipt_try_total(heap, &sale, &total) != receipt_RETURNED) return stopped();
+  if (total.kind == receipt_Decimal2OrProblem_failed) return refuse(total.failed);
+
+  // The customer pays in notes of five.
+  receipt_Payment payments[] = {{.name = TEXT("Cash"), .amount = (total.ok + 499) / 500 * 500}};
+  sale.payments = (receipt_PaymentList)LIST(payments);
+
+  receipt_LineListOrProblem lines;
+  if (receipt_try_lines(heap, &sale, columns, &lines) != receipt_RETURNED) return stopped();
+  if (lines.kind == receipt_LineListOrProblem_failed) return refuse(lines.failed);
+
+  for (size_t at = 0; at < lines.ok.size; at++) print_line(&lines.ok.data[at]);
+  return 0;
+}
+
+int main(int argc, char **argv) {
+  char *end = NULL;
+  long columns = argc == 2 ? strtol(argv[1], &end, 10) : 0;
+  if (end == NULL || end == argv[1] || *end != '\0') {
+    fputs("usage: checkout COLUMNS\n", stderr);
+    return 2;
+  }
+
+  receipt_Heap heap = {0};
+  int status = check_out(&heap, columns);
+  receipt_free_heap(&heap);  // This frees the lines too.
+  return status;
+}

@@ -1,0 +1,115 @@
+// Tests the library as C sees it. Widths are measured by the C library, and sums are read from the
+// printed text, so neither relies on the code that's being tested.
+#define _XOPEN_SOURCE 700
+#include <locale.h>
+#include <stdio.h>
+#include <stdlib.h>
+#include <string.h>
+#include <wchar.h>
+#include "sample.h"
+
+#define EXPECT(is_true) \
+  do { if (!(is_true)) { printf("FAILED at line %d: %s\n", __LINE__, #is_true); exit(1); } } while (0)
+
+static void expect_fit(receipt_LineList lines, int columns) {
+  for (size_t at = 0; at < lines.size; at++) {
+    receipt_Line line = lines.data[at];
+    wchar_t chars[200];
+    size_t count = mbsnrtowcs(chars, &line.text.data, line.text.size, 200, NULL);
+    EXPECT(count < 200);
+    int width = wcswidth(chars, count);
+    EXPECT(width >= 0 && width * (line.style == receipt_Style_wide ? 2 : 1) <= columns);
+  }
+}
+
+// Reads the last number on a line that has cents.
+static int64_t last_amount(receipt_Text text) {
+  size_t point = text.size;
+  do { EXPECT(point > 0); } while (text.data[--point] != '.');
+  size_t start = point;
+  while (start > 0 && text.data[start - 1] != ' ') start--;
+
+  int64_t cents = 0;
+  for (size_t at = start; at < point + 3; at++) {
+    if (text.data[at] >= '0') cents = cents * 10 + text.data[at] - '0';
+  }
+  return text.data[start] == '-' ? -cents : cents;
+}
+
+static void expect_sums(receipt_LineList lines, int64_t total) {
+  int64_t sums[receipt_Role_summary_gross + 1] = {0};
+  for (size_t at = 0; at < lines.size; at++) {
+    receipt_AmountList amounts = lines.data[at].amounts;
+    if (amounts.size) sums[amounts.data[amounts.size - 1].role] += last_amount(lines.data[at].text);
+  }
+
+  int64_t goods = sums[receipt_Role_item] + sums[receipt_Role_item_discount];
+  EXPECT(goods + sums[receipt_Role_basket_discount] + sums[receipt_Role_added_tax] == total);
+  EXPECT(sums[receipt_Role_total] == total && sums[receipt_Role_group_gross] == total);
+}
+
+static void expect_good_receipt(const receipt_Sale *sale, int columns) {
+  receipt_Decimal2OrProblem total = receipt_total(sale);
+  receipt_LineListOrProblem lines = receipt_lines(sale, columns);
+  EXPECT(total.kind == receipt_Decimal2OrProblem_ok && lines.kind == receipt_LineListOrProblem_ok);
+  expect_fit(lines.ok, columns);
+  expect_sums(lines.ok, total.ok);
+  receipt_drop_LineList(&lines.ok);
+}
+
+static void test_every_roll(void) {
+  receipt_Sale sale = sample_sale;
+  for (int columns = 7; columns <= 80; columns++) {
+    sale.taxation = receipt_Taxation_included;
+    expect_good_receipt(&sale, columns);
+    sale.taxation = receipt_Taxation_added;
+    expect_good_receipt(&sale, columns);
+  }
+
+  receipt_LineListOrProblem refused = receipt_lines(&sale, 6);
+  EXPECT(refused.kind == receipt_LineListOrProblem_failed);
+  EXPECT(refused.failed.kind == receipt_Problem_too_narrow && refused.failed.too_narrow == 7);
+}
+
+static bool stops(receipt_Item item, int64_t columns) {
+  receipt_Sale sale = sample_sale;
+  sale.items = (receipt_ItemList){.data = &item, .size = 1};
+  receipt_Heap heap = {0};
+  receipt_LineListOrProblem lines;
+  bool has_stopped = receipt_try_lines(&heap, &sale, columns, &lines) != receipt_RETURNED;
+  receipt_free_heap(&heap);
+  return has_stopped;
+}
+
+static void test_bad_arguments(void) {
+  receipt_Item good = items[1], negative = good, none = good, latin1 = good;
+  negative.unit_price = -1;
+  none.quantity.count = 0;
+  latin1.name = (receipt_Text)TEXT("Caf\xe9");
+  EXPECT(!stops(good, 32) && stops(good, 3));
+  EXPECT(stops(negative, 32) && stops(none, 32) && stops(latin1, 32));
+}
+
+// Far more than a roll holds, so that work which grows faster than the sale would show.
+static void test_huge_sale(void) {
+  enum { ITEMS = 100000, NAME_BYTES = 1000000 };
+  receipt_Item *many = malloc(ITEMS * sizeof *many);
+  char *name = malloc(NAME_BYTES);
+  EXPECT(many && name);
+  for (size_t at = 0; at < ITEMS; at++) many[at] = items[at % (sizeof items / sizeof items[0])];
+  memset(name, '7', NAME_BYTES);
+  many[0].name = (receipt_Text){.data = name, .size = NAME_BYTES};
+
+  receipt_Sale sale = sample_sale;
+  sale.items = (receipt_ItemList){.data = many, .size = ITEMS};
+  expect_good_receipt(&sale, 32);
+  free(many);
+  free(name);
+}
+
+int main(void) {
+  EXPECT(setlocale(LC_CTYPE, "C.UTF-8"));
+  test_every_roll();
+  test_bad_arguments();
+  test_huge_sale();
+}

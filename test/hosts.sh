@@ -1,0 +1,14 @@
+#!/bin/sh
+# Builds the library for C, and runs the C tests and the small checkout. It runs in the package's
+# folder.
+set -eu
+
+stet build --lib c receipt.stet -o dist/c
+for program in test_receipt checkout; do
+  cc -O2 -Wall -Wextra -iquote dist/c hosts/c/$program.c \
+    dist/c/receipt_rt.c dist/c/receipt_try.c dist/c/libreceipt.a -pthread -o dist/$program
+done
+
+dist/test_receipt
+dist/checkout 32 > dist/receipt.txt
+diff hosts/c/expected/receipt.txt dist/receipt.txt
