@@ -1,0 +1,76 @@
+// Hides prices that are written into text, as in "Gift card 25.00". It goes by how a number looks
+// and never by the sale's own amounts, since what it chose to hide would then give those away.
+import unicode
+import ./wrap { tidy }
+
+const mask = "***"
+
+const currency_words: List<Text> = [
+  "aud", "cad", "chf", "cny", "dollar", "dollars", "eur", "euro", "euros", "gbp", "jpy", "usd",
+]
+
+const units: List<Text> = ["cl", "cm", "ft", "g", "kg", "l", "lb", "m", "ml", "mm", "oz"]
+
+pub fn hide_prices(text: Str) -> Text {
+  // It's tidied first, so that it's judged as it will be printed.
+  tokens = tokens_of(tidy(text).char_list())
+  var shown = ""
+  for at, token in tokens {
+    before = tokens[..at].last_where(each => each.kind is not :space)
+    after = tokens[at + 1..].first_where(each => each.kind is not :space)
+    is_hidden =
+      token.kind is :number and is_price(token.text, before?.text else "", after?.text else "")
+    shown.add(if is_hidden { mask } else { token.text })
+  }
+
+  shown
+}
+
+// A number is a price if it's next to a currency, or if it has cents and isn't a measure.
+fn is_price(number: Str, before: Str, after: Str) -> Bool {
+  is_measure = after == "%" or units.has(after.lower_ascii())
+  is_currency(before) or is_currency(after) or (has_cents(number) and not is_measure)
+}
+
+fn is_currency(token: Str) -> Bool {
+  currency_words.has(token.lower_ascii())
+    or token.char_list()
+      .any(c => unicode.category(c) is :currency_symbol or c is '円' | '元' | '원')
+}
+
+// True of 12.50 and 1.299,00, but not of the date 06.01.27.
+fn has_cents(number: Str) -> Bool {
+  chars = number.char_list()
+  is_date = number.count(".") == 2 and not number.has(',')
+  chars.size >= 3 and is_mark(chars[chars.size - 3]) and not is_date
+}
+
+fn is_mark(c: Char) -> Bool { c is '.' | ',' | '．' | '，' }
+
+// Each character of the kind `other` is a token by itself.
+type Kind = number | word | space | other
+data Token { kind: Kind, text: Text }
+
+fn tokens_of(chars: [Char]) -> List<Token> {
+  var tokens = List<Token>()
+  for at, c in chars {
+    kind = kind_of(c, tokens.last()?.kind, chars.get(at + 1))
+    if kind is not :other and edit tokens.last() is some(last) and last.kind == kind {
+      last.text.push_char(c)
+    } else {
+      tokens.push(Token { kind, text: "{c}" })
+    }
+  }
+
+  tokens
+}
+
+// A point or a comma between digits is part of their number. So is the point in "$.99", but not the
+// one in "No.12".
+fn kind_of(c: Char, previous: Kind?, next: Char?) -> Kind {
+  is_before_digit = next is some(following) and unicode.is_digit(following)
+  is_inside = previous is some(:number) or (c == '.' and previous is not some(:word))
+  if unicode.is_digit(c) or (is_mark(c) and is_before_digit and is_inside) { return :number }
+
+  if c is 'a'..='z' | 'A'..='Z' { :word } else if c.is_space() { :space } else { :other }
+}
