@@ -1,7 +1,8 @@
 // Lays out a sale on narrow fixed-width paper, for a checkout program in C.
 import ./src/amount { sum_of }
 import ./src/bill { Bill }
-import ./src/contents { adds_up, receipt_blocks, summary_adds_up }
+import ./src/contents { adds_up, gift_blocks, receipt_blocks, summary_adds_up }
+import ./src/gift { Gift }
 import ./src/layout { lay_out }
 import ./src/page { Columns, Line, amounts_on, is_printable }
 import ./src/sale { Price, Problem, Sale }
@@ -23,4 +24,24 @@ export fn lines(sale: Sale, columns: Columns) -> List<Line> fails Problem {
   claim if succeeds { sum_of(amounts_on(result), :total) == total(sale).units }
 
   lay_out(receipt_blocks(sale, Bill.of(sale)), columns)
+}
+
+// A copy that lists the items without their prices. It works out no amounts, so it's never refused.
+export fn gift_lines(sale: Sale, columns: Columns) -> List<Line> {
+  claim every line in result { is_printable(line, columns) }
+  claim amounts_on(result) == []
+
+  lay_out(gift_blocks(Gift.of(sale)), columns) catch _ { never }
+}
+
+// A gift copy says nothing about money: two sales of the same goods get the same one, whatever
+// their prices, discounts, taxes and payments.
+pub proof fn gift_copy_ignores_money(a: Sale, b: Sale, columns: Columns) {
+  require a.shop == b.shop and a.header == b.header and a.gift_footer == b.gift_footer
+  require a.items.size == b.items.size
+  require every at, item in a.items {
+    item.name == b.items[at].name and item.quantity == b.items[at].quantity
+  }
+
+  claim gift_lines(a, columns) == gift_lines(b, columns)
 }

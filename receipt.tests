@@ -79,3 +79,42 @@ test "payments that don't fit in 64 bits are refused" {
   payments = List.filled(2, Payment { name: "Gold", amount: Price.units(Int.max_value()) })
   expect lines(Sale { ..groceries(), payments }, 48) fails :too_large
 }
+
+test "a gift copy lists the goods, and nothing about money" {
+  sale = Sale { ..groceries(), gift_footer: ["Exchange within 30 days"] }
+  expect paper(gift_lines(sale, 28)) == """
+     Corner Shop <wide>
+            12 Mill Lane
+       2027-01-06 14:05 #4711
+    ----------------------------
+     GIFT RECEIPT <wide>
+    1 x Milk
+    2 x Eggs
+    0.752 kg Bananas
+    1 x 宇治抹茶入り玄米茶ティー
+    バッグ
+    1 x Stainless steel vacuum
+    flask with two cups
+    ----------------------------
+      Exchange within 30 days
+    """
+}
+
+test "a gift copy hides a price wherever the checkout wrote one" {
+  sale = Sale {
+    ..sale_of([item("Gift card 25.00", 25)]),
+    shop: "All at 25.00",
+    header: ["Paid 25.00"],
+    footer: ["You earned 25 points"],
+    gift_footer: ["Worth $25"],
+  }
+
+  printed = paper(gift_lines(sale, 32))
+  expect printed.contains("1 x Gift card ***") and not printed.contains("25")
+}
+
+test "a gift copy fits paper that's too narrow for the receipt" {
+  expect lines(groceries(), 4) fails :too_narrow(7)
+  expect paper(gift_lines(sale_of([item("Tea", 1000)]), 4))
+    == "GIFT <bold>\nRECE <bold>\nIPT <bold>\n1 x\nTea"
+}

@@ -2,6 +2,7 @@
 import ./amount { Amount, Role, sum_of }
 import ./bill { Bill, Charge, GroupTotal }
 import ./entry { Detail, Entry, Rank }
+import ./gift { Gift }
 import ./layout { Block, amounts_of }
 import ./pricing { Saving, add_up }
 import ./sale { Item, Money, Payment, Price, Problem, Sale }
@@ -56,6 +57,21 @@ pub fn receipt_blocks(sale: Sale, bill: Bill) -> List<Block> fails Problem {
   draft.blocks
 }
 
+pub fn gift_blocks(gift: Gift) -> List<Block> {
+  claim amounts_of(result) == []
+
+  var draft = Draft {}
+  draft.add_heading(gift.shop, gift.header)
+  draft.add(:title("GIFT RECEIPT"))
+  for item in gift.items {
+    times = if item.quantity is :count(_) { " x" } else { "" }
+    draft.add(:left("{item.quantity.label()}{times} {item.name}"))
+  }
+
+  draft.add_footer(gift.footer)
+  draft.blocks
+}
+
 type Draft { blocks: List<Block> = [] }
 
 spec fn Draft.sum(self, role: Role) -> Int {
@@ -81,7 +97,7 @@ fn Draft.add_line(edit self, label: Str, role: Role, value: Money, rank: Rank = 
 }
 
 fn Draft.add_heading(edit self, shop: Str, header: [Text]) {
-  claim every role: Role { @added(old self, role) == 0 }
+  claim amounts_of(@blocks) == amounts_of(old @blocks)
 
   if not shop.is_blank() { @add(:title(shop)) }
   for text in header { @add(:centered(text)) }
@@ -89,7 +105,7 @@ fn Draft.add_heading(edit self, shop: Str, header: [Text]) {
 }
 
 fn Draft.add_footer(edit self, footer: [Text]) {
-  claim every role: Role { @added(old self, role) == 0 }
+  claim amounts_of(@blocks) == amounts_of(old @blocks)
 
   if not footer.is_empty() { @add(:rule) }
   for text in footer { @add(:centered(text)) }

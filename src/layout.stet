@@ -8,11 +8,17 @@ import ./tax_table { TaxRow, print_tax_table, table_amounts }
 import ./wrap { wrap }
 
 // A part of a receipt, before any paper is chosen.
-pub type Block = title(Text) | centered(Text) | rule | entry(Entry) | tax_table(List<TaxRow>)
+pub type Block =
+  | title(Text)
+  | centered(Text)
+  | left(Text)
+  | rule
+  | entry(Entry)
+  | tax_table(List<TaxRow>)
 
 pub spec fn Block.amounts(self) -> [Amount] {
   match self {
-    :title(_) | :centered(_) | :rule => []
+    :title(_) | :centered(_) | :left(_) | :rule => []
     :entry(entry) => entry.amounts()
     :tax_table(rows) => table_amounts(rows)
   }
@@ -58,7 +64,7 @@ fn Block.widest_amount(self) -> Int {
   claim is_widest(result, @amounts())
 
   match self {
-    :title(_) | :centered(_) | :rule => 0
+    :title(_) | :centered(_) | :left(_) | :rule => 0
     :entry(entry) => widest(entry.amounts())
     :tax_table(rows) => widest(rows.flat_map(row => row.amounts()))
   }
@@ -83,6 +89,7 @@ fn Block.print(self, edit page: Page, edge: Int) {
       print_centered(edit page, text, if is_wide { :wide } else { :bold })
     }
     :centered(text) => print_centered(edit page, text, :plain)
+    :left(text) => page.print_all(wrap(text, page.columns), :plain)
     :rule => page.print(Span.rule(page.columns), :plain)
     :entry(entry) => entry.print(edit page, edge)
     :tax_table(rows) => print_tax_table(edit page, rows, edge)

@@ -56,6 +56,8 @@ pub data Sale {
   taxation: Taxation = :included,
   payments: List<Payment> = [],
   footer: List<Text> = [],
+  // A gift copy ends with these lines, in place of `footer`.
+  gift_footer: List<Text> = [],
 }
 
 // Positions count from 0.

@@ -12,3 +12,5 @@ done
 dist/test_receipt
 dist/checkout 32 > dist/receipt.txt
 diff hosts/c/expected/receipt.txt dist/receipt.txt
+dist/checkout 32 --gift > dist/gift.txt
+diff hosts/c/expected/gift.txt dist/gift.txt

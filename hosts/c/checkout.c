@@ -1,8 +1,9 @@
 // A small checkout, which rings up one sale and prints it on standard output.
 //
-//     checkout COLUMNS
+//     checkout COLUMNS [--gift]
 #include <stdio.h>
 #include <stdlib.h>
+#include <string.h>
 #include "sample.h"
 
 // A real checkout would switch the printer to the line's style here, and convert the UTF-8 to the
@@ -50,16 +51,25 @@ static int check_out(receipt_Heap *heap, int64_t columns) {
   return 0;
 }
 
+static int print_gift_copy(receipt_Heap *heap, int64_t columns) {
+  receipt_LineList lines;
+  if (receipt_try_gift_lines(heap, &sample_sale, columns, &lines) != receipt_RETURNED) return stopped();
+
+  for (size_t at = 0; at < lines.size; at++) print_line(&lines.data[at]);
+  return 0;
+}
+
 int main(int argc, char **argv) {
+  bool is_gift = argc == 3 && strcmp(argv[2], "--gift") == 0;
   char *end = NULL;
-  long columns = argc == 2 ? strtol(argv[1], &end, 10) : 0;
+  long columns = argc == 2 || is_gift ? strtol(argv[1], &end, 10) : 0;
   if (end == NULL || end == argv[1] || *end != '\0') {
-    fputs("usage: checkout COLUMNS\n", stderr);
+    fputs("usage: checkout COLUMNS [--gift]\n", stderr);
     return 2;
   }
 
   receipt_Heap heap = {0};
-  int status = check_out(&heap, columns);
+  int status = is_gift ? print_gift_copy(&heap, columns) : check_out(&heap, columns);
   receipt_free_heap(&heap);  // This frees the lines too.
   return status;
 }

@@ -27,6 +27,7 @@ static receipt_Item items[] = {
 static receipt_TaxGroup tax_groups[] = {{.code = 'A', .rate = 7000}, {.code = 'B', .rate = 19000}};
 static receipt_Text header[] = {TEXT("12 Mill Lane"), TEXT("2027-01-06 14:05 #4711")};
 static receipt_Text footer[] = {TEXT("Thank you!")};
+static receipt_Text gift_footer[] = {TEXT("Exchange within 30 days")};
 
 static const receipt_Sale sample_sale = {
   .shop = TEXT("Corner Shop"),
@@ -36,4 +37,5 @@ static const receipt_Sale sample_sale = {
   .tax_groups = LIST(tax_groups),
   .taxation = receipt_Taxation_included,
   .footer = LIST(footer),
+  .gift_footer = LIST(gift_footer),
 };

@@ -55,6 +55,10 @@ static void expect_good_receipt(const receipt_Sale *sale, int columns) {
   expect_fit(lines.ok, columns);
   expect_sums(lines.ok, total.ok);
   receipt_drop_LineList(&lines.ok);
+
+  receipt_LineList gift = receipt_gift_lines(sale, columns);
+  expect_fit(gift, columns);
+  receipt_drop_LineList(&gift);
 }
 
 static void test_every_roll(void) {
