@@ -1,7 +1,7 @@
 // Lays out a sale on narrow fixed-width paper, for a checkout program in C.
 import ./src/amount { sum_of }
 import ./src/bill { Bill }
-import ./src/contents { adds_up, gift_blocks, receipt_blocks, summary_adds_up }
+import ./src/contents { adds_up, gift_blocks, receipt_blocks, rows_add_up, summary_adds_up }
 import ./src/gift { Gift }
 import ./src/layout { lay_out }
 import ./src/page { Columns, Line, amounts_on, is_printable }
@@ -21,6 +21,7 @@ export fn lines(sale: Sale, columns: Columns) -> List<Line> fails Problem {
     adds_up(amounts_on(result)) and summary_adds_up(amounts_on(result))
   }
 
+  claim if succeeds { rows_add_up(amounts_on(result)) }
   claim if succeeds { sum_of(amounts_on(result), :total) == total(sale).units }
 
   lay_out(receipt_blocks(sale, Bill.of(sale)), columns)

@@ -13,8 +13,10 @@ import ./tax_table { TaxRow, table_amounts }
 pub spec fn adds_up(printed: [Amount]) -> Bool {
   goods = sum_of(printed, :item) + sum_of(printed, :item_discount)
   total = sum_of(printed, :total)
+  subtotal = sum_of(printed, :subtotal)
 
   goods + sum_of(printed, :basket_discount) + sum_of(printed, :added_tax) == total
+    and (subtotal == goods or (subtotal == 0 and goods == total))
     and sum_of(printed, :payment) - sum_of(printed, :change) + sum_of(printed, :due) == total
 }
 
@@ -31,11 +33,29 @@ pub spec fn summary_adds_up(printed: [Amount]) -> Bool {
     and gross == sum_of(printed, :total)
 }
 
+// Each group's net amount is followed by its tax and its gross amount, which is their sum.
+pub spec fn rows_add_up(printed: [Amount]) -> Bool {
+  every at, net in printed {
+    if net.role is :group_net {
+      at + 2 < printed.size
+        and printed[at + 1].role is :group_tax
+        and printed[at + 2].role is :group_gross
+        and net.value.units + printed[at + 1].value.units == printed[at + 2].value.units
+    }
+  }
+}
+
+proof fn joined_rows_add_up(a: [Amount], b: [Amount]) {
+  require rows_add_up(a), rows_add_up(b)
+  claim rows_add_up(a + b)
+}
+
 pub fn receipt_blocks(sale: Sale, bill: Bill) -> List<Block> fails Problem {
   claim if succeeds {
     adds_up(amounts_of(result)) and summary_adds_up(amounts_of(result))
   }
 
+  claim if succeeds { rows_add_up(amounts_of(result)) }
   claim if succeeds { sum_of(amounts_of(result), :total) == bill.total.gross.units }
 
   var draft = Draft {}
@@ -73,6 +93,7 @@ pub fn gift_blocks(gift: Gift) -> List<Block> {
 }
 
 type Draft { blocks: List<Block> = [] }
+  claim rows_add_up(amounts_of(@blocks))
 
 spec fn Draft.sum(self, role: Role) -> Int {
   opaque
@@ -83,12 +104,15 @@ spec fn Draft.sum(self, role: Role) -> Int {
 spec fn Draft.added(self, before: Draft, role: Role) -> Int { @sum(role) - before.sum(role) }
 
 fn Draft.add(edit self, take block: Block) {
+  proved require rows_add_up(block.amounts())
   claim every role: Role { @added(old self, role) == sum_of(block.amounts(), role) }
 
+  proof joined_rows_add_up(amounts_of(@blocks), block.amounts())
   @blocks.push(block)
 }
 
 fn Draft.add_line(edit self, label: Str, role: Role, value: Money, rank: Rank = :ordinary) {
+  proved require role is not :group_net
   claim every each: Role {
     @added(old self, each) == if each == role { value.units } else { 0 }
   }
@@ -132,6 +156,7 @@ fn detail_of(item: Item) -> Detail? {
 }
 
 fn Draft.add_savings(edit self, savings: [Saving], role: Role, rank: Rank) {
+  proved require role is not :group_net
   claim @added(old self, role) == -savings.sum(saving => saving.amount.units)
   claim every other: Role { other == role or @added(old self, other) == 0 }
 
@@ -141,6 +166,8 @@ fn Draft.add_savings(edit self, savings: [Saving], role: Role, rank: Rank) {
 // The way from the items to the total. There's no subtotal if nothing comes between them.
 fn Draft.add_totals(edit self, bill: Bill) {
   claim @added(old self, :total) == bill.total.gross.units
+  claim @added(old self, :subtotal) == bill.basket.before.units
+    or (@added(old self, :subtotal) == 0 and bill.basket.before == bill.total.gross)
   claim @added(old self, :basket_discount) + @added(old self, :added_tax)
     == bill.total.gross.units - bill.basket.before.units
   claim every role: Role {
@@ -196,6 +223,7 @@ spec fn summary_sum(total: Taxed, role: Role) -> Int {
 
 // A row for each group, and one for them all.
 fn summary_rows(bill: Bill) -> List<TaxRow> {
+  claim rows_add_up(table_amounts(result))
   claim every role: Role {
     sum_of(table_amounts(result), role) == summary_sum(bill.total, role)
   }
@@ -218,6 +246,7 @@ fn summary_rows(bill: Bill) -> List<TaxRow> {
 }
 
 fn group_rows(groups: [GroupTotal]) -> List<TaxRow> {
+  claim rows_add_up(table_amounts(result))
   claim every role: Role {
     sum_of(table_amounts(result), role) == match role {
       :group_net => groups.sum(each => each.taxed.net.units)
