@@ -84,6 +84,8 @@ pub fn gift_blocks(gift: Gift) -> List<Block> {
   draft.add_heading(gift.shop, gift.header)
   draft.add(:title("GIFT RECEIPT"))
   for item in gift.items {
+    invariant amounts_of(draft.blocks) == []
+
     times = if item.quantity is :count(_) { " x" } else { "" }
     draft.add(:left("{item.quantity.label()}{times} {item.name}"))
   }
@@ -105,6 +107,7 @@ spec fn Draft.added(self, before: Draft, role: Role) -> Int { @sum(role) - befor
 
 fn Draft.add(edit self, take block: Block) {
   proved require rows_add_up(block.amounts())
+  claim amounts_of(@blocks) == amounts_of(old @blocks) + block.amounts()
   claim every role: Role { @added(old self, role) == sum_of(block.amounts(), role) }
 
   proof joined_rows_add_up(amounts_of(@blocks), block.amounts())
