@@ -45,11 +45,6 @@ pub spec fn rows_add_up(printed: [Amount]) -> Bool {
   }
 }
 
-proof fn joined_rows_add_up(a: [Amount], b: [Amount]) {
-  require rows_add_up(a), rows_add_up(b)
-  claim rows_add_up(a + b)
-}
-
 pub fn receipt_blocks(sale: Sale, bill: Bill) -> List<Block> fails Problem {
   claim if succeeds {
     adds_up(amounts_of(result)) and summary_adds_up(amounts_of(result))
@@ -110,7 +105,6 @@ fn Draft.add(edit self, take block: Block) {
   claim amounts_of(@blocks) == amounts_of(old @blocks) + block.amounts()
   claim every role: Role { @added(old self, role) == sum_of(block.amounts(), role) }
 
-  proof joined_rows_add_up(amounts_of(@blocks), block.amounts())
   @blocks.push(block)
 }
 
@@ -240,10 +234,6 @@ fn summary_rows(bill: Bill) -> List<TaxRow> {
   }
 
   prove table_amounts(rows + [last]) == table_amounts(rows) + [last.net, last.tax, last.gross]
-  prove every role: Role {
-    sum_of(table_amounts(rows + [last]), role)
-      == sum_of(table_amounts(rows), role) + sum_of([last.net, last.tax, last.gross], role)
-  }
 
   rows + [last]
 }

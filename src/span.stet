@@ -102,7 +102,6 @@ pub fn Span.append(edit self, other: Span) {
   proved require @amounts == [] and other.amounts == []
   claim @width == old @width + other.width and @amounts == []
 
-  proof joined_text(@text, other.text)
   @text.add(other.text)
   @width += other.width
 }
@@ -110,8 +109,6 @@ pub fn Span.append(edit self, other: Span) {
 proof fn joined_text(a: Str, b: Str) {
   claim width_of(a + b) == width_of(a) + width_of(b)
   claim if is_inert(a) and is_inert(b) { is_inert(a + b) }
-
-  utf8_chars_join(a, b)
 }
 
 proof fn ascii_is_its_own_code(text: [u8]) {

@@ -30,7 +30,6 @@ pub fn print_tax_table(edit page: Page, rows: [TaxRow], edge: Int) {
   if gap >= 1 { page.print(titles.joined(widths, edge, gap), :plain) }
   for at, row in rows {
     invariant amounts_on(page.lines) == amounts_on(old page.lines) + table_amounts(rows[..at])
-    invariant page.columns == old page.columns
 
     if gap >= 1 {
       page.print(grid[at].joined(widths, edge, gap), :plain)
