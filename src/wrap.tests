@@ -20,6 +20,17 @@ test "closing punctuation doesn't begin a row" {
   expect rows("緑茶です。", 8) == ["緑茶で", "す。"]
 }
 
+test "an opening bracket, a currency sign or the letter before a small kana doesn't end a row" {
+  expect rows("緑茶「特選」", 6) == ["緑茶", "「特", "選」"]
+  expect rows("特価￥５００", 8) == ["特価", "￥５００"]
+  expect rows("緑茶ティー", 8) == ["緑茶", "ティー"]
+}
+
+test "a row may end at a hyphen, but not at a minus sign" {
+  expect rows("big free-range", 10) == ["big free-", "range"]
+  expect rows("offer -2.50", 8) == ["offer", "-2.50"]
+}
+
 test "a long word is cut, but not inside a number or an accented letter" {
   expect rows("Donaudampfschiff", 6) == ["Donaud", "ampfsc", "hiff"]
   expect rows("SAVE12.50NOW", 7) == ["SAVE", "12.50NO", "W"]
