@@ -4,7 +4,7 @@
 - **Do prices include tax?** The spec doesn't say, so each sale says which.
 - **Can a sale hold a return?** Taken as no: a price is never negative.
 - **Which currency and language?** Taken as one with cents, written as 1234.50 with no symbol. The library's own few words are English.
-- **Is a price inside a name one of "the sale's amounts"?** Taken as yes, so a gift copy hides it. Counts and weights aren't taken to be amounts, and stay.
+- **Is a price inside a name one of "the sale's amounts"?** Taken as yes, so a gift copy hides it. A bare number, as in "Gift card 25", can't be told from a size, and stays. Counts and weights aren't taken to be amounts, and stay.
 
 ## Rules that always hold
 1. No line is wider than the paper.
@@ -13,3 +13,17 @@
 4. Each tax group bears its fair share of a basket discount, and no discount takes a price, a group or the total below zero.
 5. A gift copy contains none of the sale's amounts.
 6. No letter of a name is lost, and nothing in a name can send the printer a command.
+
+## Other rules
+- Halves of a cent round up. A weighed item is rounded once, and tax once for each group.
+- Discounts apply in the order given, an item's before the basket's. A percentage is taken of what's left.
+- The basket's discounts are added together, and spread in proportion to what each group's items cost after their own discounts. Spare cents go to the largest remainders, and in a tie to the earlier group.
+- There's a subtotal only if a basket discount or added tax follows it. The summary leaves out groups that have no items.
+- Paying too much prints "Change", whatever the kind of payment. Paying too little, or nothing, prints "Still due".
+- An item takes one line if its name, quantity and amount fit. Otherwise the name wraps, and the quantity goes under it. The amount joins the last of those lines if it fits there.
+- The shop's name and the total are double-width if they fit on one line that way, and otherwise bold. The tax summary is a table if that fits, and otherwise has a line for each amount.
+- Text wraps at spaces, between a hyphen and a letter, and next to a double-width character, but keeps brackets, punctuation and currency signs with their text. A longer word is cut, though not inside a number that would fit on a line.
+- A line feed in any text begins a new line. Other control characters print as a space, as does a run of spaces. Soft hyphens and emoji selectors are dropped.
+- A tax code is one visible character, and no two groups share one.
+- A gift copy has the shop, the header, each item's quantity and name, and `gift_footer` in place of `footer`. It doesn't check the sale's figures.
+- On a gift copy, a number in any text prints as *** if it's next to a currency, or has two decimals and isn't a date, a percentage or a measure such as 0.75 l.

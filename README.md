@@ -1,2 +1,75 @@
 # receipt
-Lays out a sale on narrow fixed-width paper, for a checkout program in C. SPEC.md is the brief, and NOTES.md has the rules.
+A library for a checkout program in C, which lays out a sale on narrow fixed-width paper. You pass in items, weights, discounts, tax groups and payments, and the paper's width. You get back styled lines, and keep the printer and the payment handling.
+
+```text
+     C o r n e r   S h o p
+          12 Mill Lane
+     2027-01-06 14:05 #4711
+--------------------------------
+Milk                      1.29 A
+Eggs  2 x 3.10            6.20 A
+Bananas  0.752 kg x 1.99  1.50 A
+  Member 10%             -0.15
+宇治抹茶入り玄米茶ティーバッグ
+                          4.80 A
+Stainless steel vacuum flask
+with two cups            24.99 B
+  Coupon                 -5.00
+--------------------------------
+Subtotal                 33.63
+Spring sale              -3.00
+ T O T A L           3 0 . 6 3
+Cash                     35.00
+Change                    4.37
+--------------------------------
+Rate        Net    Tax   Gross
+A 7%      11.61   0.81   12.42
+B 19%     15.30   2.91   18.21
+All       26.91   3.72   30.63
+--------------------------------
+           Thank you!
+```
+
+## Build it and try it
+```sh
+stet release receipt.stet --lib c -o dist/c
+cc -O2 -iquote dist/c hosts/c/checkout.c dist/c/receipt_rt.c dist/c/receipt_try.c \
+  dist/c/libreceipt.a -pthread -o dist/checkout
+dist/checkout 32          # the receipt above, on 32 columns
+dist/checkout 48 --gift   # its gift copy, on 48
+```
+hosts/c/checkout.c is a small caller to start from, and hosts/c/sample.h shows how to fill in a sale. dist/c/receipt.h describes each type.
+
+| Call | Gives |
+|-|-|
+| `receipt_total(&sale)` | What the customer has to pay, for use before you take payment |
+| `receipt_lines(&sale, columns)` | The receipt |
+| `receipt_gift_lines(&sale, columns)` | A gift copy, without prices |
+
+- **Numbers.** Money is in cents. Weights and percentages are in thousandths, so 8.875% is 8875.
+- **Lines.** Each has UTF-8 `text` with no zero byte after it, the `amounts` that it shows, and a `style`: plain, bold or wide, which is the printer's double width. Print each from the left edge. Free them with `receipt_drop_LineList`, or with their heap.
+- **Refusals.** The first two calls give a `receipt_Problem` for a discount that's larger than the goods, a bad or unknown tax code, or a sum beyond 64 bits. `receipt_lines` also refuses paper that can't hold the widest amount and the tax codes beside it, and says how many columns would do.
+- **Bad arguments** stop a call: bad UTF-8, a negative price or weight, a count under 1, a percentage outside 0 to 100, or fewer than 4 columns. That aborts the program, unless you call the `receipt_try_` form, as checkout.c does.
+
+NOTES.md has the rules for rounding, wrapping and gift copies.
+
+## What's proved
+For every receipt and gift copy that's returned:
+- No line is wider than the paper, by Unicode's character widths, which count twice on a wide line. Your printer's font has to agree with those.
+- No line holds a control character.
+- Each amount that a line lists is in its text, whole, and set off by spaces.
+
+For every receipt, to the cent:
+- The items, the discounts and any added tax add up to the total, which is the one that `receipt_total` gives. Any subtotal other than 0.00 is the items less their own discounts.
+- The payments, less the change, plus what's still due, equal the total.
+- In the tax summary, net plus tax is gross in each row, each column adds up to the last row, and that row's gross is the total.
+
+A gift copy lists no amounts, and stays the same whatever the prices, discounts, taxes and payments are.
+
+Of the arithmetic by itself: a weight's price, a percentage and a group's tax are rounded to the nearest cent. The shares of a basket discount add up to it, each is less than a cent from its exact value, and none is more than its group's goods.
+
+## What's only tested
+- That the right amounts are printed in the right order, that each item is taxed in its own group, and which sales are refused. The printed text of generated sales is compared with a plain model.
+- Where lines break, that no letter of a name is lost, and the choice between one line and a stack.
+- Hiding a price that's written into a name on a gift copy. It goes by how the number looks, so it hides "Gift card 25.00" and "Gift card $25", but not "Gift card 25".
+- Calls from C, on 7 to 80 columns and with a sale of 100,000 items. test/hosts.sh runs those.
