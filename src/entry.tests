@@ -10,12 +10,16 @@ const eggs = Entry {
 }
 
 fn printed(entry: Entry, columns: Columns) -> Page {
+  proved require all_fit(entry.amounts(), columns - entry.margin())
+
   var page = Page.new(columns)
   entry.print(edit page, columns - entry.margin())
   page
 }
 
 fn texts(entry: Entry, columns: Columns) -> List<Text> {
+  proved require all_fit(entry.amounts(), columns - entry.margin())
+
   printed(entry, columns).lines.map(line => line.text)
 }
 
