@@ -5,6 +5,7 @@
 - **Can a sale hold a return?** Taken as no: a price is never negative.
 - **Which currency and language?** Taken as one with cents, written as 1234.50 with no symbol. The library's own few words are English.
 - **Is a price inside a name one of "the sale's amounts"?** Taken as yes, so a gift copy hides it. A bare number, as in "Gift card 25", can't be told from a size, and stays. Counts and weights aren't taken to be amounts, and stay.
+- **Should a gift copy hide a measure that has two decimals?** Taken as yes, so "Rioja 0.75 l" prints as "Rioja *** l". It can't be told from "Steak 12.99 kg" by its look, and hiding only the numbers that match the sale's amounts would give those away. "0.750 l" and "75 cl" stay.
 
 ## Rules that always hold
 1. No line is wider than the paper.
@@ -26,4 +27,4 @@
 - A line feed in any text begins a new line. Other control characters print as a space, as does a run of spaces. Soft hyphens and emoji selectors are dropped.
 - A tax code is one visible character, and no two groups share one.
 - A gift copy has the shop, the header, each item's quantity and name, and `gift_footer` in place of `footer`. It doesn't check the sale's figures.
-- On a gift copy, a number in any text prints as *** if it's next to a currency, or has two decimals and isn't a date, a percentage or a measure such as 0.75 l.
+- On a gift copy, a number in any text prints as *** if it's next to a currency, or has two decimals and isn't a date.

@@ -113,6 +113,11 @@ test "a gift copy hides a price wherever the checkout wrote one" {
   expect printed.contains("1 x Gift card ***") and not printed.contains("25")
 }
 
+test "a gift copy hides a price that looks like a measure" {
+  sale = sale_of([item("T-shirt 19.99 M", 19.99), item("Steak 12.99 kg", 12.99)])
+  expect paper(gift_lines(sale, 32)[1..]) == "1 x T-shirt *** M\n1 x Steak *** kg"
+}
+
 test "a gift copy fits paper that's too narrow for the receipt" {
   expect lines(groceries(), 4) fails :too_narrow(7)
   expect paper(gift_lines(sale_of([item("Tea", 1000)]), 4))

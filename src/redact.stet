@@ -9,8 +9,6 @@ const currency_words: List<Text> = [
   "aud", "cad", "chf", "cny", "dollar", "dollars", "eur", "euro", "euros", "gbp", "jpy", "usd",
 ]
 
-const units: List<Text> = ["cl", "cm", "ft", "g", "kg", "l", "lb", "m", "ml", "mm", "oz"]
-
 pub fn hide_prices(text: Str) -> Text {
   // It's tidied first, so that it's judged as it will be printed.
   tokens = tokens_of(tidy(text).char_list())
@@ -26,10 +24,10 @@ pub fn hide_prices(text: Str) -> Text {
   shown
 }
 
-// A number is a price if it's next to a currency, or if it has cents and isn't a measure.
+// A number is a price if it's next to a currency, or if it has cents. What follows it can't clear
+// it, since "12.99 kg" may be the price of a kilogram, and the M of "19.99 M" a size.
 fn is_price(number: Str, before: Str, after: Str) -> Bool {
-  is_measure = after == "%" or units.has(after.lower_ascii())
-  is_currency(before) or is_currency(after) or (has_cents(number) and not is_measure)
+  is_currency(before) or is_currency(after) or has_cents(number)
 }
 
 fn is_currency(token: Str) -> Bool {

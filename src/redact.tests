@@ -10,13 +10,18 @@ test hide_prices {
   "商品券１，０００円分"    => "商品券***円分"
   "Card 25.\u{ad}00"        => "Card ***"
   "25.00 large"             => "*** large"
+  "T-shirt 19.99 M"         => "T-shirt *** M"
+  "Steak 12.99 kg"          => "Steak *** kg"
+  "Rioja 2019 0.75 l"       => "Rioja 2019 *** l"
+  "Cola 1.50L"              => "Cola ***L"
+  "Milk 3.25% fat"          => "Milk ***% fat"
 }
 
 test "numbers that aren't prices stay" {
   text = each(
-    "Rioja 2019 0.75 l",
-    "Cola 1.50L",
-    "Milk 3.25% fat",
+    "Rioja 2019 0.750 l",
+    "Cola 1.5L",
+    "Milk 3.5% fat",
     "Socks, size 10",
     "No.12 brush",
     "牛乳，12本",
