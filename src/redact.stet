@@ -16,8 +16,8 @@ pub fn hide_prices(text: Str) -> Text {
   for at, token in tokens {
     before = tokens[..at].last_where(each => each.kind is not :space)
     after = tokens[at + 1..].first_where(each => each.kind is not :space)
-    is_hidden =
-      token.kind is :number and is_price(token.text, before?.text else "", after?.text else "")
+    is_hidden = token.kind is :number
+      and is_price(seen(token.text), seen(before?.text else ""), seen(after?.text else ""))
     shown.add(if is_hidden { mask } else { token.text })
   }
 
@@ -36,23 +36,37 @@ fn is_currency(token: Str) -> Bool {
       .any(c => unicode.category(c) is :currency_symbol or c is '円' | '元' | '원')
 }
 
-// True of 12.50 and 1.299,00, but not of the date 06.01.27.
+// True if a point or a comma has just two digits after it, as in 12.50, 1.299,00 and 19.99,2.
 fn has_cents(number: Str) -> Bool {
-  chars = number.char_list()
-  is_date = number.count(".") == 2 and not number.has(',')
-  chars.size >= 3 and is_mark(chars[chars.size - 3]) and not is_date
+  groups = number.char_list().split_where(is_mark).map(digits => digits.size)
+  is_date = number.count(".") == 2 and is_date_shaped(groups)
+  groups[1..].has(2) and not is_date
 }
+
+// Takes how many digits each part has, as in 6.1.27, 06.01.2027 or 2027.01.06.
+fn is_date_shaped(groups: [Int]) -> Bool { groups is [1 | 2, 1 | 2, 2 | 4] | [4, 1 | 2, 1 | 2] }
 
 fn is_mark(c: Char) -> Bool { c is '.' | ',' | '．' | '，' }
 
-// Each character of the kind `other` is a token by itself.
+// A character such as a zero-width space can stand inside a price without changing how it reads.
+fn takes_room(c: Char) -> Bool { c == '\n' or unicode.char_width(c) > 0 }
+
+fn seen(text: Str) -> Text { Text.from_chars(text.char_list().filter(takes_room)) }
+
+// Each character of the kind `other` is a token by itself. One that takes no room is part of the
+// token before it.
 type Kind = number | word | space | other
 data Token { kind: Kind, text: Text }
 
 fn tokens_of(chars: [Char]) -> List<Token> {
   var tokens = List<Token>()
   for at, c in chars {
-    kind = kind_of(c, tokens.last()?.kind, chars.get(at + 1))
+    if not takes_room(c) and edit tokens.last() is some(last) {
+      last.text.push_char(c)
+      continue
+    }
+
+    kind = kind_of(c, tokens.last()?.kind, chars[at + 1..].first_where(takes_room))
     if kind is not :other and edit tokens.last() is some(last) and last.kind == kind {
       last.text.push_char(c)
     } else {

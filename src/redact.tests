@@ -17,6 +17,15 @@ test hide_prices {
   "Milk 3.25% fat"          => "Milk ***% fat"
 }
 
+test "a price is hidden among other points, commas and characters that take no room" {
+  expect hide_prices("T-shirt.....19.99") == "T-shirt....***"
+  expect hide_prices("Café.19.99") == "Café***"
+  expect hide_prices("Tee 19.99,2 for 35") == "Tee *** for 35"
+  expect hide_prices("Sofa 1.299.00") == "Sofa ***"
+  expect hide_prices("Card 25.\u{200b}00 or 25\u{2060}.0\u{301}0") == "Card *** or ***"
+  expect hide_prices("$\u{200b}25 or 25 E\u{200d}UR") == "$\u{200b}*** or *** E\u{200d}UR"
+}
+
 test "numbers that aren't prices stay" {
   text = each(
     "Rioja 2019 0.750 l",
@@ -26,6 +35,9 @@ test "numbers that aren't prices stay" {
     "No.12 brush",
     "牛乳，12本",
     "06.01.27 14:05 #4711",
+    "6.1.27, 06.01.2027 or 2027.01.06",
+    "1,000 pins",
+    "👨\u{200d}👩\u{200d}👧 cafe\u{301} 2",
     "",
   )
 
@@ -34,4 +46,17 @@ test "numbers that aren't prices stay" {
 
 test "any amount is hidden when it's written as a receipt writes it" (price: Price) {
   expect hide_prices("Card {price} only") == "Card *** only"
+}
+
+const neighbors: List<Text> = ["", " ", ".", ",", "-", "%", "\n", "\u{200b}", "M", "kg", "é", "茶"]
+
+test "a price is hidden whatever stands on each side of it" {
+  pairs = neighbors.flat_map(first => neighbors.map(second => first + second))
+  for before in pairs {
+    for after in pairs { expect not hide_prices("{before}19.99{after}").contains("9") }
+  }
+}
+
+test "a word that's an amount is hidden in any text" (before: Text, price: Price, after: Text) {
+  expect not hide_prices("{before} {price} {after}").words().has("{price}")
 }
