@@ -4,7 +4,8 @@ import unicode
 import ../receipt { gift_lines, lines, total }
 import ../src/page { Line }
 import ../src/sale {
-  Discount, Item, Money, Payment, Quantity, Reduction, Sale, TaxGroup, Taxation, Thousandths,
+  Discount, Item, Money, Payment, Problem, Quantity, Reduction, Sale, TaxGroup, Taxation,
+  Thousandths,
 }
 
 type Cents = Int where 0 <= it <= 20_000
@@ -17,6 +18,8 @@ table Name | text: Str {
   unbroken | "Donaudampfschifffahrtsgesellschaft"
   wide     | "宇治抹茶入り玄米茶ティーバッグ"
   mixed    | "Cafe\u{301} 緑茶\u{1b}p\n👍"
+  numbered | "7UP 6-pack, 1.5 l"
+  priced   | "T-shirt 19.99M"
 }
 
 table Group | code: Char | rate: Int {
@@ -24,24 +27,27 @@ table Group | code: Char | rate: Int {
   reduced   | '軽'       | 8000
   odd       | 'C'        | 8875
   standard  | 'D'        | 20_000
+  slight    | '1'        | 50
 }
 
 type Few = Int where 1 <= it <= 30
-type Share = Int where 0 <= it <= 100
-type Measure = pieces(Few) | grams(Cents)
-type Offer = cents(Few) | percent(Share)
+type Milli = Int where 0 <= it <= 100_000
+type Measure = pieces(Few) | grams(Cents) | thousandths_of_a_pound(Cents)
+type Off = cents(Cents) | thousandths_of_a_percent(Milli)
+data Offer { name: Name, off: Off }
 type Offers = List<Offer> where it.size <= 3
 data Purchase { name: Name, measure: Measure, price: Cents, group: Group, offers: Offers }
-data Visit { purchases: List<Purchase>, offers: Offers, taxation: Taxation, paid: List<Cents> }
+data Tender { name: Name, cents: Cents }
+data Visit { purchases: List<Purchase>, offers: Offers, taxation: Taxation, paid: List<Tender> }
 
 fn discounts(offers: [Offer]) -> List<Discount> {
   offers.map(offer => {
-    off: Reduction = match offer {
+    off: Reduction = match offer.off {
       :cents(cents) => :amount(Money.units(cents))
-      :percent(percent) => :percent(Thousandths.units(percent * 1000))
+      :thousandths_of_a_percent(rate) => :percent(Thousandths.units(rate))
     }
 
-    Discount { name: "Offer", off }
+    Discount { name: offer.name.text, off }
   })
 }
 
@@ -49,6 +55,7 @@ fn item_of(purchase: Purchase) -> Item {
   quantity: Quantity = match purchase.measure {
     :pieces(count) => :count(count)
     :grams(grams) => :kilograms(Thousandths.units(grams))
+    :thousandths_of_a_pound(weight) => :pounds(Thousandths.units(weight))
   }
 
   Item {
@@ -70,7 +77,10 @@ fn sale_of(visit: Visit) -> Sale {
       rate: Thousandths.units(group.rate),
     }),
     taxation: visit.taxation,
-    payments: visit.paid.map(cents => Payment { name: "Cash", amount: Money.units(cents) }),
+    payments: visit.paid.map(paid => Payment {
+      name: paid.name.text,
+      amount: Money.units(paid.cents),
+    }),
   }
 }
 
@@ -78,21 +88,54 @@ fn rounded(numerator: Int, denominator: Int) -> Int {
   (2 * numerator + denominator) / (2 * denominator)
 }
 
+fn full_price(purchase: Purchase) -> Int {
+  match purchase.measure {
+    :pieces(count) => purchase.price * count
+    :grams(weight) | :thousandths_of_a_pound(weight) => rounded(purchase.price * weight, 1000)
+  }
+}
+
+fn saving(left: Int, off: Off) -> Int {
+  match off {
+    :cents(cents) => cents
+    :thousandths_of_a_percent(rate) => rounded(left * rate, 100_000)
+  }
+}
+
 // Prints each offer, and returns what's left to pay, or none if that goes below zero.
 fn take_offers(edit printed: List<Int>, price: Int, offers: [Offer]) -> Int? {
   var left = price
   for offer in offers {
-    off = match offer {
-      :cents(cents) => cents
-      :percent(percent) => rounded(left * percent, 100)
-    }
-
+    off = saving(left, offer.off)
     printed.push(-off)
     left -= off
     if left < 0 { return none }
   }
 
   left
+}
+
+// Cuts each offer down to what's left to pay, and returns what's left after them all.
+fn trim_offers(edit offers: [Offer], price: Int) -> Int {
+  var left = price
+  for edit offer in offers {
+    if offer.off is :cents(cents) { offer.off = :cents(cents % (left + 1)) }
+    left -= saving(left, offer.off)
+  }
+
+  left
+}
+
+// Most generated visits have an offer that's too large, and would only ever test the refusal.
+fn affordable(take visit: Visit) -> Visit {
+  var subtotal = 0
+  for edit purchase in visit.purchases {
+    price = full_price(purchase)
+    subtotal += trim_offers(edit purchase.offers, price)
+  }
+
+  _ = trim_offers(edit visit.offers, subtotal)
+  visit
 }
 
 // Each spare cent goes to the group that's furthest below its exact share.
@@ -110,23 +153,19 @@ fn shares_of(discount: Int, goods: [Int]) -> List<Int> {
 data Expected { printed: List<Int>, total: Int }
 
 // Every amount that the receipt should show, in reading order.
-fn model(visit: Visit) -> Expected? {
+fn model(visit: Visit) -> Expected fails Problem {
   var printed = List<Int>(), goods = List.filled(Group.all.size, 0)
-  for purchase in visit.purchases {
+  for at, purchase in visit.purchases {
     if purchase.measure != :pieces(1) { printed.push(purchase.price) }
-    price = match purchase.measure {
-      :pieces(count) => purchase.price * count
-      :grams(grams) => rounded(purchase.price * grams, 1000)
-    }
-
+    price = full_price(purchase)
     printed.push(price)
-    left = try take_offers(edit printed, price, purchase.offers)
+    left = take_offers(edit printed, price, purchase.offers) else fail :item_below_zero(at)
     goods[Int(purchase.group)] += left
   }
 
   is_added = visit.taxation is :added
   if is_added or not visit.offers.is_empty() { printed.push(goods.sum()) }
-  discounted = try take_offers(edit printed, goods.sum(), visit.offers)
+  discounted = take_offers(edit printed, goods.sum(), visit.offers) else fail :basket_below_zero
   shares = shares_of(goods.sum() - discounted, goods)
 
   var summary = List<Int>(), all_tax = 0
@@ -141,8 +180,9 @@ fn model(visit: Visit) -> Expected? {
   to_pay = if is_added { discounted + all_tax } else { discounted }
   if is_added { printed.push(all_tax) }
   printed.push(to_pay)
-  for cents in visit.paid { printed.push(cents) }
-  if visit.paid.sum() != to_pay { printed.push((visit.paid.sum() - to_pay).abs()) }
+  for tender in visit.paid { printed.push(tender.cents) }
+  paid = visit.paid.sum(tender => tender.cents)
+  if paid != to_pay { printed.push((paid - to_pay).abs()) }
   Expected { printed: printed + summary + [to_pay - all_tax, all_tax, to_pay], total: to_pay }
 }
 
@@ -168,10 +208,11 @@ fn all_fit(printed: [Line], columns: Paper) -> Bool {
   )
 }
 
-test "the paper shows the model's amounts, in order" (visit: Visit, columns: Paper) {
+fn expect_the_models_receipt(visit: Visit, columns: Paper) {
   sale = sale_of(visit)
-  expected = model(visit) else {
-    expect lines(sale, columns) fails :item_below_zero(_) | :basket_below_zero
+  expected = model(visit) catch refusal {
+    expect lines(sale, columns) fails problem and problem == refusal
+    expect total(sale) fails problem and problem == refusal
     return
   }
 
@@ -188,6 +229,11 @@ test "the paper shows the model's amounts, in order" (visit: Visit, columns: Pap
   printed = lines(sale, columns)
   expect amounts_read(printed, columns) == expected.printed
   expect all_fit(printed, columns)
+}
+
+test "a sale is printed or refused as the model says" (visit: Visit, columns: Paper) {
+  expect_the_models_receipt(visit, columns)
+  expect_the_models_receipt(affordable(visit), columns)
 }
 
 test "a gift copy shows no amount" (visit: Visit, columns: Paper) {
