@@ -22,12 +22,15 @@ table Name | text: Str {
   priced   | "T-shirt 19.99M"
 }
 
-table Group | code: Char | rate: Int {
-  exempt    | 'A'        | 0
-  reduced   | '軽'       | 8000
-  odd       | 'C'        | 8875
-  standard  | 'D'        | 20_000
-  slight    | '1'        | 50
+// The name as the paper shows it, with a space in place of a command.
+fn Name.shown(self) -> Text { @text.replace("\u{1b}", " ") }
+
+table Group | code: Char | rate: Int | title: Str {
+  exempt    | 'A'        | 0         | "A 0%"
+  reduced   | '軽'       | 8000      | "軽 8%"
+  odd       | 'C'        | 8875      | "C 8.875%"
+  standard  | 'D'        | 20_000    | "D 20%"
+  slight    | '1'        | 50        | "1 0.05%"
 }
 
 type Few = Int where 1 <= it <= 30
@@ -70,6 +73,9 @@ fn item_of(purchase: Purchase) -> Item {
 fn sale_of(visit: Visit) -> Sale {
   Sale {
     shop: "茶屋 Tea House",
+    header: ["12 Mill Lane", "Till 3", "06.01.27 14:05"],
+    footer: ["Thank you!", "You have 1250 points", "Come again"],
+    gift_footer: ["Exchange within 30 days", "Keep this copy", "Enjoy!"],
     items: visit.purchases.map(item_of),
     basket_discounts: discounts(visit.offers),
     tax_groups: Group.all.map(group => TaxGroup {
@@ -102,17 +108,48 @@ fn saving(left: Int, off: Off) -> Int {
   }
 }
 
+fn money(cents: Int) -> Text {
+  sign = if cents < 0 { "-" } else { "" }
+  "{sign}{cents.abs() / 100}.{(cents.abs() % 100).zero_pad(2)}"
+}
+
+fn Measure.shown(self) -> Text {
+  match self {
+    :pieces(count) => "{count}"
+    :grams(weight) => "{weight / 1000}.{(weight % 1000).zero_pad(3)} kg"
+    :thousandths_of_a_pound(weight) => "{weight / 1000}.{(weight % 1000).zero_pad(3)} lb"
+  }
+}
+
+// What endless paper would show above the tax summary, with one space for each gap.
+data Sheet { text: Text = "", amounts: List<Int> = [] }
+
+fn Sheet.write(edit self, before: Str, cents: Int, after: Str = "\n") {
+  @text.add("{before} {money(cents)}{after}")
+  @amounts.push(cents)
+}
+
 // Prints each offer, and returns what's left to pay, or none if that goes below zero.
-fn take_offers(edit printed: List<Int>, price: Int, offers: [Offer]) -> Int? {
+fn Sheet.take_offers(edit self, price: Int, offers: [Offer]) -> Int? {
   var left = price
   for offer in offers {
     off = saving(left, offer.off)
-    printed.push(-off)
+    @write(offer.name.shown(), -off)
     left -= off
     if left < 0 { return none }
   }
 
   left
+}
+
+fn Sheet.write_purchase(edit self, purchase: Purchase) {
+  @text.add(purchase.name.shown())
+  if purchase.measure != :pieces(1) {
+    if purchase.name.text.has('\n') { @text.add("\n") }
+    @write(" {purchase.measure.shown()} x", purchase.price, "")
+  }
+
+  @write("", full_price(purchase), " {purchase.group.code}\n")
 }
 
 // Cuts each offer down to what's left to pay, and returns what's left after them all.
@@ -150,41 +187,81 @@ fn shares_of(discount: Int, goods: [Int]) -> List<Int> {
   shares
 }
 
-data Expected { printed: List<Int>, total: Int }
+data SummaryRow { title: Text, amounts: List<Int> }
+data Expected { sheet: Sheet, summary: List<SummaryRow>, total: Int }
 
-// Every amount that the receipt should show, in reading order.
+// A rule of any length.
+const rule = "---\n"
+const heading = "茶屋 Tea House\n12 Mill Lane\nTill 3\n06.01.27 14:05\n{rule}"
+
+// Every word and amount that the receipt should show, in reading order.
 fn model(visit: Visit) -> Expected fails Problem {
-  var printed = List<Int>(), goods = List.filled(Group.all.size, 0)
+  var sheet = Sheet { text: heading }, goods = List.filled(Group.all.size, 0)
   for at, purchase in visit.purchases {
-    if purchase.measure != :pieces(1) { printed.push(purchase.price) }
-    price = full_price(purchase)
-    printed.push(price)
-    left = take_offers(edit printed, price, purchase.offers) else fail :item_below_zero(at)
+    sheet.write_purchase(purchase)
+    left = sheet.take_offers(full_price(purchase), purchase.offers) else fail :item_below_zero(at)
     goods[Int(purchase.group)] += left
   }
 
+  sheet.text.add(rule)
   is_added = visit.taxation is :added
-  if is_added or not visit.offers.is_empty() { printed.push(goods.sum()) }
-  discounted = take_offers(edit printed, goods.sum(), visit.offers) else fail :basket_below_zero
+  if is_added or not visit.offers.is_empty() { sheet.write("Subtotal", goods.sum()) }
+  discounted = sheet.take_offers(goods.sum(), visit.offers) else fail :basket_below_zero
   shares = shares_of(goods.sum() - discounted, goods)
 
-  var summary = List<Int>(), all_tax = 0
+  var summary = List<SummaryRow>(), all_tax = 0
   for at, group in Group.all {
     if not visit.purchases.any(purchase => purchase.group == group) { continue }
     base = goods[at] - shares[at]
     tax = rounded(base * group.rate, if is_added { 100_000 } else { 100_000 + group.rate })
-    summary.extend(if is_added { [base, tax, base + tax] } else { [base - tax, tax, base] })
+    net = if is_added { base } else { base - tax }
+    summary.push(SummaryRow { title: group.title, amounts: [net, tax, net + tax] })
     all_tax += tax
   }
 
   to_pay = if is_added { discounted + all_tax } else { discounted }
-  if is_added { printed.push(all_tax) }
-  printed.push(to_pay)
-  for tender in visit.paid { printed.push(tender.cents) }
+  summary.push(SummaryRow { title: "All", amounts: [to_pay - all_tax, all_tax, to_pay] })
+  if is_added { sheet.write("Tax", all_tax) }
+  sheet.write("TOTAL", to_pay)
+  for tender in visit.paid { sheet.write(tender.name.shown(), tender.cents) }
   paid = visit.paid.sum(tender => tender.cents)
-  if paid != to_pay { printed.push((paid - to_pay).abs()) }
-  Expected { printed: printed + summary + [to_pay - all_tax, all_tax, to_pay], total: to_pay }
+  if paid > to_pay { sheet.write("Change", paid - to_pay) }
+  if paid < to_pay { sheet.write("Still due", to_pay - paid) }
+  Expected { sheet, summary, total: to_pay }
 }
+
+fn Expected.amounts(self) -> List<Int> { @sheet.amounts + @summary.flat_map(row => row.amounts) }
+
+// The whole receipt, if its amounts have to end by the column `edge`.
+fn Expected.text(self, edge: Int) -> Text {
+  titles: List<Text> = ["Rate", "Net", "Tax", "Gross"]
+  grid = [titles] + @summary.map(row => [row.title] + row.amounts.map(money))
+  widths = List.filled_by(4, at => grid.map(row => unicode.display_width(row[at])).max() else never)
+  rows = if widths.sum() + 3 <= edge {
+    grid.map(row => row.join(" ") + "\n")
+  } else {
+    grid[1..].map(row => "{row[0]}\nNet {row[1]}\nTax {row[2]}\nGross {row[3]}\n")
+  }
+
+  @sheet.text + rule + rows.join("") + rule + "Thank you!\nYou have 1250 points\nCome again\n"
+}
+
+// The paper's text, with a rule that runs right across it written as the model writes one.
+fn text_of(printed: [Line], columns: Int) -> Text {
+  printed
+    .map(line => if line.text == "-".repeat(columns) { rule } else { line.text + "\n" })
+    .join("")
+}
+
+// What's left of a text wherever its lines break.
+fn ink(text: Str) -> Text { text.words().list().join("") }
+
+fn words_by_line(text: Str) -> List<Text> {
+  text.lines().map(line => line.words().list().join(" "))
+}
+
+// No line of a generated sale has to wrap on this.
+const endless = 200
 
 // The words that have two decimals. A weight or a rate that was cut on very narrow paper could look
 // like one, so lines that claim no amount are only read on wider paper.
@@ -217,23 +294,47 @@ fn expect_the_models_receipt(visit: Visit, columns: Paper) {
   }
 
   expect total(sale).units == expected.total
+  expect words_by_line(text_of(lines(sale, endless), endless))
+    == words_by_line(expected.text(endless))
 
-  digits = expected.printed.map(cents => max("{cents.abs()}".size, 3) + Int(cents < 0))
-  margins = visit.purchases.map(purchase => if purchase.group is :reduced { 3 } else { 2 })
-  needed = (digits.max() else never) + 1 + (margins.max() else 0)
+  margin =
+    visit.purchases.map(purchase => if purchase.group is :reduced { 3 } else { 2 }).max() else 0
+  needed = (expected.amounts().map(cents => money(cents).size).max() else never) + margin
   if columns < needed {
     expect lines(sale, columns) fails :too_narrow(width) and width == needed
     return
   }
 
   printed = lines(sale, columns)
-  expect amounts_read(printed, columns) == expected.printed
+  expect amounts_read(printed, columns) == expected.amounts()
+  expect ink(text_of(printed, columns)) == ink(expected.text(columns - margin))
   expect all_fit(printed, columns)
 }
 
 test "a sale is printed or refused as the model says" (visit: Visit, columns: Paper) {
   expect_the_models_receipt(visit, columns)
   expect_the_models_receipt(affordable(visit), columns)
+}
+
+// Generated lists are short, so this one has many of everything.
+fn long_visit(taxation: Taxation, payments: Size) -> Visit {
+  offers = List.filled_by(3, at => Offer { name: Name.all[at + 1], off: :cents(70 * at) })
+  purchases = List.filled_by(120, at => Purchase {
+    name: Name.all[at % Name.all.size],
+    measure: [Measure.pieces(1 + at % 4), :grams(37 * at), :thousandths_of_a_pound(91 * at)][at
+      % 3],
+    price: 99 + 3 * at,
+    group: Group.all[at % Group.all.size],
+    offers: offers[..at % 4],
+  })
+
+  paid =
+    List.filled_by(payments, at => Tender { name: Name.all[at % Name.all.size], cents: 15_000 })
+  affordable(Visit { purchases, offers, taxation, paid })
+}
+
+test "a long sale is printed as the model says" {
+  expect_the_models_receipt(long_visit(each(Taxation.all), each(2, 3, 20)), each(12, 42))
 }
 
 test "a gift copy shows no amount" (visit: Visit, columns: Paper) {
