@@ -337,9 +337,31 @@ test "a long sale is printed as the model says" {
   expect_the_models_receipt(long_visit(each(Taxation.all), each(2, 3, 20)), each(12, 42))
 }
 
-test "a gift copy shows no amount" (visit: Visit, columns: Paper) {
-  printed = gift_lines(sale_of(visit), columns)
+fn gift_model(visit: Visit) -> Text {
+  goods = visit.purchases.map(purchase => {
+    times = if purchase.measure is :pieces(_) { " x" } else { "" }
+    "{purchase.measure.shown()}{times} {purchase.name.shown().replace("19.99", "***")}\n"
+  })
+
+  "{heading}GIFT RECEIPT\n{goods.join("")}{rule}Exchange within 30 days\nKeep this copy\nEnjoy!\n"
+}
+
+fn expect_the_models_gift_copy(visit: Visit, columns: Paper) {
+  sale = sale_of(visit)
+  expected = gift_model(visit)
+  expect words_by_line(text_of(gift_lines(sale, endless), endless)) == words_by_line(expected)
+
+  printed = gift_lines(sale, columns)
+  expect ink(text_of(printed, columns)) == ink(expected)
   expect amounts_read(printed, columns) == [] and all_fit(printed, columns)
+}
+
+test "a gift copy lists every item, and shows no amount" (visit: Visit, columns: Paper) {
+  expect_the_models_gift_copy(visit, columns)
+}
+
+test "the gift copy of a long sale lists every item" {
+  expect_the_models_gift_copy(long_visit(:included, 1), each(4, 42))
 }
 
 // Generated sales have the largest numbers and the oddest text that the types allow.

@@ -48,16 +48,41 @@ static void expect_sums(receipt_LineList lines, int64_t total) {
   EXPECT(sums[receipt_Role_total] == total && sums[receipt_Role_group_gross] == total);
 }
 
+static size_t count_item_amounts(receipt_LineList lines) {
+  size_t count = 0;
+  for (size_t at = 0; at < lines.size; at++) {
+    receipt_AmountList amounts = lines.data[at].amounts;
+    count += amounts.size && amounts.data[amounts.size - 1].role == receipt_Role_item;
+  }
+  return count;
+}
+
+static bool begins_with(receipt_Text text, const char *start) {
+  return text.size >= strlen(start) && memcmp(text.data, start, strlen(start)) == 0;
+}
+
+// On a gift copy, each item begins a line with its quantity. These are the sample's.
+static size_t count_gift_items(receipt_LineList lines) {
+  size_t count = 0;
+  for (size_t at = 0; at < lines.size; at++) {
+    receipt_Text text = lines.data[at].text;
+    count += begins_with(text, "1 x") || begins_with(text, "2 x") || begins_with(text, "0.752");
+  }
+  return count;
+}
+
 static void expect_good_receipt(const receipt_Sale *sale, int columns) {
   receipt_Decimal2OrProblem total = receipt_total(sale);
   receipt_LineListOrProblem lines = receipt_lines(sale, columns);
   EXPECT(total.kind == receipt_Decimal2OrProblem_ok && lines.kind == receipt_LineListOrProblem_ok);
   expect_fit(lines.ok, columns);
   expect_sums(lines.ok, total.ok);
+  EXPECT(count_item_amounts(lines.ok) == sale->items.size);
   receipt_drop_LineList(&lines.ok);
 
   receipt_LineList gift = receipt_gift_lines(sale, columns);
   expect_fit(gift, columns);
+  EXPECT(count_gift_items(gift) == sale->items.size);
   receipt_drop_LineList(&gift);
 }
 
