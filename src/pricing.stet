@@ -19,9 +19,26 @@ pub spec fn is_full_price(price: Price, item: Item) -> Bool {
   }
 }
 
+// The whole number that `is_nearest` accepts.
+spec fn nearest(numerator: Int, denominator: Int) -> Int {
+  if denominator > 0 { (2 * numerator + denominator).floor_div(2 * denominator) } else { 0 }
+}
+
+// An item's price in cents before any discount, however large that is.
+pub spec fn cost_of(item: Item) -> Int {
+  match item.quantity {
+    :count(count) => item.unit_price.units * count
+    :kilograms(weight) | :pounds(weight) => nearest(item.unit_price.units * weight.units, 1000)
+  }
+}
+
 // The item's price before any discount.
 pub fn full_price(item: Item) -> Price fails Problem {
-  claim if succeeds { is_full_price(result, item) }
+  claim if succeeds {
+    is_full_price(result, item) and result.units == cost_of(item)
+  }
+
+  claim if cost_of(item) > Int.max_value() { fails :too_large } else { succeeds }
 
   price = match item.quantity {
     :count(count) => item.unit_price.mul_div(count, 1, :half_up)
@@ -51,14 +68,45 @@ pub type Reduced {
   claim @after.units == @before.units - @savings.sum(saving => saving.amount.units)
   claim @after <= @before
 
+spec fn cents_off(left: Int, reduction: Reduction) -> Int {
+  match reduction {
+    :amount(amount) => amount.units
+    :percent(percent) => nearest(left * percent.units, 100_000)
+  }
+}
+
+// What's left of `cents` after the discounts. Once that's below zero, no later one brings it back.
+pub spec fn left_after(cents: Int, discounts: [Discount]) -> Int {
+  last = discounts.last() else return cents
+  left = left_after(cents, discounts[..discounts.size - 1])
+  if left < 0 { left } else { left - cents_off(left, last.off) }
+}
+
+// True if there's a saving for each discount, with its name and what it takes off `cents`.
+spec fn are_savings_of(savings: [Saving], cents: Int, discounts: [Discount]) -> Bool {
+  savings.size == discounts.size and every at, saving in savings {
+    saving.name == discounts[at].name
+      and saving.amount.units == cents_off(left_after(cents, discounts[..at]), discounts[at].off)
+  }
+}
+
+pub spec fn Reduced.comes_from(self, cents: Int, discounts: [Discount]) -> Bool {
+  @before.units == cents
+    and are_savings_of(@savings, cents, discounts)
+    and @after.units == left_after(cents, discounts)
+}
+
 // Applies the discounts in order. Returns none if they come to more than the price.
 pub fn reduce(price: Price, discounts: [Discount]) -> Reduced? {
-  claim if result is some(reduced) {
-    reduced.before == price and reduced.savings.size == discounts.size
-  }
+  claim (result is none) == (left_after(price.units, discounts) < 0)
+  claim if result is some(reduced) { reduced.comes_from(price.units, discounts) }
 
   var savings = List<Saving>(), left = price
-  for discount in discounts {
+  for at, discount in discounts {
+    invariant left.units == left_after(price.units, discounts[..at])
+    invariant are_savings_of(savings, price.units, discounts[..at])
+
+    proof stays_below_zero(price.units, discounts, at + 1)
     amount = amount_off(left, discount.off)
     if amount > left { return none }
     left -= amount
@@ -68,7 +116,18 @@ pub fn reduce(price: Price, discounts: [Discount]) -> Reduced? {
   Reduced { before: price, savings, after: left }
 }
 
+proof fn stays_below_zero(cents: Int, discounts: [Discount], count: Int) {
+  require 0 <= count <= discounts.size
+  claim if left_after(cents, discounts[..count]) < 0 { left_after(cents, discounts) < 0 }
+
+  if count < discounts.size {
+    stays_below_zero(cents, discounts[..discounts.size - 1], count)
+  }
+}
+
 fn amount_off(price: Price, reduction: Reduction) -> Price {
+  claim result.units == cents_off(price.units, reduction)
+
   match reduction {
     :amount(amount) => amount
     :percent(percent) => percent_of(price, percent)
@@ -76,7 +135,7 @@ fn amount_off(price: Price, reduction: Reduction) -> Price {
 }
 
 pub fn add_up(prices: [Price]) -> Price fails Problem {
-  claim fails == (prices.sum(price => price.units) > Int.max_value())
+  claim if prices.sum(price => price.units) > Int.max_value() { fails :too_large } else { succeeds }
   claim if succeeds { result.units == prices.sum(price => price.units) }
 
   var total: Price = 0
