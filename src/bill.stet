@@ -1,8 +1,8 @@
 // Works out all of a sale's figures, with no thought for how they're printed.
 import unicode
-import ./pricing { Reduced, add_up, full_price, reduce }
+import ./pricing { Reduced, add_up, cost_of, full_price, left_after, reduce }
 import ./sale { Item, Price, Problem, Sale, TaxGroup, Taxation }
-import ./tax { Taxed, add_up_taxed, apply_tax, spread }
+import ./tax { Taxed, add_up_taxed, apply_tax, is_fair_share, spread }
 
 pub data Charge { item: Item, price: Reduced }
 
@@ -23,26 +23,92 @@ pub type Bill {
   claim @total.tax.units == @groups.sum(each => each.taxed.tax.units)
   claim @total.gross.units == @groups.sum(each => each.taxed.gross.units)
 
+// What an item costs after its own discounts, in cents.
+pub spec fn price_of(item: Item) -> Int { left_after(cost_of(item), item.discounts) }
+
+pub spec fn subtotal_of(items: [Item]) -> Int { items.sum(item => price_of(item)) }
+
+// What the goods cost after all discounts, and before any added tax.
+pub spec fn discounted_total(sale: Sale) -> Int {
+  left_after(subtotal_of(sale.items), sale.basket_discounts)
+}
+
+spec fn goods_of(items: [Item], code: Char) -> Int {
+  items.sum(item => if item.tax_code == code { price_of(item) } else { 0 })
+}
+
+spec fn are_charges_of(charges: [Charge], items: [Item]) -> Bool {
+  charges.size == items.size and every at, charge in charges {
+    charge.item == items[at] and charge.price.comes_from(cost_of(items[at]), items[at].discounts)
+  }
+}
+
+// True if a group is taxed at its own rate, on its own goods less a fair share of the discount.
+spec fn is_total_of(total: GroupTotal, items: [Item], discount: Int, taxation: Taxation) -> Bool {
+  goods = goods_of(items, total.group.code)
+  share = goods - total.taxed.charged(taxation)
+  0 <= share <= goods
+    and is_fair_share(share, discount, goods, subtotal_of(items))
+    and total.taxed.is_at(total.group.rate, taxation)
+}
+
+// True if each of the bill's figures is the one that the sale calls for.
+pub spec fn Bill.is_for(self, sale: Sale) -> Bool {
+  discount = subtotal_of(sale.items) - discounted_total(sale)
+  are_charges_of(@charges, sale.items)
+    and @basket.comes_from(subtotal_of(sale.items), sale.basket_discounts)
+    and @taxation == sale.taxation
+    and @groups.map(each => each.group)
+      == sale.tax_groups.filter(group => sale.items.any(item => item.tax_code == group.code))
+    and every each in @groups { is_total_of(each, sale.items, discount, sale.taxation) }
+}
+
 pub fn Bill.of(sale: Sale) -> Bill fails Problem {
+  claim if succeeds { result.is_for(sale) }
+
   check_tax_codes(sale.tax_groups)
 
   var charges = List<Charge>()
   for at, item in sale.items {
+    invariant are_charges_of(charges, sale.items[..at])
+
     price = reduce(full_price(item), item.discounts) else fail :item_below_zero(at)
     charges.push(Charge { item, price })
   }
 
+  prove charges.map(charge => charge.item) == sale.items
+  prove charges.sum(charge => charge.price.after.units) == subtotal_of(sale.items)
   subtotal = add_up(charges.map(charge => charge.price.after))
+  prove subtotal.units == subtotal_of(sale.items)
   basket = reduce(subtotal, sale.basket_discounts) else fail :basket_below_zero
   used = sale.tax_groups.filter(group => sale.items.any(item => item.tax_code == group.code))
   groups = total_groups(charges, basket, used, sale.taxation)
+  prove basket.before.units - basket.after.units == subtotal_of(sale.items) - discounted_total(sale)
+  prove every each in groups {
+    is_total_of(each, sale.items, subtotal_of(sale.items) - discounted_total(sale), sale.taxation)
+  }
+
   total = add_up_taxed(groups.map(each => each.taxed))
   Bill { charges, basket, taxation: sale.taxation, groups, total }
 }
 
+spec fn has_distinct_codes(groups: [TaxGroup]) -> Bool {
+  every at, group in groups {
+    every earlier in 0..at { groups[earlier].code != group.code }
+  }
+}
+
 fn check_tax_codes(groups: [TaxGroup]) fails Problem {
+  claim if succeeds { has_distinct_codes(groups) }
+
   var codes = Set<Char>()
   for at, group in groups {
+    invariant every code: Char {
+      codes.has(code) == groups[..at].any(each => each.code == code)
+    }
+
+    invariant has_distinct_codes(groups[..at])
+
     if not is_visible(group.code) or not codes.add(group.code) { fail :bad_tax_code(at) }
   }
 }
@@ -61,40 +127,56 @@ fn total_groups(
   groups: [TaxGroup],
   taxation: Taxation,
 ) -> List<GroupTotal> fails Problem {
+  spec items = charges.map(charge => charge.item)
+  spec discount = basket.before.units - basket.after.units
+
   proved require basket.before.units == charges.sum(charge => charge.price.after.units)
+  proved require are_charges_of(charges, items) and has_distinct_codes(groups)
 
   claim if succeeds {
-    basket.after.units == result.sum(each => charged(each.taxed, taxation))
+    basket.after.units == result.sum(each => each.taxed.charged(taxation))
+  }
+
+  claim if succeeds {
+    result.map(each => each.group) == groups
+      and every each in result { is_total_of(each, items, discount, taxation) }
   }
 
   goods = goods_by_group(charges, groups)
   shares = spread(basket.before - basket.after, goods)
+  prove basket.before.units == subtotal_of(items)
+  prove every at, group in groups { goods[at].units == goods_of(items, group.code) }
   var totals = List<GroupTotal>()
   for at, group in groups {
-    invariant totals.sum(each => charged(each.taxed, taxation))
+    invariant totals.sum(each => each.taxed.charged(taxation))
       == goods[..at].sum(price => price.units) - shares[..at].sum(share => share.units)
+    invariant totals.map(each => each.group) == groups[..at]
+    invariant every each in totals { is_total_of(each, items, discount, taxation) }
 
     taxed = apply_tax(goods[at] - shares[at], group.rate, taxation)
+    prove is_total_of(GroupTotal { group, taxed }, items, discount, taxation)
     totals.push(GroupTotal { group, taxed })
   }
 
   totals
 }
 
-// The part of a taxed amount that the prices stand for.
-spec fn charged(taxed: Taxed, taxation: Taxation) -> Int {
-  if taxation is :included { taxed.gross.units } else { taxed.net.units }
-}
-
 // What each group's items cost, after their own discounts.
 fn goods_by_group(charges: [Charge], groups: [TaxGroup]) -> List<Price> fails Problem {
+  spec items = charges.map(charge => charge.item)
+
+  proved require are_charges_of(charges, items) and has_distinct_codes(groups)
   claim if succeeds {
     result.size == groups.size
       and result.sum(price => price.units) == charges.sum(charge => charge.price.after.units)
+      and every at, group in groups { result[at].units == goods_of(items, group.code) }
   }
 
   var goods = List<Price>.filled(groups.size, 0)
   for at, charge in charges {
+    invariant goods.size == groups.size
+    invariant every each, group in groups { goods[each].units == goods_of(items[..at], group.code) }
+
     position =
       groups.find_where(group => group.code == charge.item.tax_code) else fail :unknown_tax_code(at)
     goods[position] = add_up([goods[position], charge.price.after])

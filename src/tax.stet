@@ -30,6 +30,17 @@ pub fn spread(discount: Price, goods: [Price]) -> List<Price> {
 pub type Taxed { pub readonly net: Price, pub readonly tax: Price, pub readonly gross: Price }
   claim @net.units + @tax.units == @gross.units
 
+// The part of a taxed amount that the prices stand for.
+pub spec fn Taxed.charged(self, taxation: Taxation) -> Int {
+  if taxation is :included { @gross.units } else { @net.units }
+}
+
+// True if the tax is right for this rate, to the nearest cent.
+pub spec fn Taxed.is_at(self, rate: Percent, taxation: Taxation) -> Bool {
+  whole = if taxation is :included { 100_000 + rate.units } else { 100_000 }
+  is_nearest(@tax.units, @charged(taxation) * rate.units, whole)
+}
+
 // The tax is rounded once for a whole group, and not for each item.
 pub fn apply_tax(price: Price, rate: Percent, taxation: Taxation) -> Taxed fails Problem {
   claim if taxation is :included {
