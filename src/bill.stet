@@ -63,8 +63,41 @@ pub spec fn Bill.is_for(self, sale: Sale) -> Bool {
     and every each in @groups { is_total_of(each, sale.items, discount, sale.taxation) }
 }
 
+spec fn has_code(groups: [TaxGroup], code: Char) -> Bool {
+  any group in groups { group.code == code }
+}
+
+spec fn is_bad_code(groups: [TaxGroup], at: Int) -> Bool {
+  0 <= at < groups.size
+    and (not is_visible(groups[at].code) or has_code(groups[..at], groups[at].code))
+}
+
+// Added tax may double a total, so one that's over half of the largest amount counts as too large.
+spec fn is_too_large(sale: Sale) -> Bool {
+  (any item in sale.items { cost_of(item) > Int.max_value() })
+    or subtotal_of(sale.items) > Int.max_value()
+    or (sale.taxation is :added and 2 * discounted_total(sale) > Int.max_value())
+}
+
+// True if `problem` is a true thing to say of the sale's figures.
+pub spec fn has_problem(sale: Sale, problem: Problem) -> Bool {
+  items = sale.items
+  match problem {
+    :too_narrow(_) => false
+    :too_large => is_too_large(sale)
+    :item_below_zero(at) => at < items.size and price_of(items[at]) < 0
+    :basket_below_zero => discounted_total(sale) < 0
+    :unknown_tax_code(at) => at < items.size and not has_code(sale.tax_groups, items[at].tax_code)
+    :bad_tax_code(at) => is_bad_code(sale.tax_groups, at)
+  }
+}
+
 pub fn Bill.of(sale: Sale) -> Bill fails Problem {
   claim if succeeds { result.is_for(sale) }
+  claim if fails problem { has_problem(sale, problem) }
+  claim if succeeds {
+    every problem: Problem { problem is :too_large or not has_problem(sale, problem) }
+  }
 
   check_tax_codes(sale.tax_groups)
 
@@ -88,6 +121,12 @@ pub fn Bill.of(sale: Sale) -> Bill fails Problem {
     is_total_of(each, sale.items, subtotal_of(sale.items) - discounted_total(sale), sale.taxation)
   }
 
+  prove groups.map(each => each.taxed).sum(part => part.gross.units)
+    == groups.sum(each => each.taxed.gross.units)
+  prove if sale.taxation is :included {
+    groups.sum(each => each.taxed.gross.units) == basket.after.units
+  }
+
   total = add_up_taxed(groups.map(each => each.taxed))
   Bill { charges, basket, taxation: sale.taxation, groups, total }
 }
@@ -99,7 +138,11 @@ spec fn has_distinct_codes(groups: [TaxGroup]) -> Bool {
 }
 
 fn check_tax_codes(groups: [TaxGroup]) fails Problem {
-  claim if succeeds { has_distinct_codes(groups) }
+  claim if succeeds {
+    has_distinct_codes(groups) and every group in groups { is_visible(group.code) }
+  }
+
+  claim if fails problem { problem is :bad_tax_code(at) and is_bad_code(groups, at) }
 
   var codes = Set<Char>()
   for at, group in groups {
@@ -114,6 +157,9 @@ fn check_tax_codes(groups: [TaxGroup]) fails Problem {
 }
 
 fn is_visible(c: Char) -> Bool {
+  // The claims about refusals call this too, so they'd hold if it refused every code.
+  claim if '!' <= c <= '~' { result }
+
   unicode.is_printable(c)
     and unicode.char_width(c) > 0
     and not c.is_space()
@@ -135,11 +181,21 @@ fn total_groups(
 
   claim if succeeds {
     basket.after.units == result.sum(each => each.taxed.charged(taxation))
+      and result.sum(each => each.taxed.gross.units) <= 2 * basket.after.units
   }
 
   claim if succeeds {
     result.map(each => each.group) == groups
       and every each in result { is_total_of(each, items, discount, taxation) }
+  }
+
+  claim if succeeds {
+    every item in items { has_code(groups, item.tax_code) }
+  }
+
+  claim if fails problem {
+    is_unknown_code(problem, items, groups)
+      or (problem is :too_large and taxation is :added and 2 * basket.after.units > Int.max_value())
   }
 
   goods = goods_by_group(charges, groups)
@@ -150,6 +206,8 @@ fn total_groups(
   for at, group in groups {
     invariant totals.sum(each => each.taxed.charged(taxation))
       == goods[..at].sum(price => price.units) - shares[..at].sum(share => share.units)
+    invariant totals.sum(each => each.taxed.gross.units)
+      <= 2 * totals.sum(each => each.taxed.charged(taxation))
     invariant totals.map(each => each.group) == groups[..at]
     invariant every each in totals { is_total_of(each, items, discount, taxation) }
 
@@ -161,20 +219,33 @@ fn total_groups(
   totals
 }
 
+spec fn is_unknown_code(problem: Problem, items: [Item], groups: [TaxGroup]) -> Bool {
+  problem is :unknown_tax_code(at) and at < items.size and not has_code(groups, items[at].tax_code)
+}
+
 // What each group's items cost, after their own discounts.
 fn goods_by_group(charges: [Charge], groups: [TaxGroup]) -> List<Price> fails Problem {
   spec items = charges.map(charge => charge.item)
 
   proved require are_charges_of(charges, items) and has_distinct_codes(groups)
+  proved require charges.sum(charge => charge.price.after.units) <= Int.max_value()
   claim if succeeds {
     result.size == groups.size
       and result.sum(price => price.units) == charges.sum(charge => charge.price.after.units)
       and every at, group in groups { result[at].units == goods_of(items, group.code) }
   }
 
+  claim if succeeds {
+    every item in items { has_code(groups, item.tax_code) }
+  }
+
+  claim if fails problem { is_unknown_code(problem, items, groups) }
+
   var goods = List<Price>.filled(groups.size, 0)
   for at, charge in charges {
     invariant goods.size == groups.size
+    invariant goods.sum(price => price.units) == charges[..at].sum(each => each.price.after.units)
+    invariant every item in items[..at] { has_code(groups, item.tax_code) }
     invariant every each, group in groups { goods[each].units == goods_of(items[..at], group.code) }
 
     position =

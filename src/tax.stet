@@ -53,6 +53,9 @@ pub fn apply_tax(price: Price, rate: Percent, taxation: Taxation) -> Taxed fails
     result.net == price and is_nearest(result.tax.units, price.units * rate.units, 100_000)
   }
 
+  claim if succeeds { result.tax <= price }
+  claim if fails problem { problem is :too_large and 2 * price.units > Int.max_value() }
+
   match taxation {
     :included => {
       tax: Price = price.mul_div(rate.units, whole_percent + rate.units, :half_up) else never
@@ -70,6 +73,12 @@ pub fn add_up_taxed(parts: [Taxed]) -> Taxed fails Problem {
     result.net.units == parts.sum(part => part.net.units)
       and result.tax.units == parts.sum(part => part.tax.units)
       and result.gross.units == parts.sum(part => part.gross.units)
+  }
+
+  claim if parts.sum(part => part.gross.units) > Int.max_value() {
+    fails :too_large
+  } else {
+    succeeds
   }
 
   var sum = Taxed { net: 0, tax: 0, gross: 0 }
