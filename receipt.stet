@@ -2,6 +2,7 @@
 import ./src/amount { sum_of }
 import ./src/bill { Bill }
 import ./src/contents { adds_up, gift_blocks, receipt_blocks, rows_add_up, summary_adds_up }
+import ./src/figures { figures }
 import ./src/gift { Gift }
 import ./src/layout { lay_out }
 import ./src/page { Columns, Line, amounts_on, is_printable }
@@ -23,6 +24,11 @@ export fn lines(sale: Sale, columns: Columns) -> List<Line> fails Problem {
 
   claim if succeeds { rows_add_up(amounts_on(result)) }
   claim if succeeds { sum_of(amounts_on(result), :total) == total(sale).units }
+
+  // Each amount is the one that its item, discount, payment or tax group calls for.
+  claim if succeeds {
+    Bill.of(sale).is_for(sale) and amounts_on(result) == figures(sale, Bill.of(sale))
+  }
 
   lay_out(receipt_blocks(sale, Bill.of(sale)), columns)
 }

@@ -2,6 +2,10 @@
 import ./amount { Amount, Role, sum_of }
 import ./bill { Bill, Charge, GroupTotal }
 import ./entry { Detail, Entry, Rank }
+import ./figures {
+  charge_figures, figures, group_figures, payment_figures, saving_figures, summary_figures,
+  total_figures,
+}
 import ./gift { Gift }
 import ./layout { Block, amounts_of }
 import ./pricing { Saving, add_up }
@@ -52,6 +56,7 @@ pub fn receipt_blocks(sale: Sale, bill: Bill) -> List<Block> fails Problem {
 
   claim if succeeds { rows_add_up(amounts_of(result)) }
   claim if succeeds { sum_of(amounts_of(result), :total) == bill.total.gross.units }
+  claim if succeeds { amounts_of(result) == figures(sale, bill) }
 
   var draft = Draft {}
   draft.add_heading(sale.shop, sale.header)
@@ -61,6 +66,8 @@ pub fn receipt_blocks(sale: Sale, bill: Bill) -> List<Block> fails Problem {
     invariant every role: Role {
       role is :unit_price | :item | :item_discount or draft.sum(role) == 0
     }
+
+    invariant amounts_of(draft.blocks) == bill.charges[..at].flat_map(each => charge_figures(each))
 
     draft.add_charge(charge)
   }
@@ -110,6 +117,7 @@ fn Draft.add(edit self, take block: Block) {
 
 fn Draft.add_line(edit self, label: Str, role: Role, value: Money, rank: Rank = :ordinary) {
   proved require role is not :group_net
+  claim amounts_of(@blocks) == amounts_of(old @blocks) + [Amount { role, value }]
   claim every each: Role {
     @added(old self, each) == if each == role { value.units } else { 0 }
   }
@@ -134,6 +142,7 @@ fn Draft.add_footer(edit self, footer: [Text]) {
 
 // An item, with its discounts under it.
 fn Draft.add_charge(edit self, charge: Charge) {
+  claim amounts_of(@blocks) == amounts_of(old @blocks) + charge_figures(charge)
   claim @added(old self, :item) + @added(old self, :item_discount) == charge.price.after.units
   claim every role: Role {
     role is :unit_price | :item | :item_discount or @added(old self, role) == 0
@@ -154,6 +163,7 @@ fn detail_of(item: Item) -> Detail? {
 
 fn Draft.add_savings(edit self, savings: [Saving], role: Role, rank: Rank) {
   proved require role is not :group_net
+  claim amounts_of(@blocks) == amounts_of(old @blocks) + saving_figures(savings, role)
   claim @added(old self, role) == -savings.sum(saving => saving.amount.units)
   claim every other: Role { other == role or @added(old self, other) == 0 }
 
@@ -162,6 +172,7 @@ fn Draft.add_savings(edit self, savings: [Saving], role: Role, rank: Rank) {
 
 // The way from the items to the total. There's no subtotal if nothing comes between them.
 fn Draft.add_totals(edit self, bill: Bill) {
+  claim amounts_of(@blocks) == amounts_of(old @blocks) + total_figures(bill)
   claim @added(old self, :total) == bill.total.gross.units
   claim @added(old self, :subtotal) == bill.basket.before.units
     or (@added(old self, :subtotal) == 0 and bill.basket.before == bill.total.gross)
@@ -183,6 +194,10 @@ fn Draft.add_totals(edit self, bill: Bill) {
 
 fn Draft.add_payments(edit self, payments: [Payment], total: Price) fails Problem {
   claim if succeeds {
+    amounts_of(@blocks) == amounts_of(old @blocks) + payment_figures(payments, total)
+  }
+
+  claim if succeeds {
     @added(old self, :payment) - @added(old self, :change) + @added(old self, :due) == total.units
   }
 
@@ -194,6 +209,9 @@ fn Draft.add_payments(edit self, payments: [Payment], total: Price) fails Proble
   for at, payment in payments {
     invariant @added(old self, :payment) == payments[..at].sum(each => each.amount.units)
     invariant every role: Role { role is :payment or @added(old self, role) == 0 }
+    invariant amounts_of(@blocks)
+      == amounts_of(old @blocks)
+        + payments[..at].map(each => Amount { role: :payment, value: each.amount })
 
     @add_line(payment.name, :payment, payment.amount)
   }
@@ -203,6 +221,7 @@ fn Draft.add_payments(edit self, payments: [Payment], total: Price) fails Proble
 }
 
 fn Draft.add_tax_summary(edit self, bill: Bill) {
+  claim amounts_of(@blocks) == amounts_of(old @blocks) + summary_figures(bill)
   claim every role: Role { @added(old self, role) == summary_sum(bill.total, role) }
 
   @add(:rule)
@@ -220,6 +239,7 @@ spec fn summary_sum(total: Taxed, role: Role) -> Int {
 
 // A row for each group, and one for them all.
 fn summary_rows(bill: Bill) -> List<TaxRow> {
+  claim table_amounts(result) == summary_figures(bill)
   claim rows_add_up(table_amounts(result))
   claim every role: Role {
     sum_of(table_amounts(result), role) == summary_sum(bill.total, role)
@@ -239,6 +259,7 @@ fn summary_rows(bill: Bill) -> List<TaxRow> {
 }
 
 fn group_rows(groups: [GroupTotal]) -> List<TaxRow> {
+  claim table_amounts(result) == group_figures(groups)
   claim rows_add_up(table_amounts(result))
   claim every role: Role {
     sum_of(table_amounts(result), role) == match role {
