@@ -1,8 +1,9 @@
 // Lays out a sale on narrow fixed-width paper, for a checkout program in C.
 import ./src/amount { sum_of }
-import ./src/bill { Bill }
+import ./src/bill { Bill, discounted_total, has_problem }
 import ./src/contents { adds_up, gift_blocks, receipt_blocks, rows_add_up, summary_adds_up }
-import ./src/figures { figures }
+import ./src/entry { all_fit }
+import ./src/figures { amount_paid, figures }
 import ./src/gift { Gift }
 import ./src/layout { lay_out }
 import ./src/page { Columns, Line, amounts_on, is_printable }
@@ -10,7 +11,19 @@ import ./src/sale { Price, Problem, Sale }
 
 // What the customer has to pay, which is the total that the receipt will print. Ask for it before
 // taking payment, so that the checkout needn't repeat the rounding.
-export fn total(sale: Sale) -> Price fails Problem { Bill.of(sale).total.gross }
+export fn total(sale: Sale) -> Price fails Problem {
+  claim if succeeds {
+    added_tax = if sale.taxation is :added { Bill.of(sale).total.tax.units } else { 0 }
+    result.units == discounted_total(sale) + added_tax
+  }
+
+  claim if fails problem { has_problem(sale, problem) }
+  claim if succeeds {
+    every problem: Problem { problem is :too_large or not has_problem(sale, problem) }
+  }
+
+  Bill.of(sale).total.gross
+}
 
 // The customer's receipt, for paper that's `columns` narrow characters wide.
 export fn lines(sale: Sale, columns: Columns) -> List<Line> fails Problem {
@@ -28,6 +41,17 @@ export fn lines(sale: Sale, columns: Columns) -> List<Line> fails Problem {
   // Each amount is the one that its item, discount, payment or tax group calls for.
   claim if succeeds {
     Bill.of(sale).is_for(sale) and amounts_on(result) == figures(sale, Bill.of(sale))
+  }
+
+  // A refusal is always for a true reason, so a good sale is printed on paper that's wide enough.
+  // A tax code takes up to three columns beside an amount.
+  claim if fails problem {
+    match problem {
+      :too_narrow(needed) =>
+        columns < needed and not all_fit(figures(sale, Bill.of(sale)), needed - 4)
+      :too_large => has_problem(sale, problem) or amount_paid(sale.payments) > Int.max_value()
+      else => has_problem(sale, problem)
+    }
   }
 
   lay_out(receipt_blocks(sale, Bill.of(sale)), columns)
@@ -51,4 +75,11 @@ pub proof fn gift_copy_ignores_money(a: Sale, b: Sale, columns: Columns) {
   }
 
   claim gift_lines(a, columns) == gift_lines(b, columns)
+}
+
+// Paper that's too narrow is refused with the least width that would do.
+pub proof fn refusal_names_the_width(sale: Sale, columns: Columns, other: Columns) {
+  claim if lines(sale, columns) fails :too_narrow(needed) {
+    (lines(sale, other) succeeds) == (other >= needed)
+  }
 }

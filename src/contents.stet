@@ -3,8 +3,8 @@ import ./amount { Amount, Role, sum_of }
 import ./bill { Bill, Charge, GroupTotal }
 import ./entry { Detail, Entry, Rank }
 import ./figures {
-  charge_figures, figures, group_figures, payment_figures, saving_figures, summary_figures,
-  total_figures,
+  amount_paid, charge_figures, figures, group_figures, payment_figures, saving_figures,
+  summary_figures, total_figures,
 }
 import ./gift { Gift }
 import ./layout { Block, amounts_of }
@@ -57,6 +57,7 @@ pub fn receipt_blocks(sale: Sale, bill: Bill) -> List<Block> fails Problem {
   claim if succeeds { rows_add_up(amounts_of(result)) }
   claim if succeeds { sum_of(amounts_of(result), :total) == bill.total.gross.units }
   claim if succeeds { amounts_of(result) == figures(sale, bill) }
+  claim if amount_paid(sale.payments) > Int.max_value() { fails :too_large } else { succeeds }
 
   var draft = Draft {}
   draft.add_heading(sale.shop, sale.header)
@@ -193,6 +194,7 @@ fn Draft.add_totals(edit self, bill: Bill) {
 }
 
 fn Draft.add_payments(edit self, payments: [Payment], total: Price) fails Problem {
+  claim if amount_paid(payments) > Int.max_value() { fails :too_large } else { succeeds }
   claim if succeeds {
     amounts_of(@blocks) == amounts_of(old @blocks) + payment_figures(payments, total)
   }

@@ -41,19 +41,34 @@ pub fn lay_out(blocks: [Block], columns: Columns) -> List<Line> fails Problem {
 
   claim if succeeds { amounts_on(result) == amounts_of(blocks) }
   claim if all_fit(amounts_of(blocks), columns - 3) { succeeds }
+  claim fails == (columns_needed(blocks) > columns)
+  claim if fails problem { problem == :too_narrow(columns_needed(blocks)) }
 
-  margin = blocks.map(block => block.margin()).max() else 0
-  needed = (blocks.map(block => block.widest_amount()).max() else 0) + margin
+  needed = columns_needed(blocks)
   if needed > columns { fail :too_narrow(needed) }
 
+  edge = columns - margin_of(blocks)
   var page = Page.new(columns)
   for at, block in blocks {
     invariant page.columns == columns and amounts_on(page.lines) == amounts_of(blocks[..at])
 
-    block.print(edit page, columns - margin)
+    block.print(edit page, edge)
   }
 
   page.into_lines()
+}
+
+fn margin_of(blocks: [Block]) -> Int {
+  claim 0 <= result <= 3 and every block in blocks { block.margin() <= result }
+
+  blocks.map(block => block.margin()).max() else 0
+}
+
+fn columns_needed(blocks: [Block]) -> Int {
+  claim is_widest(result - margin_of(blocks), amounts_of(blocks))
+  claim every block in blocks { all_fit(block.amounts(), result - margin_of(blocks)) }
+
+  (blocks.map(block => block.widest_amount()).max() else 0) + margin_of(blocks)
 }
 
 spec fn is_widest(width: Int, amounts: [Amount]) -> Bool {
