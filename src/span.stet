@@ -1,6 +1,7 @@
 // Pieces of a printed line, which know how wide they are and which amounts they hold.
 import unicode
 import ./amount { Amount, shows, written }
+import ./ink { char_at, ink }
 
 // How many columns a printer uses for `text`. A printer doesn't join emoji as a terminal does, so
 // each character counts for itself.
@@ -11,11 +12,6 @@ pub spec fn width_of(text: [u8]) -> Int {
 // True if `text` has no escape, line feed or other character that a printer would act on.
 pub spec fn is_inert(text: [u8]) -> Bool {
   every code in utf8_chars(text) { not char_at(code).is_unsafe_to_print() }
-}
-
-// The character with this code point. Text only has valid ones.
-spec fn char_at(code: Int) -> Char {
-  if 0 <= code <= 0x10_ffff { Char.of(u32(code)) else '?' } else { '?' }
 }
 
 pub type Span {
@@ -29,19 +25,27 @@ pub type Span {
 
 pub spec fn amounts_in(spans: [Span]) -> [Amount] { spans.flat_map(span => span.amounts) }
 
+pub spec fn ink_in(spans: [Span]) -> [Int] { spans.flat_map(span => ink(span.text)) }
+
 pub fn Span.empty() -> Span { Span {} }
 
 // A character that a printer would act on becomes a space.
 pub fn Span.words(text: Str) -> Span {
-  claim result.amounts == []
+  claim result.amounts == [] and ink(result.text) == ink(text)
 
   var span = Span {}
-  for c in text.chars { span.append(Span.character(c)) }
+  for c in text.chars {
+    invariant ink(span.text) + ink(_rest) == ink(text)
+
+    span.append(Span.character(c))
+  }
+
   span
 }
 
 pub fn Span.character(c: Char) -> Span {
   claim result.width <= 2 and result.amounts == []
+  claim ink(result.text) == ink(utf8_of(Int(c)))
 
   printed: Char = if c.is_unsafe_to_print() { ' ' } else { c }
   Span { text: Text.from_chars([printed]), width: unicode.char_width(printed) }
@@ -101,6 +105,7 @@ fn Span.add_after_space(edit self, other: Span) {
 pub fn Span.append(edit self, other: Span) {
   proved require @amounts == [] and other.amounts == []
   claim @width == old @width + other.width and @amounts == []
+  claim ink(@text) == ink(old @text) + ink(other.text)
 
   @text.add(other.text)
   @width += other.width

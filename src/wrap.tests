@@ -64,7 +64,7 @@ table Piece | text: Str {
 
 type Narrow = Int where 2 <= it <= 12
 
-fn ink(text: Str) -> List<Char> {
+fn visible(text: Str) -> List<Char> {
   text.char_list().filter(c => {
     not c.is_space() and not c.is_unsafe_to_print() and c is not '\u{ad}' | '\u{fe0f}'
   })
@@ -72,7 +72,7 @@ fn ink(text: Str) -> List<Char> {
 
 fn expect_whole_and_fitting(text: Str, width: Narrow) {
   wrapped = rows(text, width)
-  expect ink(wrapped.join("")) == ink(text)
+  expect visible(wrapped.join("")) == visible(text)
   expect wrapped.all(row => unicode.display_width(row) <= width and row == row.trim())
 }
 
