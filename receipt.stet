@@ -74,12 +74,17 @@ pub proof fn gift_copy_ignores_money(a: Sale, b: Sale, columns: Columns) {
     item.name == b.items[at].name and item.quantity == b.items[at].quantity
   }
 
-  claim gift_lines(a, columns) == gift_lines(b, columns)
+  claim if gift_lines(a, columns) returns first and gift_lines(b, columns) returns second {
+    first == second
+  }
+
+  prove identical(Gift.of(a), Gift.of(b))
 }
 
 // Paper that's too narrow is refused with the least width that would do.
 pub proof fn refusal_names_the_width(sale: Sale, columns: Columns, other: Columns) {
   claim if lines(sale, columns) fails :too_narrow(needed) {
-    (lines(sale, other) succeeds) == (other >= needed)
+    (if lines(sale, other) returns _ { other >= needed })
+      and (if lines(sale, other) fails _ { other < needed })
   }
 }

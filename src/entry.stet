@@ -1,7 +1,8 @@
 // Lays out a label with an amount at its right, on one line if that fits and otherwise stacked.
 import ./amount { Amount, written }
-import ./page { Page, Style, amounts_on }
-import ./span { Span, amounts_in, width_of }
+import ./ink { ink }
+import ./page { Page, Style, amounts_on, ink_on }
+import ./span { Span, amounts_in, ink_in, width_of }
 import ./wrap { wrap }
 
 const indent = 2
@@ -26,6 +27,19 @@ pub fn Entry.amounts(self) -> List<Amount> {
   if @detail is some(detail) { [detail.unit_price, @amount] } else { [@amount] }
 }
 
+// What the entry reads as, whether it takes one line or several.
+pub spec fn Entry.ink(self) -> [Int] {
+  ink(@label) + @detail_ink() + ink(written(@amount)) + @mark_ink()
+}
+
+spec fn Entry.detail_ink(self) -> [Int] {
+  if @detail is some(detail) { ink(detail.quantity) + ink(written(detail.unit_price)) } else { [] }
+}
+
+spec fn Entry.mark_ink(self) -> [Int] {
+  if @mark is some(mark) { ink(utf8_of(Int(mark))) } else { [] }
+}
+
 // The columns that the mark needs, with the space before it.
 pub fn Entry.margin(self) -> Int {
   claim 0 <= result <= 3
@@ -42,6 +56,7 @@ pub fn Entry.print(self, edit page: Page, edge: Int) {
   proved require all_fit(@amounts(), edge) and edge + @margin() <= page.columns
   claim amounts_on(page.lines) == amounts_on(old page.lines) + @amounts()
   claim page.columns == old page.columns
+  claim ink_on(page.lines) == ink_on(old page.lines) + @ink()
 
   amount = Span.amount(@amount)
   rows = @rows(page.columns, edge - amount.width - 1)
@@ -66,6 +81,7 @@ fn Entry.rows(self, columns: Int, room: Int) -> List<Span> {
   proved require all_fit(@amounts(), columns)
   claim result.size >= 1 and every row in result { row.width <= columns }
   claim amounts_in(result) + [@amount] == @amounts()
+  claim ink_in(result) == ink(@label) + @detail_ink()
 
   label = if @rank is :nested { indented(@label, columns) } else { wrap(@label, columns) }
   detail = @detail else return label
@@ -83,6 +99,7 @@ fn Entry.rows(self, columns: Int, room: Int) -> List<Span> {
 fn indented(text: Str, columns: Int) -> List<Span> {
   require columns >= 4
   claim result.size >= 1 and every row in result { row.width <= columns and row.amounts == [] }
+  claim ink_in(result) == ink(text)
 
   wrap(text, columns - indent).map(row => row.moved_right(indent))
 }

@@ -1,10 +1,11 @@
 // Fits a receipt's blocks to a roll of paper.
 import ./amount { Amount }
 import ./entry { Entry, all_fit }
-import ./page { Columns, Line, Page, Style, amounts_on, is_printable }
+import ./ink { ink }
+import ./page { Columns, Line, Page, Style, amounts_on, ink_on, is_printable }
 import ./sale { Problem }
-import ./span { Span }
-import ./tax_table { TaxRow, print_tax_table, table_amounts }
+import ./span { Span, ink_in }
+import ./tax_table { TaxRow, print_tax_table, summary_ink, table_amounts }
 import ./wrap { wrap }
 
 // A part of a receipt, before any paper is chosen.
@@ -32,6 +33,40 @@ fn Block.margin(self) -> Int {
 
 pub spec fn amounts_of(blocks: [Block]) -> [Amount] { blocks.flat_map(block => block.amounts()) }
 
+// All that the paper can change about a receipt's ink: how long a rule is, and whether the tax
+// summary is a table.
+pub spec data Paper { columns: Columns, has_table: Bool }
+
+pub spec fn Paper.rule(self) -> [Int] { ink(repeated_byte('-', @columns)) }
+
+pub spec fn Block.ink(self, paper: Paper) -> [Int] {
+  match self {
+    :title(text) | :centered(text) | :left(text) => ink(text)
+    :rule => paper.rule()
+    :entry(entry) => entry.ink()
+    :tax_table(rows) => summary_ink(rows, paper.has_table)
+  }
+}
+
+pub spec fn ink_of(blocks: [Block], paper: Paper) -> [Int] {
+  blocks.flat_map(block => block.ink(paper))
+}
+
+pub spec fn count_summaries(blocks: [Block]) -> Int {
+  blocks.count(block => block is :tax_table(_))
+}
+
+// True if the lines read as the blocks do, with the summary as a table or as a stack.
+spec fn reads_as(lines: [Line], blocks: [Block], columns: Columns) -> Bool {
+  as_table = ink_on(lines) == ink_of(blocks, Paper { columns, has_table: true })
+  as_stack = ink_on(lines) == ink_of(blocks, Paper { columns, has_table: false })
+  match count_summaries(blocks) {
+    0 => as_table and as_stack
+    1 => as_table or as_stack
+    else => true
+  }
+}
+
 // Amounts are aligned in one column, with a margin to its right for the tax codes. It fails if the
 // paper can't hold the widest amount and that margin, since words can be wrapped and amounts can't.
 pub fn lay_out(blocks: [Block], columns: Columns) -> List<Line> fails Problem {
@@ -40,9 +75,12 @@ pub fn lay_out(blocks: [Block], columns: Columns) -> List<Line> fails Problem {
   }
 
   claim if succeeds { amounts_on(result) == amounts_of(blocks) }
+  claim if succeeds { reads_as(result, blocks, columns) }
   claim if all_fit(amounts_of(blocks), columns - 3) { succeeds }
-  claim fails == (columns_needed(blocks) > columns)
-  claim if fails problem { problem == :too_narrow(columns_needed(blocks)) }
+  claim succeeds == all_fit(amounts_of(blocks), columns - margin_of(blocks))
+  claim if fails problem {
+    problem is :too_narrow(needed) and is_widest(needed - margin_of(blocks), amounts_of(blocks))
+  }
 
   needed = columns_needed(blocks)
   if needed > columns { fail :too_narrow(needed) }
@@ -51,6 +89,7 @@ pub fn lay_out(blocks: [Block], columns: Columns) -> List<Line> fails Problem {
   var page = Page.new(columns)
   for at, block in blocks {
     invariant page.columns == columns and amounts_on(page.lines) == amounts_of(blocks[..at])
+    invariant reads_as(page.lines, blocks[..at], columns)
 
     block.print(edit page, edge)
   }
@@ -97,6 +136,9 @@ fn Block.print(self, edit page: Page, edge: Int) {
   proved require all_fit(@amounts(), edge) and edge + @margin() <= page.columns
   claim amounts_on(page.lines) == amounts_on(old page.lines) + @amounts()
   claim page.columns == old page.columns
+  claim any has_table: Bool {
+    ink_on(page.lines) == ink_on(old page.lines) + @ink(Paper { columns: page.columns, has_table })
+  }
 
   match self {
     :title(text) => {
@@ -113,9 +155,13 @@ fn Block.print(self, edit page: Page, edge: Int) {
 
 fn print_centered(edit page: Page, text: Str, style: Style) {
   claim amounts_on(page.lines) == amounts_on(old page.lines) and page.columns == old page.columns
+  claim ink_on(page.lines) == ink_on(old page.lines) + ink(text)
 
   width = if style is :wide { page.columns / 2 } else { page.columns }
-  for row in wrap(text, width) {
+  rows = wrap(text, width)
+  for at, row in rows {
+    invariant ink_on(page.lines) == ink_on(old page.lines) + ink_in(rows[..at])
+
     page.print(
       if row.text.is_empty() { row } else { row.moved_right((width - row.width) / 2) },
       style,

@@ -1,6 +1,7 @@
 // The lines that go to the printer. A page only takes a line that fits its paper.
 import ./amount { Amount, shows }
-import ./span { Span, amounts_in, is_inert, width_of }
+import ./ink { ink }
+import ./span { Span, amounts_in, ink_in, is_inert, width_of }
 
 // Four columns hold the narrowest amount, or an indented double-width character.
 pub type Columns = Int where it >= 4
@@ -24,6 +25,8 @@ pub spec fn is_printable(line: Line, columns: Int) -> Bool {
 
 pub spec fn amounts_on(lines: [Line]) -> [Amount] { lines.flat_map(line => line.amounts) }
 
+pub spec fn ink_on(lines: [Line]) -> [Int] { lines.flat_map(line => ink(line.text)) }
+
 pub type Page { pub readonly columns: Columns, pub readonly lines: List<Line> = [] }
   claim every line in @lines { is_printable(line, @columns) }
 
@@ -32,6 +35,7 @@ pub fn Page.new(columns: Columns) -> Page { Page { columns } }
 pub fn Page.print(edit self, span: Span, style: Style) {
   proved require span.width * scale(style) <= @columns
   claim amounts_on(@lines) == amounts_on(old @lines) + span.amounts and @columns == old @columns
+  claim ink_on(@lines) == ink_on(old @lines) + ink(span.text)
 
   @lines.push(Line { text: span.text, style, amounts: span.amounts })
 }
@@ -40,6 +44,7 @@ pub fn Page.print_all(edit self, spans: [Span], style: Style) {
   proved require every span in spans { span.width * scale(style) <= @columns }
   claim amounts_on(@lines) == amounts_on(old @lines) + amounts_in(spans)
   claim @columns == old @columns
+  claim ink_on(@lines) == ink_on(old @lines) + ink_in(spans)
 
   for span in spans { @print(span, style) }
 }

@@ -1,7 +1,7 @@
 // Pieces of a printed line, which know how wide they are and which amounts they hold.
 import unicode
 import ./amount { Amount, shows, written }
-import ./ink { char_at, ink }
+import ./ink { char_at, ink, joined_ink }
 
 // How many columns a printer uses for `text`. A printer doesn't join emoji as a terminal does, so
 // each character counts for itself.
@@ -54,6 +54,7 @@ pub fn Span.character(c: Char) -> Span {
 pub fn Span.rule(width: Int) -> Span {
   proved require width >= 0
   claim result.width == width and result.amounts == []
+  claim result.text == repeated_byte('-', width)
 
   dash = Span.character('-')
   var rule = Span {}
@@ -63,6 +64,7 @@ pub fn Span.rule(width: Int) -> Span {
 
 pub fn Span.amount(amount: Amount) -> Span {
   claim result.width == width_of(written(amount)) and result.amounts == [amount]
+  claim result.text == written(amount)
 
   text = amount.value.text()
   prove every byte in text.bytes { '-' <= byte <= '9' }
@@ -75,6 +77,7 @@ pub fn Span.amount(amount: Amount) -> Span {
 pub fn Span.then(self, gap: Int, other: Span) -> Span {
   proved require gap >= 1
   claim result.width == @width + gap + other.width and result.amounts == @amounts + other.amounts
+  claim ink(result.text) == ink(@text) + ink(other.text)
 
   var joined = copy self
   for _ in 1..gap { joined.add_after_space(Span.empty()) }
@@ -85,15 +88,19 @@ pub fn Span.then(self, gap: Int, other: Span) -> Span {
 pub fn Span.moved_right(self, columns: Int) -> Span {
   proved require columns >= 0
   claim result.width == columns + @width and result.amounts == @amounts
+  claim ink(result.text) == ink(@text)
 
   if columns == 0 { self } else { Span.empty().then(columns, self) }
 }
 
 fn Span.add_after_space(edit self, other: Span) {
   claim @width == old @width + 1 + other.width and @amounts == old @amounts + other.amounts
+  claim ink(@text) == ink(old @text) + ink(other.text)
 
   proof joined_text(@text, " ")
   proof joined_text(@text + " ", other.text)
+  proof joined_ink(@text, " ")
+  proof joined_ink(@text + " ", other.text)
   proof parts_join(@text, ' ', other.text)
   @text.push(' ')
   @text.add(other.text)
