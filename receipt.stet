@@ -1,13 +1,15 @@
 // Lays out a sale on narrow fixed-width paper, for a checkout program in C.
 import ./src/amount { sum_of }
 import ./src/bill { Bill, discounted_total, has_problem }
-import ./src/contents { adds_up, gift_blocks, receipt_blocks, rows_add_up, summary_adds_up }
+import ./src/contents { gift_blocks, receipt_blocks }
 import ./src/entry { all_fit }
 import ./src/figures { amount_paid, figures }
 import ./src/gift { Gift }
-import ./src/layout { lay_out }
-import ./src/page { Columns, Line, amounts_on, is_printable }
+import ./src/layout { Paper, lay_out }
+import ./src/page { Columns, Line, amounts_on, ink_on, is_printable }
 import ./src/sale { Price, Problem, Sale }
+import ./src/sums { adds_up, figures_add_up, figures_have_whole_rows, rows_add_up, summary_adds_up }
+import ./src/wording { wording }
 
 // What the customer has to pay, which is the total that the receipt will print. Ask for it before
 // taking payment, so that the checkout needn't repeat the rounding.
@@ -43,6 +45,13 @@ export fn lines(sale: Sale, columns: Columns) -> List<Line> fails Problem {
     Bill.of(sale).is_for(sale) and amounts_on(result) == figures(sale, Bill.of(sale))
   }
 
+  // Every word is printed, and each amount comes right after the words that it belongs to.
+  claim if succeeds {
+    any has_table: Bool {
+      ink_on(result) == wording(sale, Bill.of(sale), Paper { columns, has_table })
+    }
+  }
+
   // A refusal is always for a true reason, so a good sale is printed on paper that's wide enough.
   // A tax code takes up to three columns beside an amount.
   claim if fails problem {
@@ -54,7 +63,11 @@ export fn lines(sale: Sale, columns: Columns) -> List<Line> fails Problem {
     }
   }
 
-  lay_out(receipt_blocks(sale, Bill.of(sale)), columns)
+  bill = Bill.of(sale)
+  blocks = receipt_blocks(sale, bill)
+  proof figures_add_up(sale, bill)
+  proof figures_have_whole_rows(sale, bill)
+  lay_out(blocks, columns)
 }
 
 // A copy that lists the items without their prices. It works out no amounts, so it's never refused.

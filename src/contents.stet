@@ -1,5 +1,5 @@
 // Chooses what a receipt says, and in what order.
-import ./amount { Amount, Role, sum_of }
+import ./amount { Amount, Role }
 import ./bill { Bill, Charge, GroupTotal }
 import ./entry { Detail, Entry, Rank }
 import ./figures {
@@ -7,65 +7,32 @@ import ./figures {
   summary_figures, total_figures,
 }
 import ./gift { Gift }
-import ./layout { Block, amounts_of }
+import ./ink { ink }
+import ./layout { Block, Paper, amounts_of, count_summaries, ink_of }
 import ./pricing { Saving, add_up }
 import ./sale { Item, Money, Payment, Price, Problem, Sale }
-import ./tax { Taxed }
-import ./tax_table { TaxRow, table_amounts }
-
-// The sums that a customer could check with a pencil.
-pub spec fn adds_up(printed: [Amount]) -> Bool {
-  goods = sum_of(printed, :item) + sum_of(printed, :item_discount)
-  total = sum_of(printed, :total)
-  subtotal = sum_of(printed, :subtotal)
-
-  goods + sum_of(printed, :basket_discount) + sum_of(printed, :added_tax) == total
-    and (subtotal == goods or (subtotal == 0 and goods == total))
-    and sum_of(printed, :payment) - sum_of(printed, :change) + sum_of(printed, :due) == total
-}
-
-// The tax summary adds up down each column and across its last row, and ends in the total.
-pub spec fn summary_adds_up(printed: [Amount]) -> Bool {
-  net = sum_of(printed, :summary_net)
-  tax = sum_of(printed, :summary_tax)
-  gross = sum_of(printed, :summary_gross)
-
-  sum_of(printed, :group_net) == net
-    and sum_of(printed, :group_tax) == tax
-    and sum_of(printed, :group_gross) == gross
-    and net + tax == gross
-    and gross == sum_of(printed, :total)
-}
-
-// Each group's net amount is followed by its tax and its gross amount, which is their sum.
-pub spec fn rows_add_up(printed: [Amount]) -> Bool {
-  every at, net in printed {
-    if net.role is :group_net {
-      at + 2 < printed.size
-        and printed[at + 1].role is :group_tax
-        and printed[at + 2].role is :group_gross
-        and net.value.units + printed[at + 1].value.units == printed[at + 2].value.units
-    }
-  }
+import ./tax_table { TaxRow, rows_ink, summary_ink, table_amounts }
+import ./wording {
+  charge_words, footer_words, group_words, heading_words, labeled, payment_words, saving_words,
+  summary_words, tender_words, total_words, wording,
 }
 
 pub fn receipt_blocks(sale: Sale, bill: Bill) -> List<Block> fails Problem {
+  claim if succeeds { amounts_of(result) == figures(sale, bill) }
   claim if succeeds {
-    adds_up(amounts_of(result)) and summary_adds_up(amounts_of(result))
+    every paper: Paper {
+      ink_of(result, paper) == wording(sale, bill, paper) and count_summaries(result) == 1
+    }
   }
 
-  claim if succeeds { rows_add_up(amounts_of(result)) }
-  claim if succeeds { sum_of(amounts_of(result), :total) == bill.total.gross.units }
-  claim if succeeds { amounts_of(result) == figures(sale, bill) }
   claim if amount_paid(sale.payments) > Int.max_value() { fails :too_large } else { succeeds }
 
   var draft = Draft {}
   draft.add_heading(sale.shop, sale.header)
+  spec headed = draft
   for at, charge in bill.charges {
-    invariant draft.sum(:item) + draft.sum(:item_discount)
-      == bill.charges[..at].sum(each => each.price.after.units)
-    invariant every role: Role {
-      role is :unit_price | :item | :item_discount or draft.sum(role) == 0
+    invariant every paper: Paper {
+      draft.wrote(headed, paper, bill.charges[..at].flat_map(each => charge_words(each)))
     }
 
     invariant amounts_of(draft.blocks) == bill.charges[..at].flat_map(each => charge_figures(each))
@@ -98,56 +65,68 @@ pub fn gift_blocks(gift: Gift) -> List<Block> {
 }
 
 type Draft { blocks: List<Block> = [] }
-  claim rows_add_up(amounts_of(@blocks))
 
-spec fn Draft.sum(self, role: Role) -> Int {
-  opaque
-  sum_of(amounts_of(@blocks), role)
+// True if what's been added since `before` reads as `words`, and isn't a tax summary.
+spec fn Draft.wrote(self, before: Draft, paper: Paper, words: [Int]) -> Bool {
+  ink_of(@blocks, paper) == ink_of(before.blocks, paper) + words
+    and count_summaries(@blocks) == count_summaries(before.blocks)
 }
 
-// How much has been printed for a role since `before`.
-spec fn Draft.added(self, before: Draft, role: Role) -> Int { @sum(role) - before.sum(role) }
-
 fn Draft.add(edit self, take block: Block) {
-  proved require rows_add_up(block.amounts())
+  claim every paper: Paper {
+    ink_of(@blocks, paper) == ink_of(old @blocks, paper) + block.ink(paper)
+  }
+
+  claim count_summaries(@blocks) == count_summaries(old @blocks) + Int(block is :tax_table(_))
+  claim @blocks.size == old @blocks.size + 1
   claim amounts_of(@blocks) == amounts_of(old @blocks) + block.amounts()
-  claim every role: Role { @added(old self, role) == sum_of(block.amounts(), role) }
 
   @blocks.push(block)
 }
 
 fn Draft.add_line(edit self, label: Str, role: Role, value: Money, rank: Rank = :ordinary) {
-  proved require role is not :group_net
+  claim every paper: Paper { @wrote(old self, paper, labeled(label, value.units)) }
   claim amounts_of(@blocks) == amounts_of(old @blocks) + [Amount { role, value }]
-  claim every each: Role {
-    @added(old self, each) == if each == role { value.units } else { 0 }
-  }
 
   @add(:entry(Entry { label, amount: Amount { role, value }, rank }))
 }
 
 fn Draft.add_heading(edit self, shop: Str, header: [Text]) {
+  proved require @blocks.is_empty()
+  claim every paper: Paper { @wrote(old self, paper, heading_words(shop, header, paper)) }
   claim amounts_of(@blocks) == amounts_of(old @blocks)
 
   if not shop.is_blank() { @add(:title(shop)) }
-  for text in header { @add(:centered(text)) }
+  @add_centered(header)
   if not @blocks.is_empty() { @add(:rule) }
 }
 
 fn Draft.add_footer(edit self, footer: [Text]) {
+  claim every paper: Paper { @wrote(old self, paper, footer_words(footer, paper)) }
   claim amounts_of(@blocks) == amounts_of(old @blocks)
 
   if not footer.is_empty() { @add(:rule) }
-  for text in footer { @add(:centered(text)) }
+  @add_centered(footer)
+}
+
+fn Draft.add_centered(edit self, texts: [Text]) {
+  claim every paper: Paper { @wrote(old self, paper, texts.flat_map(text => ink(text))) }
+  claim amounts_of(@blocks) == amounts_of(old @blocks)
+  claim @blocks.size == old @blocks.size + texts.size
+
+  for at, text in texts {
+    invariant every paper: Paper {
+      @wrote(old self, paper, texts[..at].flat_map(each => ink(each)))
+    }
+
+    @add(:centered(text))
+  }
 }
 
 // An item, with its discounts under it.
 fn Draft.add_charge(edit self, charge: Charge) {
+  claim every paper: Paper { @wrote(old self, paper, charge_words(charge)) }
   claim amounts_of(@blocks) == amounts_of(old @blocks) + charge_figures(charge)
-  claim @added(old self, :item) + @added(old self, :item_discount) == charge.price.after.units
-  claim every role: Role {
-    role is :unit_price | :item | :item_discount or @added(old self, role) == 0
-  }
 
   item = charge.item
   amount = Amount { role: :item, value: charge.price.before }
@@ -163,25 +142,21 @@ fn detail_of(item: Item) -> Detail? {
 }
 
 fn Draft.add_savings(edit self, savings: [Saving], role: Role, rank: Rank) {
-  proved require role is not :group_net
+  claim every paper: Paper { @wrote(old self, paper, saving_words(savings)) }
   claim amounts_of(@blocks) == amounts_of(old @blocks) + saving_figures(savings, role)
-  claim @added(old self, role) == -savings.sum(saving => saving.amount.units)
-  claim every other: Role { other == role or @added(old self, other) == 0 }
 
-  for saving in savings { @add_line(saving.name, role, -saving.amount, rank) }
+  for at, saving in savings {
+    invariant every paper: Paper { @wrote(old self, paper, saving_words(savings[..at])) }
+    invariant amounts_of(@blocks) == amounts_of(old @blocks) + saving_figures(savings[..at], role)
+
+    @add_line(saving.name, role, -saving.amount, rank)
+  }
 }
 
 // The way from the items to the total. There's no subtotal if nothing comes between them.
 fn Draft.add_totals(edit self, bill: Bill) {
+  claim every paper: Paper { @wrote(old self, paper, total_words(bill, paper)) }
   claim amounts_of(@blocks) == amounts_of(old @blocks) + total_figures(bill)
-  claim @added(old self, :total) == bill.total.gross.units
-  claim @added(old self, :subtotal) == bill.basket.before.units
-    or (@added(old self, :subtotal) == 0 and bill.basket.before == bill.total.gross)
-  claim @added(old self, :basket_discount) + @added(old self, :added_tax)
-    == bill.total.gross.units - bill.basket.before.units
-  claim every role: Role {
-    role is :subtotal | :basket_discount | :added_tax | :total or @added(old self, role) == 0
-  }
 
   @add(:rule)
   if not bill.basket.savings.is_empty() or bill.taxation is :added {
@@ -194,23 +169,18 @@ fn Draft.add_totals(edit self, bill: Bill) {
 }
 
 fn Draft.add_payments(edit self, payments: [Payment], total: Price) fails Problem {
+  claim if succeeds {
+    every paper: Paper { @wrote(old self, paper, payment_words(payments, total)) }
+  }
+
   claim if amount_paid(payments) > Int.max_value() { fails :too_large } else { succeeds }
   claim if succeeds {
     amounts_of(@blocks) == amounts_of(old @blocks) + payment_figures(payments, total)
   }
 
-  claim if succeeds {
-    @added(old self, :payment) - @added(old self, :change) + @added(old self, :due) == total.units
-  }
-
-  claim every role: Role {
-    role is :payment | :change | :due or @added(old self, role) == 0
-  }
-
   paid = add_up(payments.map(payment => payment.amount))
   for at, payment in payments {
-    invariant @added(old self, :payment) == payments[..at].sum(each => each.amount.units)
-    invariant every role: Role { role is :payment or @added(old self, role) == 0 }
+    invariant every paper: Paper { @wrote(old self, paper, tender_words(payments[..at])) }
     invariant amounts_of(@blocks)
       == amounts_of(old @blocks)
         + payments[..at].map(each => Amount { role: :payment, value: each.amount })
@@ -223,29 +193,25 @@ fn Draft.add_payments(edit self, payments: [Payment], total: Price) fails Proble
 }
 
 fn Draft.add_tax_summary(edit self, bill: Bill) {
+  claim every paper: Paper {
+    ink_of(@blocks, paper)
+      == ink_of(old @blocks, paper) + paper.rule() + summary_words(bill, paper.has_table)
+  }
+
+  claim count_summaries(@blocks) == count_summaries(old @blocks) + 1
   claim amounts_of(@blocks) == amounts_of(old @blocks) + summary_figures(bill)
-  claim every role: Role { @added(old self, role) == summary_sum(bill.total, role) }
 
   @add(:rule)
   @add(:tax_table(summary_rows(bill)))
 }
 
-spec fn summary_sum(total: Taxed, role: Role) -> Int {
-  match role {
-    :group_net | :summary_net => total.net.units
-    :group_tax | :summary_tax => total.tax.units
-    :group_gross | :summary_gross => total.gross.units
-    else => 0
-  }
-}
-
 // A row for each group, and one for them all.
 fn summary_rows(bill: Bill) -> List<TaxRow> {
-  claim table_amounts(result) == summary_figures(bill)
-  claim rows_add_up(table_amounts(result))
-  claim every role: Role {
-    sum_of(table_amounts(result), role) == summary_sum(bill.total, role)
+  claim every is_table: Bool {
+    summary_ink(result, is_table) == summary_words(bill, is_table)
   }
+
+  claim table_amounts(result) == summary_figures(bill)
 
   rows = group_rows(bill.groups)
   last = TaxRow {
@@ -261,21 +227,17 @@ fn summary_rows(bill: Bill) -> List<TaxRow> {
 }
 
 fn group_rows(groups: [GroupTotal]) -> List<TaxRow> {
+  claim every is_table: Bool { rows_ink(result, is_table) == group_words(groups, is_table) }
   claim table_amounts(result) == group_figures(groups)
-  claim rows_add_up(table_amounts(result))
-  claim every role: Role {
-    sum_of(table_amounts(result), role) == match role {
-      :group_net => groups.sum(each => each.taxed.net.units)
-      :group_tax => groups.sum(each => each.taxed.tax.units)
-      :group_gross => groups.sum(each => each.taxed.gross.units)
-      else => 0
-    }
-  }
 
   var rows = List<TaxRow>()
-  for GroupTotal { group, taxed } in groups {
+  for at, GroupTotal { group, taxed } in groups {
+    invariant every is_table: Bool {
+      rows_ink(rows, is_table) == group_words(groups[..at], is_table)
+    }
+
     rows.push(TaxRow {
-      label: "{group.code} {group.rate.text().without_trailing_zeros()}%",
+      label: group.label(),
       net: Amount { role: :group_net, value: taxed.net },
       tax: Amount { role: :group_tax, value: taxed.tax },
       gross: Amount { role: :group_gross, value: taxed.gross },

@@ -12,8 +12,18 @@ pub type Count = Int where it >= 1
 
 pub type Quantity = count(Count) | kilograms(Weight) | pounds(Weight)
 
+pub spec fn quantity_text(quantity: Quantity) -> [u8] {
+  match quantity {
+    :count(count) => signed_decimal(count)
+    :kilograms(weight) => fixed_point_text(weight.units, 3) + " kg"
+    :pounds(weight) => fixed_point_text(weight.units, 3) + " lb"
+  }
+}
+
 // The quantity as it's printed, such as 2 or 0.752 kg.
 pub fn Quantity.label(self) -> Text {
+  claim result == quantity_text(self)
+
   match self {
     :count(count) => "{count}"
     :kilograms(weight) => "{weight} kg"
@@ -38,6 +48,9 @@ pub data Item {
 
 // `code` is the character that's printed beside the group's items, such as A or 軽.
 pub data TaxGroup { code: Char, rate: Percent }
+
+// The group as the tax summary names it, such as A 8.875%.
+pub fn TaxGroup.label(self) -> Text { "{@code} {@rate.text().without_trailing_zeros()}%" }
 
 // Whether prices already include tax, or it's added to them.
 pub type Taxation = included | added

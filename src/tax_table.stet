@@ -17,7 +17,11 @@ pub spec fn table_amounts(rows: [TaxRow]) -> [Amount] {
 // What the summary reads as. A table has its titles once, and a stack has them in each row.
 pub spec fn summary_ink(rows: [TaxRow], is_table: Bool) -> [Int] {
   (if is_table { ink("Rate") + ink("Net") + ink("Tax") + ink("Gross") } else { [] })
-    + rows.flat_map(row => row.ink(is_table))
+    + rows_ink(rows, is_table)
+}
+
+pub spec fn rows_ink(rows: [TaxRow], is_table: Bool) -> [Int] {
+  rows.flat_map(row => row.ink(is_table))
 }
 
 spec fn TaxRow.ink(self, is_table: Bool) -> [Int] {

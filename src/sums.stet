@@ -1,0 +1,178 @@
+// Shows that the amounts which a receipt has to print add up. Only claims use this.
+import ./amount { Amount, Role, sum_of }
+import ./bill { Bill, Charge, GroupTotal }
+import ./figures {
+  amount_paid, charge_figures, figures, group_figures, payment_figures, saving_figures,
+  summary_figures, total_figures,
+}
+import ./pricing { Saving }
+import ./sale { Payment, Price, Sale }
+
+// The sums that a customer could check with a pencil.
+pub spec fn adds_up(printed: [Amount]) -> Bool {
+  goods = sum_of(printed, :item) + sum_of(printed, :item_discount)
+  total = sum_of(printed, :total)
+  subtotal = sum_of(printed, :subtotal)
+
+  goods + sum_of(printed, :basket_discount) + sum_of(printed, :added_tax) == total
+    and (subtotal == goods or (subtotal == 0 and goods == total))
+    and sum_of(printed, :payment) - sum_of(printed, :change) + sum_of(printed, :due) == total
+}
+
+// The tax summary adds up down each column and across its last row, and ends in the total.
+pub spec fn summary_adds_up(printed: [Amount]) -> Bool {
+  net = sum_of(printed, :summary_net)
+  tax = sum_of(printed, :summary_tax)
+  gross = sum_of(printed, :summary_gross)
+
+  sum_of(printed, :group_net) == net
+    and sum_of(printed, :group_tax) == tax
+    and sum_of(printed, :group_gross) == gross
+    and net + tax == gross
+    and gross == sum_of(printed, :total)
+}
+
+// Each group's net amount is followed by its tax and its gross amount, which is their sum.
+pub spec fn rows_add_up(printed: [Amount]) -> Bool {
+  every at, net in printed {
+    if net.role is :group_net {
+      at + 2 < printed.size
+        and printed[at + 1].role is :group_tax
+        and printed[at + 2].role is :group_gross
+        and net.value.units + printed[at + 1].value.units == printed[at + 2].value.units
+    }
+  }
+}
+
+pub proof fn figures_add_up(sale: Sale, bill: Bill) {
+  spec printed = figures(sale, bill)
+
+  require amount_paid(sale.payments) <= Int.max_value()
+
+  claim adds_up(printed) and summary_adds_up(printed)
+  claim sum_of(printed, :total) == bill.total.gross.units
+
+  prove every role: Role {
+    sum_of(printed, role)
+      == sum_of(bill.charges.flat_map(charge => charge_figures(charge)), role)
+        + sum_of(total_figures(bill), role)
+        + sum_of(payment_figures(sale.payments, bill.total.gross), role)
+        + sum_of(summary_figures(bill), role)
+  }
+
+  charges_add_up(bill.charges)
+  totals_add_up(bill)
+  payments_add_up(sale.payments, bill.total.gross)
+  summary_sums(bill)
+}
+
+pub proof fn figures_have_whole_rows(sale: Sale, bill: Bill) {
+  claim rows_add_up(figures(sale, bill))
+
+  above = bill.charges.flat_map(charge => charge_figures(charge))
+    + total_figures(bill)
+    + payment_figures(sale.payments, bill.total.gross)
+  charges_have_no_rows(bill.charges)
+  prove every amount in above { amount.role is not :group_net }
+  groups_have_whole_rows(bill.groups)
+  prove rows_add_up(summary_figures(bill))
+  joined_rows_add_up(above, summary_figures(bill))
+}
+
+proof fn joined_rows_add_up(a: [Amount], b: [Amount]) {
+  require rows_add_up(a) and rows_add_up(b)
+  claim rows_add_up(a + b)
+}
+
+proof fn charges_have_no_rows(charges: [Charge]) {
+  claim every amount in charges.flat_map(charge => charge_figures(charge)) {
+    amount.role is not :group_net
+  }
+}
+
+proof fn groups_have_whole_rows(groups: [GroupTotal]) {
+  claim rows_add_up(group_figures(groups))
+
+  if groups.size > 0 {
+    last = groups.size - 1
+    groups_have_whole_rows(groups[..last])
+    prove group_figures(groups) == group_figures(groups[..last]) + group_figures([groups[last]])
+    joined_rows_add_up(group_figures(groups[..last]), group_figures([groups[last]]))
+  }
+}
+
+proof fn savings_add_up(savings: [Saving], role: Role) {
+  claim every each: Role {
+    sum_of(saving_figures(savings, role), each)
+      == if each == role { -savings.sum(saving => saving.amount.units) } else { 0 }
+  }
+
+  if savings.size > 0 { savings_add_up(savings[..savings.size - 1], role) }
+}
+
+proof fn charges_add_up(charges: [Charge]) {
+  spec printed = charges.flat_map(charge => charge_figures(charge))
+
+  claim sum_of(printed, :item) + sum_of(printed, :item_discount)
+    == charges.sum(charge => charge.price.after.units)
+  claim every role: Role {
+    role is :unit_price | :item | :item_discount or sum_of(printed, role) == 0
+  }
+
+  if charges.last() is some(last) {
+    charges_add_up(charges[..charges.size - 1])
+    savings_add_up(last.price.savings, :item_discount)
+  }
+}
+
+proof fn totals_add_up(bill: Bill) {
+  spec printed = total_figures(bill)
+
+  claim sum_of(printed, :total) == bill.total.gross.units
+  claim sum_of(printed, :subtotal) == bill.basket.before.units
+    or (sum_of(printed, :subtotal) == 0 and bill.basket.before == bill.total.gross)
+  claim sum_of(printed, :basket_discount) + sum_of(printed, :added_tax)
+    == bill.total.gross.units - bill.basket.before.units
+  claim every role: Role {
+    role is :subtotal | :basket_discount | :added_tax | :total or sum_of(printed, role) == 0
+  }
+
+  savings_add_up(bill.basket.savings, :basket_discount)
+}
+
+proof fn payments_add_up(payments: [Payment], total: Price) {
+  spec printed = payment_figures(payments, total)
+
+  require amount_paid(payments) <= Int.max_value()
+
+  claim sum_of(printed, :payment) - sum_of(printed, :change) + sum_of(printed, :due) == total.units
+  claim every role: Role {
+    role is :payment | :change | :due or sum_of(printed, role) == 0
+  }
+}
+
+proof fn groups_add_up(groups: [GroupTotal]) {
+  claim every role: Role {
+    sum_of(group_figures(groups), role) == match role {
+      :group_net => groups.sum(each => each.taxed.net.units)
+      :group_tax => groups.sum(each => each.taxed.tax.units)
+      :group_gross => groups.sum(each => each.taxed.gross.units)
+      else => 0
+    }
+  }
+
+  if groups.size > 0 { groups_add_up(groups[..groups.size - 1]) }
+}
+
+proof fn summary_sums(bill: Bill) {
+  claim every role: Role {
+    sum_of(summary_figures(bill), role) == match role {
+      :group_net | :summary_net => bill.total.net.units
+      :group_tax | :summary_tax => bill.total.tax.units
+      :group_gross | :summary_gross => bill.total.gross.units
+      else => 0
+    }
+  }
+
+  groups_add_up(bill.groups)
+}

@@ -1,0 +1,89 @@
+// What a receipt has to read as, apart from its spaces and line breaks. Only claims use this.
+import ./bill { Bill, Charge, GroupTotal }
+import ./figures { amount_paid }
+import ./ink { ink }
+import ./layout { Paper }
+import ./pricing { Saving }
+import ./sale { Payment, Price, Sale, TaxGroup, quantity_text }
+import ./tax { Taxed }
+
+pub spec fn wording(sale: Sale, bill: Bill, paper: Paper) -> [Int] {
+  heading_words(sale.shop, sale.header, paper)
+    + bill.charges.flat_map(charge => charge_words(charge))
+    + total_words(bill, paper)
+    + payment_words(sale.payments, bill.total.gross)
+    + paper.rule()
+    + summary_words(bill, paper.has_table)
+    + footer_words(sale.footer, paper)
+}
+
+pub spec fn heading_words(shop: Str, header: [Text], paper: Paper) -> [Int] {
+  if shop.is_blank() and header.size == 0 { return [] }
+  (if shop.is_blank() { [] } else { ink(shop) }) + header.flat_map(text => ink(text)) + paper.rule()
+}
+
+pub spec fn footer_words(footer: [Text], paper: Paper) -> [Int] {
+  if footer.size == 0 { [] } else { paper.rule() + footer.flat_map(text => ink(text)) }
+}
+
+pub spec fn charge_words(charge: Charge) -> [Int] {
+  item = charge.item
+  detail = labeled(quantity_text(item.quantity) + " x", item.unit_price.units)
+  ink(item.name)
+    + (if item.quantity == :count(1) { [] } else { detail })
+    + money(charge.price.before.units)
+    + ink(utf8_of(Int(item.tax_code)))
+    + saving_words(charge.price.savings)
+}
+
+pub spec fn saving_words(savings: [Saving]) -> [Int] {
+  savings.flat_map(saving => labeled(saving.name, -saving.amount.units))
+}
+
+pub spec fn total_words(bill: Bill, paper: Paper) -> [Int] {
+  is_added = bill.taxation is :added
+  paper.rule()
+    + only_if(is_added or bill.basket.savings.size > 0, "Subtotal", bill.basket.before.units)
+    + saving_words(bill.basket.savings)
+    + only_if(is_added, "Tax", bill.total.tax.units)
+    + labeled("TOTAL", bill.total.gross.units)
+}
+
+pub spec fn tender_words(payments: [Payment]) -> [Int] {
+  payments.flat_map(payment => labeled(payment.name, payment.amount.units))
+}
+
+pub spec fn payment_words(payments: [Payment], total: Price) -> [Int] {
+  change = amount_paid(payments) - total.units
+  tender_words(payments)
+    + only_if(change > 0, "Change", change)
+    + only_if(change < 0, "Still due", -change)
+}
+
+pub spec fn summary_words(bill: Bill, is_table: Bool) -> [Int] {
+  (if is_table { ink("Rate") + ink("Net") + ink("Tax") + ink("Gross") } else { [] })
+    + group_words(bill.groups, is_table)
+    + row_words("All", bill.total, is_table)
+}
+
+pub spec fn group_words(groups: [GroupTotal], is_table: Bool) -> [Int] {
+  groups.flat_map(each => row_words(each.group.label(), each.taxed, is_table))
+}
+
+pub spec fn row_words(label: [u8], taxed: Taxed, is_table: Bool) -> [Int] {
+  (net, tax, gross) = (taxed.net.units, taxed.tax.units, taxed.gross.units)
+  ink(label)
+    + if is_table {
+      money(net) + money(tax) + money(gross)
+    } else {
+      labeled("Net", net) + labeled("Tax", tax) + labeled("Gross", gross)
+    }
+}
+
+pub spec fn labeled(label: [u8], cents: Int) -> [Int] { ink(label) + money(cents) }
+
+spec fn only_if(is_printed: Bool, label: [u8], cents: Int) -> [Int] {
+  if is_printed { labeled(label, cents) } else { [] }
+}
+
+spec fn money(cents: Int) -> [Int] { ink(fixed_point_text(cents, 2)) }
