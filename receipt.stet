@@ -9,7 +9,7 @@ import ./src/layout { Paper, lay_out }
 import ./src/page { Columns, Line, amounts_on, ink_on, is_printable }
 import ./src/sale { Price, Problem, Sale }
 import ./src/sums { adds_up, figures_add_up, figures_have_whole_rows, rows_add_up, summary_adds_up }
-import ./src/wording { wording }
+import ./src/wording { gift_wording, wording }
 
 // What the customer has to pay, which is the total that the receipt will print. Ask for it before
 // taking payment, so that the checkout needn't repeat the rounding.
@@ -74,6 +74,10 @@ export fn lines(sale: Sale, columns: Columns) -> List<Line> fails Problem {
 export fn gift_lines(sale: Sale, columns: Columns) -> List<Line> {
   claim every line in result { is_printable(line, columns) }
   claim amounts_on(result) == []
+
+  // It lists every item, with its quantity and all of its name but the numbers that are hidden.
+  claim Gift.of(sale).is_for(sale)
+  claim ink_on(result) == gift_wording(Gift.of(sale), Paper { columns, has_table: false })
 
   lay_out(gift_blocks(Gift.of(sale)), columns) catch _ { never }
 }

@@ -6,15 +6,15 @@ import ./figures {
   amount_paid, charge_figures, figures, group_figures, payment_figures, saving_figures,
   summary_figures, total_figures,
 }
-import ./gift { Gift }
-import ./ink { ink }
+import ./gift { Gift, GiftItem }
+import ./ink { ink, joined_ink }
 import ./layout { Block, Paper, amounts_of, count_summaries, ink_of }
 import ./pricing { Saving, add_up }
 import ./sale { Item, Money, Payment, Price, Problem, Sale }
 import ./tax_table { TaxRow, rows_ink, summary_ink, table_amounts }
 import ./wording {
-  charge_words, footer_words, group_words, heading_words, labeled, payment_words, saving_words,
-  summary_words, tender_words, total_words, wording,
+  charge_words, footer_words, gift_item_words, gift_wording, group_words, heading_words, labeled,
+  payment_words, saving_words, summary_words, tender_words, total_words, wording,
 }
 
 pub fn receipt_blocks(sale: Sale, bill: Bill) -> List<Block> fails Problem {
@@ -49,19 +49,41 @@ pub fn receipt_blocks(sale: Sale, bill: Bill) -> List<Block> fails Problem {
 
 pub fn gift_blocks(gift: Gift) -> List<Block> {
   claim amounts_of(result) == []
+  claim every paper: Paper {
+    ink_of(result, paper) == gift_wording(gift, paper) and count_summaries(result) == 0
+  }
 
   var draft = Draft {}
   draft.add_heading(gift.shop, gift.header)
   draft.add(:title("GIFT RECEIPT"))
-  for item in gift.items {
+  spec headed = draft
+  for at, item in gift.items {
     invariant amounts_of(draft.blocks) == []
+    invariant every paper: Paper {
+      draft.wrote(headed, paper, gift.items[..at].flat_map(each => gift_item_words(each)))
+    }
 
-    times = if item.quantity is :count(_) { " x" } else { "" }
-    draft.add(:left("{item.quantity.label()}{times} {item.name}"))
+    draft.add(:left(gift_label(item)))
   }
 
   draft.add_footer(gift.footer)
   draft.blocks
+}
+
+fn gift_label(item: GiftItem) -> Text {
+  claim ink(result) == gift_item_words(item)
+
+  quantity = item.quantity.label()
+  times = if item.quantity is :count(_) { " x " } else { " " }
+  prove ink(" x ") == ink("x") by {
+    joined_ink(" ", "x ")
+    joined_ink("x", " ")
+    prove ink(" ") == []
+  }
+
+  proof joined_ink(quantity, times)
+  proof joined_ink(quantity + times, item.name)
+  quantity + times + item.name
 }
 
 type Draft { blocks: List<Block> = [] }

@@ -1,5 +1,5 @@
 // The part of a sale that a gift copy may show. It has no field that could hold money.
-import ./redact { hide_prices }
+import ./redact { hide_prices, is_masked }
 import ./sale { Quantity, Sale }
 
 pub data GiftItem { name: Text, quantity: Quantity }
@@ -8,7 +8,24 @@ pub data GiftItem { name: Text, quantity: Quantity }
 // about the price. So is the receipt's footer, which may tell of savings or points.
 pub data Gift { shop: Text, header: List<Text>, items: List<GiftItem>, footer: List<Text> }
 
+// True if the gift has each of the sale's items and texts, with no more than numbers hidden.
+pub spec fn Gift.is_for(self, sale: Sale) -> Bool {
+  is_masked(@shop, sale.shop)
+    and are_masked(@header, sale.header)
+    and are_masked(@footer, sale.gift_footer)
+    and @items.size == sale.items.size
+    and every at, item in sale.items {
+      @items[at].quantity == item.quantity and is_masked(@items[at].name, item.name)
+    }
+}
+
+spec fn are_masked(shown: [Text], texts: [Text]) -> Bool {
+  shown.size == texts.size and every at, text in texts { is_masked(shown[at], text) }
+}
+
 pub fn Gift.of(sale: Sale) -> Gift {
+  claim result.is_for(sale)
+
   Gift {
     shop: hide_prices(sale.shop),
     header: sale.header.map(text => hide_prices(text)),

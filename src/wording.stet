@@ -1,10 +1,12 @@
-// What a receipt has to read as, apart from its spaces and line breaks. Only claims use this.
+// What a receipt or a gift copy has to read as, apart from its spaces and line breaks. Only claims
+// use this.
 import ./bill { Bill, Charge, GroupTotal }
 import ./figures { amount_paid }
+import ./gift { Gift, GiftItem }
 import ./ink { ink }
 import ./layout { Paper }
 import ./pricing { Saving }
-import ./sale { Payment, Price, Sale, TaxGroup, quantity_text }
+import ./sale { Payment, Price, Sale, quantity_text }
 import ./tax { Taxed }
 
 pub spec fn wording(sale: Sale, bill: Bill, paper: Paper) -> [Int] {
@@ -15,6 +17,19 @@ pub spec fn wording(sale: Sale, bill: Bill, paper: Paper) -> [Int] {
     + paper.rule()
     + summary_words(bill, paper.has_table)
     + footer_words(sale.footer, paper)
+}
+
+pub spec fn gift_wording(gift: Gift, paper: Paper) -> [Int] {
+  heading_words(gift.shop, gift.header, paper)
+    + ink("GIFT RECEIPT")
+    + gift.items.flat_map(item => gift_item_words(item))
+    + footer_words(gift.footer, paper)
+}
+
+pub spec fn gift_item_words(item: GiftItem) -> [Int] {
+  ink(quantity_text(item.quantity))
+    + (if item.quantity is :count(_) { ink("x") } else { [] })
+    + ink(item.name)
 }
 
 pub spec fn heading_words(shop: Str, header: [Text], paper: Paper) -> [Int] {
