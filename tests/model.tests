@@ -70,9 +70,11 @@ fn item_of(purchase: Purchase) -> Item {
   }
 }
 
+const shop = "茶屋 Tea House"
+
 fn sale_of(visit: Visit) -> Sale {
   Sale {
-    shop: "茶屋 Tea House",
+    shop,
     header: ["12 Mill Lane", "Till 3", "06.01.27 14:05"],
     footer: ["Thank you!", "You have 1250 points", "Come again"],
     gift_footer: ["Exchange within 30 days", "Keep this copy", "Enjoy!"],
@@ -192,7 +194,7 @@ data Expected { sheet: Sheet, summary: List<SummaryRow>, total: Int }
 
 // A rule of any length.
 const rule = "---\n"
-const heading = "茶屋 Tea House\n12 Mill Lane\nTill 3\n06.01.27 14:05\n{rule}"
+const heading = "{shop}\n12 Mill Lane\nTill 3\n06.01.27 14:05\n{rule}"
 
 // Every word and amount that the receipt should show, in reading order.
 fn model(visit: Visit) -> Expected fails Problem {
@@ -285,6 +287,39 @@ fn all_fit(printed: [Line], columns: Paper) -> Bool {
   )
 }
 
+// Amounts end in one column, and only the shop's name and the total stand out.
+fn expect_aligned_and_styled(printed: [Line], expected: Expected, columns: Paper, edge: Int) {
+  for line in printed {
+    last = line.amounts.last() else continue
+    if last.role is :unit_price { continue }  // It goes with the quantity, under the name.
+    text = if last.role is :item { line.text.cut_last(' ').0 } else { line.text[..] }
+    expect text.ends_with(money(last.value.units))
+    expect unicode.display_width(text) == if line.style is :wide { edge / 2 } else { edge }
+  }
+
+  total_line = "TOTAL {money(expected.total)}"
+  var wide = "", bold = ""
+  if unicode.display_width(shop) <= columns / 2 { wide.add(shop) } else { bold.add(shop) }
+  if total_line.size <= edge / 2 { wide.add(total_line) } else { bold.add(total_line) }
+  expect ink(text_of(printed.filter(line => line.style is :wide), columns)) == ink(wide)
+  expect ink(text_of(printed.filter(line => line.style is :bold), columns)) == ink(bold)
+}
+
+// An item is stacked only if its name, quantity and amount don't fit on one line.
+fn expect_one_line_if_it_fits(printed: [Line], visit: Visit, edge: Int) {
+  item_lines = printed.filter(line => line.amounts.any(amount => amount.role is :item))
+  for at, purchase in visit.purchases {
+    if purchase.name is :blank | :mixed { continue }
+    var label = copy purchase.name.text
+    if purchase.measure != :pieces(1) {
+      label.add("  {purchase.measure.shown()} x {money(purchase.price)}")
+    }
+
+    fits = unicode.display_width("{label} {money(full_price(purchase))}") <= edge
+    expect item_lines[at].text.starts_with(label) == fits
+  }
+}
+
 fn expect_the_models_receipt(visit: Visit, columns: Paper) {
   sale = sale_of(visit)
   expected = model(visit) catch refusal {
@@ -308,6 +343,8 @@ fn expect_the_models_receipt(visit: Visit, columns: Paper) {
   printed = lines(sale, columns)
   expect amounts_read(printed, columns) == expected.amounts()
   expect ink(text_of(printed, columns)) == ink(expected.text(columns - margin))
+  expect_aligned_and_styled(printed, expected, columns, columns - margin)
+  expect_one_line_if_it_fits(printed, visit, columns - margin)
   expect all_fit(printed, columns)
 }
 
