@@ -84,6 +84,9 @@ fn Entry.rows(self, columns: Int, room: Int) -> List<Span> {
   claim ink_in(result) == ink(@label) + @detail_ink()
 
   label = if @rank is :nested { indented(@label, columns) } else { wrap(@label, columns) }
+
+  // Without this step, the search for the claim about amounts only just finishes.
+  prove amounts_in(label) == []
   detail = @detail else return label
   price = Span.amount(detail.unit_price)
   both = Span.words(detail.quantity).then(1, price)
@@ -99,7 +102,7 @@ fn Entry.rows(self, columns: Int, room: Int) -> List<Span> {
 fn indented(text: Str, columns: Int) -> List<Span> {
   require columns >= 4
   claim result.size >= 1 and every row in result { row.width <= columns and row.amounts == [] }
-  claim ink_in(result) == ink(text)
+  claim amounts_in(result) == [] and ink_in(result) == ink(text)
 
   wrap(text, columns - indent).map(row => row.moved_right(indent))
 }
