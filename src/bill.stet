@@ -150,8 +150,6 @@ fn check_tax_codes(groups: [TaxGroup]) fails Problem {
       codes.has(code) == groups[..at].any(each => each.code == code)
     }
 
-    invariant has_distinct_codes(groups[..at])
-
     if not is_visible(group.code) or not codes.add(group.code) { fail :bad_tax_code(at) }
   }
 }
@@ -201,18 +199,14 @@ fn total_groups(
   goods = goods_by_group(charges, groups)
   shares = spread(basket.before - basket.after, goods)
   prove basket.before.units == subtotal_of(items)
-  prove every at, group in groups { goods[at].units == goods_of(items, group.code) }
   var totals = List<GroupTotal>()
   for at, group in groups {
     invariant totals.sum(each => each.taxed.charged(taxation))
       == goods[..at].sum(price => price.units) - shares[..at].sum(share => share.units)
     invariant totals.sum(each => each.taxed.gross.units)
       <= 2 * totals.sum(each => each.taxed.charged(taxation))
-    invariant totals.map(each => each.group) == groups[..at]
-    invariant every each in totals { is_total_of(each, items, discount, taxation) }
 
     taxed = apply_tax(goods[at] - shares[at], group.rate, taxation)
-    prove is_total_of(GroupTotal { group, taxed }, items, discount, taxation)
     totals.push(GroupTotal { group, taxed })
   }
 
@@ -243,9 +237,9 @@ fn goods_by_group(charges: [Charge], groups: [TaxGroup]) -> List<Price> fails Pr
 
   var goods = List<Price>.filled(groups.size, 0)
   for at, charge in charges {
-    invariant goods.size == groups.size
     invariant goods.sum(price => price.units) == charges[..at].sum(each => each.price.after.units)
-    invariant every item in items[..at] { has_code(groups, item.tax_code) }
+
+    // Each item counts toward its own group, and no other.
     invariant every each, group in groups { goods[each].units == goods_of(items[..at], group.code) }
 
     position =

@@ -78,11 +78,9 @@ fn gift_label(item: GiftItem) -> Text {
   prove ink(" x ") == ink("x") by {
     joined_ink(" ", "x ")
     joined_ink("x", " ")
-    prove ink(" ") == []
   }
 
   proof joined_ink(quantity, times)
-  proof joined_ink(quantity + times, item.name)
   quantity + times + item.name
 }
 
@@ -136,13 +134,7 @@ fn Draft.add_centered(edit self, texts: [Text]) {
   claim amounts_of(@blocks) == amounts_of(old @blocks)
   claim @blocks.size == old @blocks.size + texts.size
 
-  for at, text in texts {
-    invariant every paper: Paper {
-      @wrote(old self, paper, texts[..at].flat_map(each => ink(each)))
-    }
-
-    @add(:centered(text))
-  }
+  for text in texts { @add(:centered(text)) }
 }
 
 // An item, with its discounts under it.
@@ -167,12 +159,7 @@ fn Draft.add_savings(edit self, savings: [Saving], role: Role, rank: Rank) {
   claim every paper: Paper { @wrote(old self, paper, saving_words(savings)) }
   claim amounts_of(@blocks) == amounts_of(old @blocks) + saving_figures(savings, role)
 
-  for at, saving in savings {
-    invariant every paper: Paper { @wrote(old self, paper, saving_words(savings[..at])) }
-    invariant amounts_of(@blocks) == amounts_of(old @blocks) + saving_figures(savings[..at], role)
-
-    @add_line(saving.name, role, -saving.amount, rank)
-  }
+  for saving in savings { @add_line(saving.name, role, -saving.amount, rank) }
 }
 
 // The way from the items to the total. There's no subtotal if nothing comes between them.

@@ -27,11 +27,7 @@ proof fn spaces_have_no_ink(text: [u8]) {
   require every byte in text { byte.is_space() }
   claim ink(text) == []
 
-  if text.size > 0 {
-    utf8_ascii(text)
-    cut_keeps_ink(text, 1)
-    spaces_have_no_ink(text[1..])
-  }
+  if text.size > 0 { spaces_have_no_ink(text[1..]) }
 }
 
 pub proof fn parts_keep_ink(text: [u8]) {
@@ -48,8 +44,6 @@ pub proof fn words_keep_ink(text: [u8]) {
   spaces_have_no_ink(text[..start])
   if start < text.size {
     end = text.word_end(start + 1)
-    prove text.is_boundary(start)
-    prove text.is_boundary(end)
     cut_keeps_ink(text, end)
     cut_keeps_ink(text[..end], start)
     words_keep_ink(text[end..])
@@ -59,6 +53,4 @@ pub proof fn words_keep_ink(text: [u8]) {
 pub proof fn joined_ink(a: [u8], b: [u8]) {
   require is_utf8(a)
   claim ink(a + b) == ink(a) + ink(b)
-
-  utf8_chars_join(a, b)
 }

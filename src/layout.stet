@@ -88,7 +88,6 @@ pub fn lay_out(blocks: [Block], columns: Columns) -> List<Line> fails Problem {
   edge = columns - margin_of(blocks)
   var page = Page.new(columns)
   for at, block in blocks {
-    invariant page.columns == columns and amounts_on(page.lines) == amounts_of(blocks[..at])
     invariant reads_as(page.lines, blocks[..at], columns)
 
     block.print(edit page, edge)

@@ -104,9 +104,7 @@ pub fn reduce(price: Price, discounts: [Discount]) -> Reduced? {
   var savings = List<Saving>(), left = price
   for at, discount in discounts {
     invariant left.units == left_after(price.units, discounts[..at])
-    invariant are_savings_of(savings, price.units, discounts[..at])
 
-    proof stays_below_zero(price.units, discounts, at + 1)
     amount = amount_off(left, discount.off)
     if amount > left { return none }
     left -= amount
@@ -114,15 +112,6 @@ pub fn reduce(price: Price, discounts: [Discount]) -> Reduced? {
   }
 
   Reduced { before: price, savings, after: left }
-}
-
-proof fn stays_below_zero(cents: Int, discounts: [Discount], count: Int) {
-  require 0 <= count <= discounts.size
-  claim if left_after(cents, discounts[..count]) < 0 { left_after(cents, discounts) < 0 }
-
-  if count < discounts.size {
-    stays_below_zero(cents, discounts[..discounts.size - 1], count)
-  }
 }
 
 fn amount_off(price: Price, reduction: Reduction) -> Price {

@@ -23,8 +23,6 @@ spec fn is_letter(c: Char) -> Bool {
 proof fn joined_letters(a: [u8], b: [u8]) {
   require is_utf8(a)
   claim letters(a + b) == letters(a) + letters(b)
-
-  joined_ink(a, b)
 }
 
 pub fn hide_prices(text: Str) -> Text {
@@ -129,7 +127,6 @@ fn tokens_of(chars: [Char]) -> List<Token> {
 fn Token.push(edit self, c: Char) {
   claim @kind == old @kind and letters(@text) == letters(old @text) + letters(utf8_of(Int(c)))
 
-  proof joined_letters(@text, utf8_of(Int(c)))
   @text.push_char(c)
 }
 

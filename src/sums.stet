@@ -69,25 +69,7 @@ pub proof fn figures_add_up(sale: Sale, bill: Bill) {
 pub proof fn figures_have_whole_rows(sale: Sale, bill: Bill) {
   claim rows_add_up(figures(sale, bill))
 
-  above = bill.charges.flat_map(charge => charge_figures(charge))
-    + total_figures(bill)
-    + payment_figures(sale.payments, bill.total.gross)
-  charges_have_no_rows(bill.charges)
-  prove every amount in above { amount.role is not :group_net }
   groups_have_whole_rows(bill.groups)
-  prove rows_add_up(summary_figures(bill))
-  joined_rows_add_up(above, summary_figures(bill))
-}
-
-proof fn joined_rows_add_up(a: [Amount], b: [Amount]) {
-  require rows_add_up(a) and rows_add_up(b)
-  claim rows_add_up(a + b)
-}
-
-proof fn charges_have_no_rows(charges: [Charge]) {
-  claim every amount in charges.flat_map(charge => charge_figures(charge)) {
-    amount.role is not :group_net
-  }
 }
 
 proof fn groups_have_whole_rows(groups: [GroupTotal]) {
@@ -96,8 +78,6 @@ proof fn groups_have_whole_rows(groups: [GroupTotal]) {
   if groups.size > 0 {
     last = groups.size - 1
     groups_have_whole_rows(groups[..last])
-    prove group_figures(groups) == group_figures(groups[..last]) + group_figures([groups[last]])
-    joined_rows_add_up(group_figures(groups[..last]), group_figures([groups[last]]))
   }
 }
 

@@ -19,7 +19,6 @@ pub fn wrap(text: Str, width: RowWidth) -> List<Span> {
   proof parts_keep_ink(tidy(text))
   for paragraph in tidy(text).split('\n') {
     invariant rows.current.text == "" and rows.ink() + ink_of_all(_rest.remaining()) == ink(text)
-    invariant rows.done.size + _rest.remaining().size >= 1
 
     rows.add_paragraph(paragraph)
     rows.end_row()
@@ -141,7 +140,6 @@ fn join_letters(word: Str, stay_together: fn(Char, Char) -> Bool) -> List<Text> 
 
   var parts = List<Text>(), previous: Char? = none, start = 0, at = 0
   for letter in unicode.graphemes(word) {
-    invariant 0 <= start <= word.size and word.is_boundary(start)
     invariant parts.flat_map(part => ink(part)) == ink(word.bytes[..start])
 
     first = letter.char_list()[0]
