@@ -54,22 +54,34 @@ hosts/c/checkout.c is a small caller to start from, and hosts/c/sample.h shows h
 NOTES.md has the rules for rounding, wrapping and gift copies.
 
 ## What's proved
-For every receipt and gift copy that's returned:
+The claims are in receipt.stet. They're about the lines that a call returns, and stop short of the C binding and the printer.
+
+For every receipt and gift copy:
 - No line is wider than the paper, by Unicode's character widths, which count twice on a wide line. Your printer's font has to agree with those.
 - No line holds a control character.
 - Each amount that a line lists is in its text, whole, and set off by spaces.
 
 For every receipt, to the cent:
-- The items, the discounts and any added tax add up to the total, which is the one that `receipt_total` gives. Any subtotal other than 0.00 is the items less their own discounts.
+- The items, the discounts and any added tax add up to the total, which is the one that `receipt_total` gives.
 - The payments, less the change, plus what's still due, equal the total.
 - In the tax summary, net plus tax is gross in each row, each column adds up to the last row, and that row's gross is the total.
+- It lists just the sale's amounts, in order (src/figures.stet). An item's amount is its unit price times its quantity, and each discount is taken of what the ones before it left, both to the nearest cent.
+- Each tax group that has items has a row, which taxes the group's own goods at its own rate, after its share of the basket's discounts. That share is less than a cent from its exact value, and no more than the goods.
+- Apart from spaces and line breaks, it reads exactly as src/wording.stet says, on any paper. So no letter of a name is lost, and each amount follows the name and quantity, or the word such as "Change", that it belongs to. How a rate is spelled is only tested.
 
-A gift copy lists no amounts, and stays the same whatever the prices, discounts, taxes and payments are.
+For every refusal:
+- The problem that it names is real, so a sale that has none is printed on paper three columns wider than its widest amount. The one exception is that, with added tax, a sale of more than 2^62 cents may be called too large.
+- A sale with too large a discount, or a bad or unknown tax code, is always refused. Any ASCII letter, digit or sign is a good code. Which other characters count as visible is only tested.
+- Paper that's too narrow is refused with the least width that would do.
 
-Of the arithmetic by itself: a weight's price, a percentage and a group's tax are rounded to the nearest cent. The shares of a basket discount add up to it, each is less than a cent from its exact value, and none is more than its group's goods.
+For every gift copy:
+- It lists no amounts, and stays the same whatever the prices, discounts, taxes and payments are.
+- It has the shop, the header, every item with its quantity, and the gift footer, in order. Hiding prices changes nothing in those texts but digits, points, commas, asterisks and characters that take no room.
 
 ## What's only tested
-- That the right amounts are printed in the right order, that each item is taxed in its own group, and which sales are refused. The printed text of generated sales is compared with a plain model.
-- Where lines break, that no letter of a name is lost, and the choice between one line and a stack.
-- Hiding a price that's written into a name on a gift copy. It goes by how the number looks, so it hides "Gift card 25.00" and "Gift card $25", but not "Gift card 25".
+The printed text of generated sales, and of one with 120 items, is compared with a plain model in tests/model.tests.
+- **Hiding a price that's written into a name** or another text on a gift copy, and that other numbers stay. It goes by how the number looks, and hides any that has two decimals or is next to a currency, as in "T-shirt 19.99 M" and "Gift card $25". So it also hides the measure in "Rioja 0.75 l". It doesn't hide "Gift card 25", "Gift card 25.0", a price in words, or one that reads as part of a date, such as 3.19.99.
+- Spaces, alignment and styles, where lines break, and the choice between one line and a stack, or a table and a stack.
+- Which group bears a spare cent of a basket discount.
+- That a call with good arguments returns. Sums of widths and the places where a word is cut are checked at run time, as are the arguments from C.
 - Calls from C, on 7 to 80 columns and with a sale of 100,000 items. test/hosts.sh runs those.
