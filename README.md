@@ -70,13 +70,13 @@ For every receipt, to the cent:
 - Apart from spaces and line breaks, it reads exactly as src/wording.stet says, on any paper. So no letter of a name is lost, and each amount follows the name and quantity, or the word such as "Change", that it belongs to. How a rate is spelled is only tested.
 
 For every refusal:
-- The problem that it names is real, so a sale that has none is printed on paper three columns wider than its widest amount. The one exception is that, with added tax, a sale of more than 2^62 cents may be called too large.
+- The problem that it names is real, so a sale that has none is printed on paper three columns wider than its widest amount. The one exception is that, with added tax, a sale of 2^62 cents or more may be called too large.
 - A sale with too large a discount, or a bad or unknown tax code, is always refused. Any ASCII letter, digit or sign is a good code. Which other characters count as visible is only tested.
 - Paper that's too narrow is refused with the least width that would do.
 
 For every gift copy:
 - It lists no amounts, and stays the same whatever the prices, discounts, taxes and payments are.
-- It has the shop, the header, every item with its quantity, and the gift footer, in order. Hiding prices changes nothing in those texts but digits, points, commas, asterisks and characters that take no room.
+- It has the shop, the header, every item with its quantity, and the gift footer, in order. Hiding prices changes nothing in those texts but spaces, digits, points, commas, asterisks and characters that take no room.
 
 ## What's only tested
 The printed text of generated sales, and of one with 120 items, is compared with a plain model in tests/model.tests.
