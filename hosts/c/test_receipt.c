@@ -119,6 +119,11 @@ static void test_bad_arguments(void) {
   EXPECT(stops(negative, 32) && stops(none, 32) && stops(latin1, 32));
 }
 
+// A width that was never set has to stop the call, and not have it draw rules of that length.
+static void test_wild_width(void) {
+  EXPECT(stops(items[1], 10000000));
+}
+
 // Far more than a roll holds, so that work which grows faster than the sale would show.
 static void test_huge_sale(void) {
   enum { ITEMS = 100000, NAME_BYTES = 1000000 };
@@ -140,5 +145,6 @@ int main(void) {
   EXPECT(setlocale(LC_CTYPE, "C.UTF-8"));
   test_every_roll();
   test_bad_arguments();
+  test_wild_width();
   test_huge_sale();
 }
