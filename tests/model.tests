@@ -2,7 +2,7 @@
 // the library's.
 import unicode
 import ../receipt { gift_lines, lines, total }
-import ../src/page { Line }
+import ../src/page { Columns, Line }
 import ../src/sale {
   Discount, Item, Money, Payment, Problem, Quantity, Reduction, Sale, TaxGroup, Taxation,
   Thousandths,
@@ -281,7 +281,7 @@ fn amounts_read(printed: [Line], columns: Paper) -> List<Int> {
   amounts
 }
 
-fn all_fit(printed: [Line], columns: Paper) -> Bool {
+fn all_fit(printed: [Line], columns: Columns) -> Bool {
   printed.all(
     line => unicode.display_width(line.text) * (if line.style is :wide { 2 } else { 1 }) <= columns
   )
@@ -407,5 +407,13 @@ test "any sale is printed or refused, and never stops the call" (sale: Sale, col
   tax_groups = sale.tax_groups.first_items(1).map(group => TaxGroup { ..group, code: 'A' })
   items = sale.items.map(item => Item { ..item, tax_code: 'A' })
   printed = lines(Sale { ..sale, items, tax_groups }, columns) catch _ { return }
+  expect all_fit(printed, columns)
+}
+
+test "a sale is printed on paper of any width that a caller may pass" (columns: Columns) {
+  visit = long_visit(:included, 1)
+  sale = sale_of(Visit { ..visit, purchases: visit.purchases[..3], offers: [] })
+  expect all_fit(gift_lines(sale, columns), columns)
+  printed = lines(sale, columns) catch :too_narrow(_) { return }
   expect all_fit(printed, columns)
 }
