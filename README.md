@@ -49,7 +49,7 @@ hosts/c/checkout.c is a small caller to start from, and hosts/c/sample.h shows h
 - **Numbers.** Money is in cents. Weights and percentages are in thousandths, so 8.875% is 8875.
 - **Lines.** Each has UTF-8 `text` with no zero byte after it, the `amounts` that it shows, and a `style`: plain, bold or wide, which is the printer's double width. Print each from the left edge. Free them with `receipt_drop_LineList`, or with their heap.
 - **Refusals.** The first two calls give a `receipt_Problem` for a discount that's larger than the goods, a bad or unknown tax code, or a sum beyond 64 bits. `receipt_lines` also refuses paper that can't hold the widest amount and the tax codes beside it, and says how many columns would do.
-- **Bad arguments** stop a call: bad UTF-8, a negative price or weight, a count under 1, a percentage outside 0 to 100, or fewer than 4 columns. That aborts the program, unless you call the `receipt_try_` form, as checkout.c does.
+- **Bad arguments** stop a call: bad UTF-8, a negative price or weight, a count under 1, a percentage outside 0 to 100, or a width outside 4 to 1,000 columns. That aborts the program, unless you call the `receipt_try_` form, as checkout.c does.
 
 NOTES.md has the rules for rounding, wrapping and gift copies.
 

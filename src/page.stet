@@ -3,8 +3,10 @@ import ./amount { Amount, shows }
 import ./ink { ink }
 import ./span { Span, amounts_in, ink_in, is_inert, width_of }
 
-// Four columns hold the narrowest amount, or an indented double-width character.
-pub type Columns = Int where it >= 4
+// Four columns hold the narrowest amount, or an indented double-width character. Rules and padding
+// grow with the paper, so the upper limit keeps a wild width from filling the host's memory. It's
+// several times what the widest printers take.
+pub type Columns = Int where 4 <= it <= 1000
 
 // `wide` is the printer's double-width mode, in which each character takes twice its columns.
 pub type Style = plain | bold | wide

@@ -122,6 +122,7 @@ static void test_bad_arguments(void) {
 // A width that was never set has to stop the call, and not have it draw rules of that length.
 static void test_wild_width(void) {
   EXPECT(stops(items[1], 10000000));
+  EXPECT(!stops(items[1], 1000) && stops(items[1], 1001) && stops(items[1], INT64_MAX));
 }
 
 // Far more than a roll holds, so that work which grows faster than the sale would show.
