@@ -38,6 +38,16 @@ test "a long word is cut, but not inside a number or an accented letter" {
   expect rows("1234567", 4) == ["1234", "567"]
 }
 
+test "an amount in a text stays whole after a row of dots, in a list, and with its signs" {
+  expect rows("Tip.......12.50", 11) == ["Tip.......", "12.50"]
+  expect rows("5.00,6.00,7.00", 7) == ["5.00,", "6.00,", "7.00"]
+  expect rows("Rabatt:-12.50", 8) == ["Rabatt:", "-12.50"]
+  expect rows("Gutschein€25.00", 10) == ["Gutschein", "€25.00"]
+  expect rows("Gutschein1'299.00", 11) == ["Gutschein", "1'299.00"]
+  expect rows("本日割引－２．５０", 10) == ["本日割引", "－２．５０"]
+  expect rows("商品券５００円", 12) == ["商品券", "５００円"]
+}
+
 test "a name can't send the printer a command" {
   expect rows("a\u{1b}p\u{0}b\u{202e}c", 9) == ["a p b c"]
 }
