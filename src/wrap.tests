@@ -1,3 +1,5 @@
+import ./notations { Cents, Notation }
+
 fn rows(text: Str, width: RowWidth) -> List<Text> { wrap(text, width).map(row => row.text) }
 
 test "text wraps at spaces, and a row may be exactly full" {
@@ -92,4 +94,43 @@ test "no letter of mixed text is lost, and each row fits" (pieces: List<Piece>, 
 
 test "no letter of any text is lost, and each row fits" (text: Text, width: Narrow) {
   expect_whole_and_fitting(text, width)
+}
+
+table Neighbor | before: Str | after: Str {
+  word         | "Rabatt"    | "off"
+  wide         | "割引"      | "引き"
+  dots         | "........"  | "........"
+  dashes       | "a-----"    | "-----a"
+  list         | "x5.00,"    | ",12.50x"
+  spaced       | "a "        | " a"
+}
+
+table Signs       | before: Str | after: Str {
+  bare            | ""          | ""
+  minus           | "-"         | ""
+  wide_minus      | "－"        | ""
+  dollars         | "$"         | ""
+  euros           | ""          | "€"
+  yen             | ""          | "円"
+  minus_dollars   | "-$"        | ""
+  euros_and_minus | "€-"        | ""
+}
+
+// Text wraps at any ordinary space, so thousands that are set apart by one are left out.
+type Unspaced = Notation where it is not :spaced
+type Slack = Int where 0 <= it <= 12
+
+test "an amount that fits on a row is never split, whatever is around it" (
+  cents: Cents,
+  notation: Unspaced,
+  signs: Signs,
+  slack: Slack,
+) {
+  amount = "{signs.before}{notation.amount(cents)}{signs.after}"
+  width = unicode.display_width(amount) + slack
+  for left in Neighbor.all {
+    for right in Neighbor.all {
+      expect rows("{left.before}{amount}{right.after}", width).any(row => row.contains(amount))
+    }
+  }
 }
