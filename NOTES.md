@@ -23,7 +23,7 @@
 - Paying too much prints "Change", whatever the kind of payment. Paying too little, or nothing, prints "Still due".
 - An item takes one line if its name, quantity and amount fit. Otherwise the name wraps, and the quantity goes under it. The amount joins the last of those lines if it fits there.
 - The shop's name and the total are double-width if they fit on one line that way, and otherwise bold. The tax summary is a table if that fits, and otherwise has a line for each amount.
-- Text wraps at spaces, between a hyphen and a letter, and next to a double-width character, but keeps brackets, punctuation and currency signs with their text. A longer word is cut, though not inside a number that would fit on a line.
+- Text wraps at spaces, between a hyphen and a letter, and next to a double-width character, but keeps brackets, punctuation and currency signs with their text. A longer word is cut, though not inside a number that would fit on a line after any indent. A number keeps its minus and currency signs if they fit too.
 - A line feed in any text begins a new line. Other control characters print as a space, as does a run of spaces. Soft hyphens and emoji selectors are dropped.
 - A tax code is one visible character, and no two groups share one.
 - A gift copy has the shop, the header, each item's quantity and name, and `gift_footer` in place of `footer`. It doesn't check the sale's figures.

@@ -1,6 +1,8 @@
 // Breaks text into rows of a given width.
 import unicode
+import ./bond { Bond, bonds_of }
 import ./ink { cut_keeps_ink, ink, ink_of_all, parts_keep_ink, words_keep_ink }
+import ./numeral { takes_room }
 import ./span { Span, ink_in }
 
 // Any one character fits in two columns.
@@ -63,32 +65,26 @@ fn Rows.add_paragraph(edit self, paragraph: Str) {
     invariant @ink() + ink_of_all(_rest.remaining()) == (old self).ink() + ink(paragraph)
 
     @is_space_due = true
-    @add_word(word)
+    @add_parts(word, :loose)
   }
 }
 
-fn Rows.add_word(edit self, word: Str) {
-  claim @ink() == (old self).ink() + ink(word)
+// Cuts the text at its bonds up to `strongest`. A part that's still wider than a row is cut
+// at the next stronger ones, so an amount or a letter is only cut if it's wider than a row itself.
+fn Rows.add_parts(edit self, text: Str, strongest: Bond) {
+  claim @ink() == (old self).ink() + ink(text)
+  decreases Bond.all.size - Int(strongest)
 
-  pieces = join_letters(word, is_unbreakable)
-  for at, piece in pieces {
-    invariant @ink() == (old self).ink() + pieces[..at].flat_map(each => ink(each))
-
-    @add_piece(piece)
-  }
-}
-
-// A piece that's wider than a row is cut into the largest parts that fit, so a number or a letter
-// with its accents is only cut if it's wider than a row itself.
-fn Rows.add_piece(edit self, piece: Str) {
-  claim @ink() == (old self).ink() + ink(piece)
-
-  if @try_add(piece) { return }
-  parts = join_letters(piece, is_inside_number)
+  parts = cut_word(text, strongest)
   for at, part in parts {
     invariant @ink() == (old self).ink() + parts[..at].flat_map(each => ink(each))
 
-    if not @try_add(part) { @add_characters(part) }
+    if @try_add(part) { continue }
+    if Bond.all.get(Int(strongest) + 1) is some(next) {
+      @add_parts(part, next)
+    } else {
+      @add_characters(part)
+    }
   }
 }
 
@@ -133,24 +129,21 @@ fn Rows.end_row(edit self) {
   @is_space_due = false
 }
 
-// Splits a word into what a reader sees as letters, but keeps two together if `stay_together` holds
-// of their first characters. The parts are cut from the word itself, so none of it can be lost.
-fn join_letters(word: Str, stay_together: fn(Char, Char) -> Bool) -> List<Text> {
+// Cuts a word between what a reader sees as letters, wherever their bond is no stronger than
+// `strongest`. The parts are cut from the word itself, so none of it can be lost.
+fn cut_word(word: Str, strongest: Bond) -> List<Text> {
   claim result.flat_map(part => ink(part)) == ink(word)
 
-  var parts = List<Text>(), previous: Char? = none, start = 0, at = 0
-  for letter in unicode.graphemes(word) {
+  letters = letters_of(word)
+  var parts = List<Text>(), start = 0
+  for at, bond in bonds_of(letters.map(letter => letter.first)) {
     invariant parts.flat_map(part => ink(part)) == ink(word.bytes[..start])
 
-    first = letter.char_list()[0]
-    if previous is some(left) and not stay_together(left, first) {
-      parts.push(word[start..at])
-      proof cut_keeps_ink(word[..at], start)
-      start = at
-    }
-
-    previous = first
-    at += letter.size
+    if Int(bond) > Int(strongest) { continue }
+    end = letters[at + 1].start
+    parts.push(word[start..end])
+    proof cut_keeps_ink(word[..end], start)
+    start = end
   }
 
   proof cut_keeps_ink(word, start)
@@ -158,27 +151,19 @@ fn join_letters(word: Str, stay_together: fn(Char, Char) -> Bool) -> List<Text> 
   parts
 }
 
-fn is_inside_number(left: Char, right: Char) -> Bool {
-  [left, right].all(c => unicode.is_digit(c) or c is '.' | ',' | '．' | '，')
-}
+// Where a letter begins, in bytes, and the first of its characters that takes room.
+data Letter { start: Int, first: Char }
 
-fn is_unbreakable(left: Char, right: Char) -> Bool {
-  if is_inside_number(left, right) or cannot_end_row(left) or cannot_begin_row(right) {
-    return true
+// What takes no room is left with the letter before it.
+fn letters_of(word: Str) -> List<Letter> {
+  var letters = List<Letter>(), start = 0
+  for grapheme in unicode.graphemes(word) {
+    if grapheme.char_list().first_where(takes_room) is some(first) {
+      letters.push(Letter { start, first })
+    }
+
+    start += grapheme.size
   }
 
-  if left == '-' and unicode.is_letter(right) { return false }
-  unicode.char_width(left) < 2 and unicode.char_width(right) < 2
-}
-
-fn cannot_end_row(c: Char) -> Bool {
-  unicode.category(c) is :open_punctuation | :initial_punctuation | :currency_symbol
-}
-
-// The modifier letters include Japanese ー and 々, which like small kana belong to the letter
-// before.
-fn cannot_begin_row(c: Char) -> Bool {
-  unicode.category(c) is :close_punctuation | :final_punctuation | :other_punctuation
-      | :modifier_letter
-    or "ぁぃぅぇぉっゃゅょゎァィゥェォッャュョヮ".contains("{c}")
+  letters
 }

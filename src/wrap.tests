@@ -50,6 +50,16 @@ test "an amount in a text stays whole after a row of dots, in a list, and with i
   expect rows("商品券５００円", 12) == ["商品券", "５００円"]
 }
 
+test "an amount that's wider than a row is parted from its signs before its figures are cut" {
+  expect rows("-$12.50", 6) == ["-", "$12.50"]
+  expect rows("-$12.50", 5) == ["-$", "12.50"]
+}
+
+test "a number stays whole with magnitudes or a zero-width space in it" {
+  expect rows("商品券1万5000円", 12) == ["商品券", "1万5000円"]
+  expect rows("Rabatt12\u{200b}.50", 9) == ["Rabatt", "12\u{200b}.50"]
+}
+
 test "a name can't send the printer a command" {
   expect rows("a\u{1b}p\u{0}b\u{202e}c", 9) == ["a p b c"]
 }

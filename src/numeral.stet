@@ -1,0 +1,65 @@
+// Finds the numbers in a text that the checkout wrote, such as 12.50, 1'299.00 and 1万5000.
+import unicode
+
+// A point or a comma.
+pub fn is_mark(c: Char) -> Bool { c is '.' | ',' | '．' | '，' | '\u{66b}' }
+
+// An apostrophe or a space that may stand between thousands.
+fn is_group_gap(c: Char) -> Bool {
+  c is '\'' | '’' | '\u{66c}' | ' ' | '\u{a0}' | '\u{2009}' | '\u{202f}'
+}
+
+// The hundreds, thousands and so on of Chinese, Japanese and Korean.
+fn is_magnitude(c: Char) -> Bool { c is '百' | '千' | '万' | '萬' | '백' | '천' | '만' }
+
+pub fn is_currency_sign(c: Char) -> Bool {
+  unicode.category(c) is :currency_symbol or c is '円' | '元' | '원'
+}
+
+// A character such as a zero-width space can stand inside a number without changing how it reads.
+pub fn takes_room(c: Char) -> Bool { c == '\n' or unicode.char_width(c) > 0 }
+
+// True if `c` is part of a number. `before` and `after` are the characters around it that take
+// room.
+pub fn is_in_number(before: [Char], c: Char, after: [Char]) -> Bool {
+  if unicode.is_digit(c) { return true }
+  if is_mark(c) {
+    return begins_with_digit(after) and (ends_in_digit(before) or is_first_point(before, c))
+  }
+
+  if is_group_gap(c) { return is_between_thousands(before, c, after) }
+  is_magnitude(c) and is_inside_amount(before, after)
+}
+
+fn begins_with_digit(chars: [Char]) -> Bool { chars.first() is some(c) and unicode.is_digit(c) }
+
+fn ends_in_digit(chars: [Char]) -> Bool { chars.last() is some(c) and unicode.is_digit(c) }
+
+// The point in "$.99" begins a number, but not the one in "No.12".
+fn is_first_point(before: [Char], c: Char) -> Bool {
+  c == '.' and before.last() is not some('a'..='z' | 'A'..='Z')
+}
+
+// Thousands have up to three digits before the gap, and just three after it. An ordinary space
+// after a fraction or a date, as in "06.01.27 123", comes between two numbers.
+fn is_between_thousands(before: [Char], gap: Char, after: [Char]) -> Bool {
+  left = count_digits(before.last_items(4).reversed())
+  if left is not 1..=3 or count_digits(after.first_items(4)) != 3 { return false }
+  is_after_fraction = before[..before.size - left].last_items(2) is [digit, mark]
+    and unicode.is_digit(digit)
+    and is_mark(mark)
+  gap != ' ' or not is_after_fraction
+}
+
+// How many digits the characters begin with.
+fn count_digits(chars: [Char]) -> Int {
+  chars.find_where(c => not unicode.is_digit(c)) else chars.size
+}
+
+// A magnitude is also a letter, as in 千葉, so it only counts between a digit and more of the
+// amount. Two may come together, as in 5百万円.
+fn is_inside_amount(before: [Char], after: [Char]) -> Bool {
+  left = before.last_items(2).last_where(c => not is_magnitude(c)) else return false
+  right = after.first_items(2).first_where(c => not is_magnitude(c)) else return false
+  unicode.is_digit(left) and (unicode.is_digit(right) or is_currency_sign(right))
+}
