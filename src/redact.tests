@@ -26,6 +26,20 @@ test "a price is hidden among other points, commas and characters that take no r
   expect hide_prices("$\u{200b}25 or 25 E\u{200d}UR") == "$\u{200b}*** or *** E\u{200d}UR"
 }
 
+test "all of a price is hidden, however its thousands and its cents are marked" {
+  expect hide_prices("TV 1 299,00 €") == "TV *** €"
+  expect hide_prices("TV 1'299.00") == "TV ***"
+  expect hide_prices("TV $1\u{a0}299") == "TV $***"
+  expect hide_prices("Tee ١٩٫٩٩") == "Tee ***"
+  expect hide_prices("商品券1万円、1万5000円") == "商品券***円、***円"
+  expect hide_prices("상품권 5만원") == "상품권 ***원"
+}
+
+test "a price after a point isn't taken for a date that no calendar has" {
+  expect hide_prices("Tee size 1.45.99") == "Tee size ***"
+  expect hide_prices("Shoe 42.19.99") == "Shoe ***"
+}
+
 test "numbers that aren't prices stay" {
   text = each(
     "Rioja 2019 0.750 l",
