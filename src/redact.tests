@@ -1,3 +1,4 @@
+import ./notations { Cents, Notation }
 import ./sale { Price }
 
 test hide_prices {
@@ -73,4 +74,26 @@ test "a price is hidden whatever stands on each side of it" {
 
 test "a word that's an amount is hidden in any text" (before: Text, price: Price, after: Text) {
   expect not hide_prices("{before} {price} {after}").words().has("{price}")
+}
+
+test "no figure of a price is left, in any notation" (cents: Cents) {
+  for notation in Notation.all {
+    expect hide_prices("Card {notation.amount(cents)} only") == "Card *** only"
+    expect hide_prices("Card ${notation.whole(cents)} only") == "Card $*** only"
+    expect hide_prices("Card {notation.whole(cents)} € only") == "Card *** € only"
+  }
+}
+
+// A date has a day, a month and a year, in one of the three orders that are in use.
+test "two digits after a point stay only as part of a date" {
+  third = each("27", "99")
+  for first in 0..100 {
+    for second in 0..100 {
+      text = "{first}.{second.zero_pad(2)}.{third}"
+      day_first = 1 <= first <= 31 and 1 <= second <= 12
+      month_first = 1 <= first <= 12 and 1 <= second <= 31
+      year_first = first >= 10 and 1 <= second <= 12 and third == "27"
+      expect hide_prices(text) == if day_first or month_first or year_first { text } else { "***" }
+    }
+  }
 }
