@@ -76,7 +76,7 @@ For every refusal:
 
 For every gift copy:
 - It lists no amounts, and stays the same whatever the prices, discounts, taxes and payments are.
-- It has the shop, the header, every item with its quantity, and the gift footer, in order. Hiding prices changes nothing in those texts but spaces, digits, points, commas, asterisks and characters that take no room.
+- It has the shop, the header, every item with its quantity, and the gift footer, in order. Hiding prices changes nothing in those texts but spaces, asterisks, characters that take no room, and those that numbers are written with: digits, points, commas, apostrophes, and magnitudes such as 万.
 
 ## What's only tested
 The printed text of generated sales, and of one with 120 items, is compared with a plain model in tests/model.tests.

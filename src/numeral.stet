@@ -52,7 +52,7 @@ fn is_between_thousands(before: [Char], gap: Char, after: [Char]) -> Bool {
 }
 
 // How many digits the characters begin with.
-fn count_digits(chars: [Char]) -> Int {
+pub fn count_digits(chars: [Char]) -> Int {
   chars.find_where(c => not unicode.is_digit(c)) else chars.size
 }
 

@@ -2,6 +2,7 @@
 // and never by the sale's own amounts, since what it chose to hide would then give those away.
 import unicode
 import ./ink { char_at, ink, is_ink, joined_ink }
+import ./numeral { count_digits, is_currency_sign, is_in_number, is_mark, takes_room }
 import ./wrap { tidy }
 
 const mask = "***"
@@ -15,9 +16,13 @@ pub spec fn is_masked(shown: [u8], text: [u8]) -> Bool { letters(shown) == lette
 
 spec fn letters(text: [u8]) -> [Int] { ink(text).filter(code => is_letter(char_at(code))) }
 
-// Any character that's seen, and isn't part of a number or of the mask.
+// Any character that's seen, and can't be part of a number or of the mask.
 spec fn is_letter(c: Char) -> Bool {
-  unicode.char_width(c) > 0 and not unicode.is_digit(c) and c is not '.' | ',' | '．' | '，' | '*'
+  unicode.char_width(c) > 0
+    and not unicode.is_digit(c)
+    and c is not '.' | ',' | '．' | '，' | '\u{66b}' | '\u{66c}' | '\'' | '’' | '*'
+    and c is not ' ' | '\u{a0}' | '\u{2009}' | '\u{202f}'
+    and c is not '百' | '千' | '万' | '萬' | '백' | '천' | '만'
 }
 
 proof fn joined_letters(a: [u8], b: [u8]) {
@@ -62,25 +67,38 @@ fn is_price(number: Str, before: Str, after: Str) -> Bool {
 }
 
 fn is_currency(token: Str) -> Bool {
-  currency_words.has(token.lower_ascii())
-    or token.char_list()
-      .any(c => unicode.category(c) is :currency_symbol or c is '円' | '元' | '원')
+  currency_words.has(token.lower_ascii()) or token.char_list().any(is_currency_sign)
 }
 
 // True if a point or a comma has just two digits after it, as in 12.50, 1.299,00 and 19.99,2.
 fn has_cents(number: Str) -> Bool {
-  groups = number.char_list().split_where(is_mark).map(digits => digits.size)
-  is_date = number.count(".") == 2 and is_date_shaped(groups)
-  groups[1..].has(2) and not is_date
+  groups = number.char_list().split_where(is_mark)
+  groups[1..].any(group => count_digits(group) == 2) and not is_date(number)
 }
 
-// Takes how many digits each part has, as in 6.1.27, 06.01.2027 or 2027.01.06.
-fn is_date_shaped(groups: [Int]) -> Bool { groups is [1 | 2, 1 | 2, 2 | 4] | [4, 1 | 2, 1 | 2] }
+// The day, the month or the year may come first, as in 6.1.27, 01.31.2027 and 2027.01.06.
+fn is_date(number: Str) -> Bool {
+  [first, second, third] = number.split('.').list() else return false
+  (is_year(third) and (is_month_and_day(second, first) or is_month_and_day(first, second)))
+    or (is_year(first) and is_month_and_day(second, third))
+}
 
-fn is_mark(c: Char) -> Bool { c is '.' | ',' | '．' | '，' }
+fn is_year(part: Str) -> Bool {
+  part.char_count() is 2 | 4 and part.char_list().all(unicode.is_digit)
+}
 
-// A character such as a zero-width space can stand inside a price without changing how it reads.
-fn takes_room(c: Char) -> Bool { c == '\n' or unicode.char_width(c) > 0 }
+fn is_month_and_day(month: Str, day: Str) -> Bool {
+  small_number(month) is some(1..=12) and small_number(day) is some(1..=31)
+}
+
+// The value of one or two digits, in any script.
+fn small_number(digits: Str) -> Int? {
+  match digits.char_list() {
+    [ones] => unicode.digit_value(ones)
+    [tens, ones] => 10 * (try unicode.digit_value(tens)) + (try unicode.digit_value(ones))
+    else => none
+  }
+}
 
 fn seen(text: Str) -> Text { Text.from_chars(text.char_list().filter(takes_room)) }
 
@@ -102,7 +120,8 @@ spec fn numbers_have_no_letters(tokens: [Token]) -> Bool {
 fn tokens_of(chars: [Char]) -> List<Token> {
   claim letters_in(result) == letters_among(chars) and numbers_have_no_letters(result)
 
-  var tokens = List<Token>()
+  visible = chars.filter(takes_room)
+  var tokens = List<Token>(), passed = 0
   for at, c in chars {
     invariant letters_in(tokens) == letters_among(chars[..at]) and numbers_have_no_letters(tokens)
 
@@ -113,7 +132,12 @@ fn tokens_of(chars: [Char]) -> List<Token> {
       continue
     }
 
-    kind = kind_of(c, tokens.last()?.kind, chars[at + 1..].first_where(takes_room))
+    var kind = Kind.other
+    if takes_room(c) {
+      kind = kind_of(visible[..passed], c, visible[passed + 1..])
+      passed += 1
+    }
+
     if kind is not :other and edit tokens.last() is some(last) and last.kind == kind {
       last.push(c)
     } else {
@@ -130,14 +154,9 @@ fn Token.push(edit self, c: Char) {
   @text.push_char(c)
 }
 
-// A point or a comma between digits is part of their number. So is the point in "$.99", but not the
-// one in "No.12".
-fn kind_of(c: Char, previous: Kind?, next: Char?) -> Kind {
+fn kind_of(before: [Char], c: Char, after: [Char]) -> Kind {
   claim if result is :number { not is_letter(c) }
 
-  is_before_digit = next is some(following) and unicode.is_digit(following)
-  is_inside = previous is some(:number) or (c == '.' and previous is not some(:word))
-  if unicode.is_digit(c) or (is_mark(c) and is_before_digit and is_inside) { return :number }
-
+  if is_in_number(before, c, after) { return :number }
   if c is 'a'..='z' | 'A'..='Z' { :word } else if c.is_space() { :space } else { :other }
 }

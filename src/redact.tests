@@ -41,6 +41,11 @@ test "a price after a point isn't taken for a date that no calendar has" {
   expect hide_prices("Shoe 42.19.99") == "Shoe ***"
 }
 
+test "an apostrophe, a magnitude or a number that's only next to a price stays" {
+  expect hide_prices("Levi's 19.99's 9.99千葉") == "Levi's ***'s ***千葉"
+  expect hide_prices("Tea 19.99 100 g, size 10 19.99") == "Tea *** 100 g, size 10 ***"
+}
+
 test "numbers that aren't prices stay" {
   text = each(
     "Rioja 2019 0.750 l",
@@ -51,7 +56,10 @@ test "numbers that aren't prices stay" {
     "牛乳，12本",
     "06.01.27 14:05 #4711",
     "6.1.27, 06.01.2027 or 2027.01.06",
+    "٠٦.٠١.٢٧",
     "1,000 pins",
+    "1 000 pins, 06.01.27 123",
+    "Kellogg's 500 g, 5'11, 2万個, 3千葉",
     "👨\u{200d}👩\u{200d}👧 cafe\u{301} 2",
     "",
   )
