@@ -46,6 +46,17 @@ test "an apostrophe, a magnitude or a number that's only next to a price stays" 
   expect hide_prices("Tea 19.99 100 g, size 10 19.99") == "Tea *** 100 g, size 10 ***"
 }
 
+test "a price without cents is hidden by its currency, or by a dash in place of the cents" {
+  expect hide_prices("Gutschein 25,- €") == "Gutschein ***,- €"
+  expect hide_prices("Gutschein Fr. 25.–") == "Gutschein Fr. ***.–"
+  expect hide_prices("Card 500 SEK, 500 kr or 100 zł") == "Card *** SEK, *** kr or *** zł"
+  expect hide_prices("Card Rs. 500") == "Card Rs. ***"
+  expect hide_prices("Card 25 US$") == "Card *** US$"
+  expect hide_prices("Card EUR: 25") == "Card EUR: ***"
+  expect hide_prices("Refund $-25") == "Refund $-***"
+  expect hide_prices("Card ２５ＥＵＲ") == "Card ***ＥＵＲ"
+}
+
 test "numbers that aren't prices stay" {
   text = each(
     "Rioja 2019 0.750 l",
