@@ -116,3 +116,35 @@ test "two digits after a point stay only as part of a date" {
     }
   }
 }
+
+table Currency     | text: Str {
+  sign             | "£"
+  wide_sign        | "￥"
+  country_and_sign | "HK$"
+  code             | "NZD"
+  other_code       | "INR"
+  wide_code        | "ＵＳＤ"
+  word             | "Euro"
+  other_word       | "pesos"
+  short            | "kr"
+  abbreviated      | "Rs."
+  accented         | "Kč"
+  cyrillic         | "руб"
+}
+
+test "a number is hidden on either side of a currency, however the two are joined" (
+  cents: Cents,
+  notation: Notation,
+) {
+  number = notation.whole(cents)
+  for currency in Currency.all {
+    for gap in ["", " ", "\u{a0}", ": ", "-", " -"] {
+      expect hide_prices("券 {currency.text}{gap}{number} only")
+        == "券 {currency.text}{gap}*** only"
+    }
+
+    for gap in ["", " ", "\u{a0}", ",- ", ".– ", ":- "] {
+      expect hide_prices("Card {number}{gap}{currency.text}券") == "Card ***{gap}{currency.text}券"
+    }
+  }
+}
