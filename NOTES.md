@@ -27,4 +27,4 @@
 - A line feed in any text begins a new line. Other control characters print as a space, as does a run of spaces. Soft hyphens and emoji selectors are dropped.
 - A tax code is one visible character, and no two groups share one.
 - A gift copy has the shop, the header, each item's quantity and name, and `gift_footer` in place of `footer`. It doesn't check the sale's figures.
-- On a gift copy, a number in any text prints as *** if it's next to a currency, or has just two digits after a point or a comma and isn't a date such as 06.01.27, with a day of 1 to 31 and a month of 1 to 12. All of the number is hidden, as in 1'299.00, 1 299,00 and 1万5000円, so "Phone 15 799.00" loses its 15 too. Zero-width characters inside it make no difference, unless they print as a space.
+- On a gift copy, a number in any text prints as *** if it's next to a currency's sign or one of the names in src/currency.stet, has a dash for its cents as in "25,-", or has just two digits after a point or a comma and isn't a date such as 06.01.27, with a day of 1 to 31 and a month of 1 to 12. All of the number is hidden, as in 1'299.00, 1 299,00 and 1万5000円, so "Phone 15 799.00" loses its 15 too. Zero-width characters inside it make no difference, unless they print as a space.

@@ -80,7 +80,8 @@ For every gift copy:
 
 ## What's only tested
 The printed text of generated sales, and of one with 120 items, is compared with a plain model in tests/model.tests.
-- **Hiding a price that's written into a name** or another text on a gift copy, and that other numbers stay. It goes by how the number looks, and hides any that has two decimals or is next to a currency, as in "T-shirt 19.99 M" and "Gift card $25". So it also hides the measure in "Rioja 0.75 l". It doesn't hide "Gift card 25", "Gift card 25.0", a price in words, or one that reads as part of a date, such as 3.19.99.
+- **Hiding a price that's written into a name** or another text on a gift copy, and that other numbers stay. It goes by how the number looks, and hides any that has two decimals or a dash for them, or is next to a currency's sign or a name that src/currency.stet lists, as in "T-shirt 19.99 M", "Gift card 25,-" and "Gift card $25". So it also hides the measure in "Rioja 0.75 l". Any other number stays, as in "Gift card 25", "Gift card 25.0", "99p" and "19⁹⁹". So does a price in words, or one that reads as part of a date, such as 3.19.99.
+- **Keeping an amount whole that's written into a text,** such as a footer. It's kept on one line if it fits there, but text wraps at any ordinary space, so write "1 299,00 €" with no-break spaces.
 - Spaces, alignment and styles, where lines break, and the choice between one line and a stack, or a table and a stack.
 - Which group bears a spare cent of a basket discount.
 - That a call with good arguments returns. Sums of widths and the places where a word is cut are checked at run time, as are the arguments from C.

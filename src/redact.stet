@@ -1,15 +1,12 @@
 // Hides prices that are written into text, as in "Gift card 25.00". It goes by how a number looks
 // and never by the sale's own amounts, since what it chose to hide would then give those away.
 import unicode
+import ./currency { begins_with_currency, ends_with_currency }
 import ./ink { char_at, ink, is_ink, joined_ink }
-import ./numeral { count_digits, is_currency_sign, is_in_number, is_mark, takes_room }
+import ./numeral { count_digits, is_in_number, is_mark, takes_room }
 import ./wrap { tidy }
 
 const mask = "***"
-
-const currency_words: List<Text> = [
-  "aud", "cad", "chf", "cny", "dollar", "dollars", "eur", "euro", "euros", "gbp", "jpy", "usd",
-]
 
 // True if `shown` is `text` but for its numbers, which it may have masked.
 pub spec fn is_masked(shown: [u8], text: [u8]) -> Bool { letters(shown) == letters(text) }
@@ -48,10 +45,12 @@ pub fn hide_prices(text: Str) -> Text {
   for at, token in tokens {
     invariant letters(shown) == letters_in(tokens[..at])
 
-    before = tokens[..at].last_where(each => each.kind is not :space)
-    after = tokens[at + 1..].first_where(each => each.kind is not :space)
-    is_hidden = token.kind is :number
-      and is_price(seen(token.text), seen(before?.text else ""), seen(after?.text else ""))
+    is_hidden = token.is_number
+      and is_price(
+        seen(tokens[..at].last_items(1)),
+        seen(tokens[at..=at]),
+        seen(tokens[at + 1..].first_items(2)),
+      )
     proof joined_letters(shown, mask)
     proof joined_letters(shown, token.text)
     shown.add(if is_hidden { mask } else { token.text })
@@ -60,14 +59,21 @@ pub fn hide_prices(text: Str) -> Text {
   shown
 }
 
-// A number is a price if it's next to a currency, or if it has cents. What follows it can't clear
-// it, since "12.99 kg" may be the price of a kilogram, and the M of "19.99 M" a size.
-fn is_price(number: Str, before: Str, after: Str) -> Bool {
-  is_currency(before) or is_currency(after) or has_cents(number)
+// A number is a price if it's next to a currency, or if it has cents or a dash for them. What
+// follows it can't clear it, since "12.99 kg" may be the price of a kilogram, and the M of "19.99
+// M" a size. `after` runs to the end of the next number.
+fn is_price(before: Str, number: Str, after: Str) -> Bool {
+  ends_with_currency(before)
+    or begins_with_currency(after)
+    or has_cents(number)
+    or begins_with_dash_for_cents(after)
 }
 
-fn is_currency(token: Str) -> Bool {
-  currency_words.has(token.lower_ascii()) or token.char_list().any(is_currency_sign)
+// As in "25,-", "25.–" and "25:-", but not the range of days in "1.-3. Mai".
+fn begins_with_dash_for_cents(after: Str) -> Bool {
+  [mark, '-' | '–' | '—', ..] = after.char_list() else return false
+  is_range = mark == '.' and after.char_list().get(2) is some(next) and unicode.is_digit(next)
+  (is_mark(mark) or mark == ':') and not is_range
 }
 
 // True if a point or a comma has just two digits after it, as in 12.50, 1.299,00 and 19.99,2.
@@ -100,12 +106,14 @@ fn small_number(digits: Str) -> Int? {
   }
 }
 
-fn seen(text: Str) -> Text { Text.from_chars(text.char_list().filter(takes_room)) }
+// The tokens' text, without the characters that take no room.
+fn seen(tokens: [Token]) -> Text {
+  Text.from_chars(tokens.flat_map(token => token.text.char_list()).filter(takes_room))
+}
 
-// Each character of the kind `other` is a token by itself. One that takes no room is part of the
-// token before it.
-type Kind = number | word | space | other
-data Token { kind: Kind, text: Text }
+// A number, or the text between two numbers. A character that takes no room is part of the token
+// before it.
+data Token { is_number: Bool, text: Text }
 
 spec fn letters_in(tokens: [Token]) -> [Int] { tokens.flat_map(token => letters(token.text)) }
 
@@ -114,7 +122,7 @@ spec fn letters_among(chars: [Char]) -> [Int] {
 }
 
 spec fn numbers_have_no_letters(tokens: [Token]) -> Bool {
-  every token in tokens { token.kind is not :number or letters(token.text) == [] }
+  every token in tokens { not token.is_number or letters(token.text) == [] }
 }
 
 fn tokens_of(chars: [Char]) -> List<Token> {
@@ -124,24 +132,21 @@ fn tokens_of(chars: [Char]) -> List<Token> {
   var tokens = List<Token>(), passed = 0
   for at, c in chars {
     invariant letters_in(tokens) == letters_among(chars[..at]) and numbers_have_no_letters(tokens)
+    invariant passed == chars[..at].filter(takes_room).size
 
     prove letters_among(chars[..at + 1]) == letters_among(chars[..at]) + letters(utf8_of(Int(c)))
     prove if not is_letter(c) { letters(utf8_of(Int(c))) == [] }
-    if not takes_room(c) and edit tokens.last() is some(last) {
-      last.push(c)
-      continue
+    is_number = if takes_room(c) {
+      is_in_number(visible[..passed], c, visible[passed + 1..])
+    } else {
+      tokens.last()?.is_number else false
     }
 
-    var kind = Kind.other
-    if takes_room(c) {
-      kind = kind_of(visible[..passed], c, visible[passed + 1..])
-      passed += 1
-    }
-
-    if kind is not :other and edit tokens.last() is some(last) and last.kind == kind {
+    if takes_room(c) { passed += 1 }
+    if edit tokens.last() is some(last) and last.is_number == is_number {
       last.push(c)
     } else {
-      tokens.push(Token { kind, text: "{c}" })
+      tokens.push(Token { is_number, text: "{c}" })
     }
   }
 
@@ -149,14 +154,8 @@ fn tokens_of(chars: [Char]) -> List<Token> {
 }
 
 fn Token.push(edit self, c: Char) {
-  claim @kind == old @kind and letters(@text) == letters(old @text) + letters(utf8_of(Int(c)))
+  claim @is_number == old @is_number
+    and letters(@text) == letters(old @text) + letters(utf8_of(Int(c)))
 
   @text.push_char(c)
-}
-
-fn kind_of(before: [Char], c: Char, after: [Char]) -> Kind {
-  claim if result is :number { not is_letter(c) }
-
-  if is_in_number(before, c, after) { return :number }
-  if c is 'a'..='z' | 'A'..='Z' { :word } else if c.is_space() { :space } else { :other }
 }

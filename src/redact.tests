@@ -68,6 +68,9 @@ test "numbers that aren't prices stay" {
     "06.01.27 14:05 #4711",
     "6.1.27, 06.01.2027 or 2027.01.06",
     "٠٦.٠١.٢٧",
+    "1.-3. Mai, Fr 06.01.27",
+    "BBQ rub 200 g, Liqueur 50 cl, 500 krówki, 3 рубашки, 1080p",
+    "In € or EUR. 30 days, or in €. 14 days",
     "1,000 pins",
     "1 000 pins, 06.01.27 123",
     "Kellogg's 500 g, 5'11, 2万個, 3千葉",
