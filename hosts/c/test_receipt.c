@@ -125,6 +125,10 @@ static void test_wild_width(void) {
   EXPECT(!stops(items[1], 1000) && stops(items[1], 1001) && stops(items[1], INT64_MAX));
 }
 
+static void test_sample_percent(void) {
+  EXPECT(((receipt_Reduction)PERCENT(32.3)).percent == 32300);
+}
+
 // Far more than a roll holds, so that work which grows faster than the sale would show.
 static void test_huge_sale(void) {
   enum { ITEMS = 100000, NAME_BYTES = 1000000 };
@@ -147,5 +151,6 @@ int main(void) {
   test_every_roll();
   test_bad_arguments();
   test_wild_width();
+  test_sample_percent();
   test_huge_sale();
 }
