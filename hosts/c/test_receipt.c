@@ -127,6 +127,9 @@ static void test_wild_width(void) {
 
 static void test_sample_percent(void) {
   EXPECT(((receipt_Reduction)PERCENT(32.3)).percent == 32300);
+  for (int thousandths = 0; thousandths <= 100000; thousandths++) {
+    EXPECT(((receipt_Reduction)PERCENT(thousandths / 1000.0)).percent == thousandths);
+  }
 }
 
 // Far more than a roll holds, so that work which grows faster than the sale would show.
