@@ -7,7 +7,7 @@
 #define COUNT(n) {.kind = receipt_Quantity_count, .count = n}
 #define GRAMS(n) {.kind = receipt_Quantity_kilograms, .kilograms = n}
 #define CENTS(n) {.kind = receipt_Reduction_amount, .amount = n}
-#define PERCENT(n) {.kind = receipt_Reduction_percent, .percent = n * 1000}
+#define PERCENT(n) {.kind = receipt_Reduction_percent, .percent = (int64_t)((n) * 1000 + 0.5)}
 
 static receipt_Discount member[] = {{.name = TEXT("Member 10%"), .off = PERCENT(10)}};
 static receipt_Discount coupon[] = {{.name = TEXT("Coupon"), .off = CENTS(500)}};
