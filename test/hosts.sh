@@ -14,3 +14,9 @@ dist/checkout 32 > dist/receipt.txt
 diff hosts/c/expected/receipt.txt dist/receipt.txt
 dist/checkout 32 --gift > dist/gift.txt
 diff hosts/c/expected/gift.txt dist/gift.txt
+
+# A receipt that couldn't be written isn't a success.
+status=0
+dist/checkout 32 >&- 2> dist/unwritten.txt || status=$?
+test $status = 1
+grep -q "couldn't be printed" dist/unwritten.txt
