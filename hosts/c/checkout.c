@@ -71,5 +71,9 @@ int main(int argc, char **argv) {
   receipt_Heap heap = {0};
   int status = is_gift ? print_gift_copy(&heap, columns) : check_out(&heap, columns);
   receipt_free_heap(&heap);  // This frees the lines too.
+  if (fflush(stdout) != 0 || ferror(stdout)) {
+    fputs("The receipt couldn't be printed.\n", stderr);
+    return 1;
+  }
   return status;
 }
