@@ -57,3 +57,13 @@ test "a total that doesn't fit in 64 bits is refused" {
   expect Bill.of(sale_of([largest])).total.gross == largest.unit_price
   expect Bill.of(sale_of([largest, item("Tea", 0.01, 'B')])) fails :too_large
 }
+
+// The claims would let this be refused, since they allow :too_large from half of the largest
+// amount.
+test "with added tax, a total is refused only once it doesn't fit in 64 bits" {
+  net = 8_619_973_866_219_416_642  // With 7% on top, this is the largest amount.
+  sale = Sale { ..sale_of([item("Moon", Price.units(net))]), taxation: :added }
+  expect Bill.of(sale).total.gross.units == Int.max_value()
+  expect Bill.of(Sale { ..sale, items: [item("Moon", Price.units(net + 1))] }) fails :too_large
+  expect Bill.of(Sale { ..sale, items: sale.items + [item("Tea", 0.01, 'B')] }) fails :too_large
+}
