@@ -70,7 +70,7 @@ For every receipt, to the cent:
 - Apart from spaces and line breaks, it reads exactly as src/wording.stet says, on any paper. So no letter of a name is lost, and each amount follows the name and quantity, or the word such as "Change", that it belongs to. How a rate is spelled is only tested.
 
 For every refusal:
-- The problem that it names is real, so a sale that has none is printed on paper three columns wider than its widest amount. The one exception is that, with added tax, a sale of 2^62 cents or more may be called too large.
+- The problem that it names is real, so a sale that has none is printed on paper three columns wider than its widest amount. The one exception is that, with added tax, a sale of 2^62 cents or more may be called too large. That it's refused only beyond 64 bits is tested.
 - A sale with too large a discount, or a bad or unknown tax code, is always refused. Any ASCII letter, digit or sign is a good code. Which other characters count as visible is only tested.
 - Paper that's too narrow is refused with the least width that would do.
 
