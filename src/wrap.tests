@@ -55,6 +55,10 @@ test "an amount that's wider than a row is parted from its signs before its figu
   expect rows("-$12.50", 5) == ["-$", "12.50"]
 }
 
+test "a dash before an amount isn't taken for a second minus sign" {
+  expect rows("a---€-10,00", 7) == ["a---", "€-10,00"]
+}
+
 test "a number stays whole with magnitudes or a zero-width space in it" {
   expect rows("商品券1万5000円", 12) == ["商品券", "1万5000円"]
   expect rows("Rabatt12\u{200b}.50", 9) == ["Rabatt", "12\u{200b}.50"]
