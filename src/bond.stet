@@ -15,15 +15,17 @@ pub fn bonds_of(chars: [Char]) -> List<Bond> {
 }
 
 // A `joint` is a point or a comma that may not belong to the figures beside it, such as the comma
-// of "5.00,6.00" or the first point of "茶.12.50".
-type Role = text | figure | joint | minus | currency
+// of "5.00,6.00" or the first point of "茶.12.50". An `inner_minus` is between a currency and its
+// figures, as in "€-5", where it can't be a mere dash.
+type Role = text | figure | joint | minus | inner_minus | currency
 
 table bond_in_amount(left: Role, right: Role) -> Bond? {
   :figure                        | :figure              => some(:number)
   :figure                        | :currency            => some(:currency)
   :currency                      | :figure              => some(:currency)
   :minus                         | :figure or :currency => some(:minus)
-  :currency                      | :minus               => some(:minus)
+  :currency                      | :inner_minus         => some(:currency)
+  :inner_minus                   | :figure              => some(:currency)
   :joint                         | :figure              => some(:joint)
   :figure or :currency or :minus | :joint               => some(:joint)
   _                              | _                    => none
@@ -35,7 +37,7 @@ fn roles_of(chars: [Char]) -> List<Role> {
   for at, c in chars {
     is_after_figure = roles.last() is some(:figure)
     role: Role = if not is_in_number(chars[..at], c, chars[at + 1..]) {
-      role_outside_number(c, is_after_figure)
+      role_outside_number(roles.last(), c, chars.get(at + 1))
     } else if not is_mark(c) or (is_after_figure and decimals != some(2)) {
       :figure
     } else if at > 0 and is_mark(chars[at - 1]) {
@@ -59,9 +61,11 @@ fn roles_of(chars: [Char]) -> List<Role> {
 }
 
 // A dash after a figure, as in 2027-01-06, isn't a minus sign.
-fn role_outside_number(c: Char, is_after_figure: Bool) -> Role {
+fn role_outside_number(previous: Role?, c: Char, next: Char?) -> Role {
   if is_currency_sign(c) { return :currency }
-  if c is '-' | '−' | '–' | '－' and not is_after_figure { :minus } else { :text }
+  if c is not '-' | '−' | '–' | '－' or previous is some(:figure) { return :text }
+  is_before_digit = next is some(following) and unicode.is_digit(following)
+  if previous is some(:currency) and is_before_digit { :inner_minus } else { :minus }
 }
 
 fn is_unbreakable(left: Char, right: Char) -> Bool {
