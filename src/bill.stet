@@ -1,70 +1,34 @@
 // Works out all of a sale's figures, with no thought for how they're printed.
 import unicode
-import ./pricing { Reduced, add_up, cost_of, full_price, left_after, reduce }
-import ./sale { Item, Price, Problem, Sale, TaxGroup, Taxation }
-import ./tax { Taxed, add_up_taxed, apply_tax, is_fair_share, spread }
-
-pub data Charge { item: Item, price: Reduced }
-
-// What a tax group's goods come to, after its share of the basket's discounts.
-pub data GroupTotal { group: TaxGroup, taxed: Taxed }
+import ./sale { Problem, Sale, TaxGroup, Taxation }
+import ./side { GroupTotal, Side, goods_have_problem, has_code, has_distinct_codes, worth_of }
+import ./tax { Taxed }
 
 pub type Bill {
-  pub readonly charges: List<Charge>,
-  pub readonly basket: Reduced,
+  pub readonly bought: Side,
   pub readonly taxation: Taxation,
   // Only the groups that have items.
   pub readonly groups: List<GroupTotal>,
   pub readonly total: Taxed,
 }
-  claim @basket.before.units == @charges.sum(charge => charge.price.after.units)
-  claim @basket.after == if @taxation is :included { @total.gross } else { @total.net }
+  claim @total.charged(@taxation) == @bought.basket.after.units
   claim @total.net.units == @groups.sum(each => each.taxed.net.units)
   claim @total.tax.units == @groups.sum(each => each.taxed.tax.units)
   claim @total.gross.units == @groups.sum(each => each.taxed.gross.units)
 
-// What an item costs after its own discounts, in cents.
-pub spec fn price_of(item: Item) -> Int { left_after(cost_of(item), item.discounts) }
-
-pub spec fn subtotal_of(items: [Item]) -> Int { items.sum(item => price_of(item)) }
-
 // What the goods cost after all discounts, and before any added tax.
-pub spec fn discounted_total(sale: Sale) -> Int {
-  left_after(subtotal_of(sale.items), sale.basket_discounts)
-}
+pub spec fn discounted_total(sale: Sale) -> Int { worth_of(sale.items, sale.basket_discounts) }
 
-spec fn goods_of(items: [Item], code: Char) -> Int {
-  items.sum(item => if item.tax_code == code { price_of(item) } else { 0 })
-}
-
-spec fn are_charges_of(charges: [Charge], items: [Item]) -> Bool {
-  charges.size == items.size and every at, charge in charges {
-    charge.item == items[at] and charge.price.comes_from(cost_of(items[at]), items[at].discounts)
-  }
-}
-
-// True if a group is taxed at its own rate, on its own goods less a fair share of the discount.
-spec fn is_total_of(total: GroupTotal, items: [Item], discount: Int, taxation: Taxation) -> Bool {
-  goods = goods_of(items, total.group.code)
-  share = goods - total.taxed.charged(taxation)
-  0 <= share <= goods
-    and is_fair_share(share, discount, goods, subtotal_of(items))
-    and total.taxed.is_at(total.group.rate, taxation)
+// The groups that get a row in the tax summary.
+spec fn groups_in_use(sale: Sale) -> [TaxGroup] {
+  sale.tax_groups.filter(group => sale.items.any(item => item.tax_code == group.code))
 }
 
 // True if each of the bill's figures is the one that the sale calls for.
 pub spec fn Bill.is_for(self, sale: Sale) -> Bool {
-  discount = subtotal_of(sale.items) - discounted_total(sale)
-  are_charges_of(@charges, sale.items)
-    and @basket.comes_from(subtotal_of(sale.items), sale.basket_discounts)
+  @bought.is_for(sale.items, sale.basket_discounts, groups_in_use(sale), sale.taxation)
     and @taxation == sale.taxation
-    and @groups.map(each => each.group)
-      == sale.tax_groups.filter(group => sale.items.any(item => item.tax_code == group.code))
-    and every each in @groups { is_total_of(each, sale.items, discount, sale.taxation) }
-}
-
-spec fn has_code(groups: [TaxGroup], code: Char) -> Bool {
-  any group in groups { group.code == code }
+    and @groups == @bought.groups
 }
 
 spec fn is_bad_code(groups: [TaxGroup], at: Int) -> Bool {
@@ -72,24 +36,10 @@ spec fn is_bad_code(groups: [TaxGroup], at: Int) -> Bool {
     and (not is_visible(groups[at].code) or has_code(groups[..at], groups[at].code))
 }
 
-// Added tax may double a total, so one that's over half of the largest amount counts as too large.
-spec fn is_too_large(sale: Sale) -> Bool {
-  (any item in sale.items { cost_of(item) > Int.max_value() })
-    or subtotal_of(sale.items) > Int.max_value()
-    or (sale.taxation is :added and 2 * discounted_total(sale) > Int.max_value())
-}
-
 // True if `problem` is a true thing to say of the sale's figures.
 pub spec fn has_problem(sale: Sale, problem: Problem) -> Bool {
-  items = sale.items
-  match problem {
-    :too_narrow(_) => false
-    :too_large => is_too_large(sale)
-    :item_below_zero(at) => at < items.size and price_of(items[at]) < 0
-    :basket_below_zero => discounted_total(sale) < 0
-    :unknown_tax_code(at) => at < items.size and not has_code(sale.tax_groups, items[at].tax_code)
-    :bad_tax_code(at) => is_bad_code(sale.tax_groups, at)
-  }
+  if problem is :bad_tax_code(at) { return is_bad_code(sale.tax_groups, at) }
+  goods_have_problem(sale.items, sale.basket_discounts, sale.tax_groups, sale.taxation, problem)
 }
 
 pub fn Bill.of(sale: Sale) -> Bill fails Problem {
@@ -100,41 +50,9 @@ pub fn Bill.of(sale: Sale) -> Bill fails Problem {
   }
 
   check_tax_codes(sale.tax_groups)
-
-  var charges = List<Charge>()
-  for at, item in sale.items {
-    invariant are_charges_of(charges, sale.items[..at])
-
-    price = reduce(full_price(item), item.discounts) else fail :item_below_zero(at)
-    charges.push(Charge { item, price })
-  }
-
-  prove charges.map(charge => charge.item) == sale.items
-  prove charges.sum(charge => charge.price.after.units) == subtotal_of(sale.items)
-  subtotal = add_up(charges.map(charge => charge.price.after))
-  prove subtotal.units == subtotal_of(sale.items)
-  basket = reduce(subtotal, sale.basket_discounts) else fail :basket_below_zero
   used = sale.tax_groups.filter(group => sale.items.any(item => item.tax_code == group.code))
-  groups = total_groups(charges, basket, used, sale.taxation)
-  prove basket.before.units - basket.after.units == subtotal_of(sale.items) - discounted_total(sale)
-  prove every each in groups {
-    is_total_of(each, sale.items, subtotal_of(sale.items) - discounted_total(sale), sale.taxation)
-  }
-
-  prove groups.map(each => each.taxed).sum(part => part.gross.units)
-    == groups.sum(each => each.taxed.gross.units)
-  prove if sale.taxation is :included {
-    groups.sum(each => each.taxed.gross.units) == basket.after.units
-  }
-
-  total = add_up_taxed(groups.map(each => each.taxed))
-  Bill { charges, basket, taxation: sale.taxation, groups, total }
-}
-
-spec fn has_distinct_codes(groups: [TaxGroup]) -> Bool {
-  every at, group in groups {
-    every earlier in 0..at { groups[earlier].code != group.code }
-  }
+  bought = Side.of(sale.items, sale.basket_discounts, used, sale.taxation)
+  Bill { taxation: sale.taxation, groups: bought.groups, total: bought.total, bought }
 }
 
 fn check_tax_codes(groups: [TaxGroup]) fails Problem {
@@ -162,90 +80,4 @@ fn is_visible(c: Char) -> Bool {
     and unicode.char_width(c) > 0
     and not c.is_space()
     and not unicode.is_default_ignorable(c)
-}
-
-// All of the basket's discounts are spread as one, so that their rounding can't pile up in a group.
-fn total_groups(
-  charges: [Charge],
-  basket: Reduced,
-  groups: [TaxGroup],
-  taxation: Taxation,
-) -> List<GroupTotal> fails Problem {
-  spec items = charges.map(charge => charge.item)
-  spec discount = basket.before.units - basket.after.units
-
-  proved require basket.before.units == charges.sum(charge => charge.price.after.units)
-  proved require are_charges_of(charges, items) and has_distinct_codes(groups)
-
-  claim if succeeds {
-    basket.after.units == result.sum(each => each.taxed.charged(taxation))
-      and result.sum(each => each.taxed.gross.units) <= 2 * basket.after.units
-  }
-
-  claim if succeeds {
-    result.map(each => each.group) == groups
-      and every each in result { is_total_of(each, items, discount, taxation) }
-  }
-
-  claim if succeeds {
-    every item in items { has_code(groups, item.tax_code) }
-  }
-
-  claim if fails problem {
-    is_unknown_code(problem, items, groups)
-      or (problem is :too_large and taxation is :added and 2 * basket.after.units > Int.max_value())
-  }
-
-  goods = goods_by_group(charges, groups)
-  shares = spread(basket.before - basket.after, goods)
-  prove basket.before.units == subtotal_of(items)
-  var totals = List<GroupTotal>()
-  for at, group in groups {
-    invariant totals.sum(each => each.taxed.charged(taxation))
-      == goods[..at].sum(price => price.units) - shares[..at].sum(share => share.units)
-    invariant totals.sum(each => each.taxed.gross.units)
-      <= 2 * totals.sum(each => each.taxed.charged(taxation))
-
-    taxed = apply_tax(goods[at] - shares[at], group.rate, taxation)
-    totals.push(GroupTotal { group, taxed })
-  }
-
-  totals
-}
-
-spec fn is_unknown_code(problem: Problem, items: [Item], groups: [TaxGroup]) -> Bool {
-  problem is :unknown_tax_code(at) and at < items.size and not has_code(groups, items[at].tax_code)
-}
-
-// What each group's items cost, after their own discounts.
-fn goods_by_group(charges: [Charge], groups: [TaxGroup]) -> List<Price> fails Problem {
-  spec items = charges.map(charge => charge.item)
-
-  proved require are_charges_of(charges, items) and has_distinct_codes(groups)
-  proved require charges.sum(charge => charge.price.after.units) <= Int.max_value()
-  claim if succeeds {
-    result.size == groups.size
-      and result.sum(price => price.units) == charges.sum(charge => charge.price.after.units)
-      and every at, group in groups { result[at].units == goods_of(items, group.code) }
-  }
-
-  claim if succeeds {
-    every item in items { has_code(groups, item.tax_code) }
-  }
-
-  claim if fails problem { is_unknown_code(problem, items, groups) }
-
-  var goods = List<Price>.filled(groups.size, 0)
-  for at, charge in charges {
-    invariant goods.sum(price => price.units) == charges[..at].sum(each => each.price.after.units)
-
-    // Each item counts toward its own group, and no other.
-    invariant every each, group in groups { goods[each].units == goods_of(items[..at], group.code) }
-
-    position =
-      groups.find_where(group => group.code == charge.item.tax_code) else fail :unknown_tax_code(at)
-    goods[position] = add_up([goods[position], charge.price.after])
-  }
-
-  goods
 }

@@ -1,3 +1,4 @@
+import ./sale { Item, Price }
 import ./samples { coupon, groceries, item, sale_of }
 
 fn summary(sale: Sale) -> List<Text> {

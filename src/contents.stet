@@ -1,6 +1,6 @@
 // Chooses what a receipt says, and in what order.
 import ./amount { Amount, Role }
-import ./bill { Bill, Charge, GroupTotal }
+import ./bill { Bill }
 import ./entry { Detail, Entry, Rank }
 import ./figures {
   amount_paid, charge_figures, figures, group_figures, payment_figures, saving_figures,
@@ -11,6 +11,7 @@ import ./ink { ink, joined_ink }
 import ./layout { Block, Paper, amounts_of, count_summaries, ink_of }
 import ./pricing { Saving, add_up }
 import ./sale { Item, Money, Payment, Price, Problem, Sale }
+import ./side { Charge, GroupTotal }
 import ./tax_table { TaxRow, rows_ink, summary_ink, table_amounts }
 import ./wording {
   charge_words, footer_words, gift_item_words, gift_wording, group_words, heading_words, labeled,
@@ -30,12 +31,13 @@ pub fn receipt_blocks(sale: Sale, bill: Bill) -> List<Block> fails Problem {
   var draft = Draft {}
   draft.add_heading(sale.shop, sale.header)
   spec headed = draft
-  for at, charge in bill.charges {
+  for at, charge in bill.bought.charges {
     invariant every paper: Paper {
-      draft.wrote(headed, paper, bill.charges[..at].flat_map(each => charge_words(each)))
+      draft.wrote(headed, paper, bill.bought.charges[..at].flat_map(each => charge_words(each)))
     }
 
-    invariant amounts_of(draft.blocks) == bill.charges[..at].flat_map(each => charge_figures(each))
+    invariant amounts_of(draft.blocks)
+      == bill.bought.charges[..at].flat_map(each => charge_figures(each))
 
     draft.add_charge(charge)
   }
@@ -168,11 +170,11 @@ fn Draft.add_totals(edit self, bill: Bill) {
   claim amounts_of(@blocks) == amounts_of(old @blocks) + total_figures(bill)
 
   @add(:rule)
-  if not bill.basket.savings.is_empty() or bill.taxation is :added {
-    @add_line("Subtotal", :subtotal, bill.basket.before)
+  if not bill.bought.basket.savings.is_empty() or bill.taxation is :added {
+    @add_line("Subtotal", :subtotal, bill.bought.basket.before)
   }
 
-  @add_savings(bill.basket.savings, :basket_discount, :ordinary)
+  @add_savings(bill.bought.basket.savings, :basket_discount, :ordinary)
   if bill.taxation is :added { @add_line("Tax", :added_tax, bill.total.tax) }
   @add_line("TOTAL", :total, bill.total.gross, :prominent)
 }

@@ -1,11 +1,12 @@
 // Which amounts a receipt has to print, in reading order. Only claims use this.
 import ./amount { Amount, Role }
-import ./bill { Bill, Charge, GroupTotal }
+import ./bill { Bill }
 import ./pricing { Saving }
 import ./sale { Money, Payment, Price, Sale }
+import ./side { Charge, GroupTotal }
 
 pub spec fn figures(sale: Sale, bill: Bill) -> [Amount] {
-  bill.charges.flat_map(charge => charge_figures(charge))
+  bill.bought.charges.flat_map(charge => charge_figures(charge))
     + total_figures(bill)
     + payment_figures(sale.payments, bill.total.gross)
     + summary_figures(bill)
@@ -23,8 +24,8 @@ pub spec fn saving_figures(savings: [Saving], role: Role) -> [Amount] {
 
 pub spec fn total_figures(bill: Bill) -> [Amount] {
   is_added = bill.taxation is :added
-  only_if(is_added or bill.basket.savings.size > 0, :subtotal, bill.basket.before)
-    + saving_figures(bill.basket.savings, :basket_discount)
+  only_if(is_added or bill.bought.basket.savings.size > 0, :subtotal, bill.bought.basket.before)
+    + saving_figures(bill.bought.basket.savings, :basket_discount)
     + only_if(is_added, :added_tax, bill.total.tax)
     + [Amount { role: :total, value: bill.total.gross }]
 }

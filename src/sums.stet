@@ -1,12 +1,13 @@
 // Shows that the amounts which a receipt has to print add up. Only claims use this.
 import ./amount { Amount, Role, sum_of }
-import ./bill { Bill, Charge, GroupTotal }
+import ./bill { Bill }
 import ./figures {
   amount_paid, charge_figures, figures, group_figures, payment_figures, saving_figures,
   summary_figures, total_figures,
 }
 import ./pricing { Saving }
 import ./sale { Payment, Price, Sale }
+import ./side { Charge, GroupTotal }
 
 // The sums that a customer could check with a pencil.
 pub spec fn adds_up(printed: [Amount]) -> Bool {
@@ -54,13 +55,13 @@ pub proof fn figures_add_up(sale: Sale, bill: Bill) {
 
   prove every role: Role {
     sum_of(printed, role)
-      == sum_of(bill.charges.flat_map(charge => charge_figures(charge)), role)
+      == sum_of(bill.bought.charges.flat_map(charge => charge_figures(charge)), role)
         + sum_of(total_figures(bill), role)
         + sum_of(payment_figures(sale.payments, bill.total.gross), role)
         + sum_of(summary_figures(bill), role)
   }
 
-  charges_add_up(bill.charges)
+  charges_add_up(bill.bought.charges)
   totals_add_up(bill)
   payments_add_up(sale.payments, bill.total.gross)
   summary_sums(bill)
@@ -109,15 +110,15 @@ proof fn totals_add_up(bill: Bill) {
   spec printed = total_figures(bill)
 
   claim sum_of(printed, :total) == bill.total.gross.units
-  claim sum_of(printed, :subtotal) == bill.basket.before.units
-    or (sum_of(printed, :subtotal) == 0 and bill.basket.before == bill.total.gross)
+  claim sum_of(printed, :subtotal) == bill.bought.basket.before.units
+    or (sum_of(printed, :subtotal) == 0 and bill.bought.basket.before == bill.total.gross)
   claim sum_of(printed, :basket_discount) + sum_of(printed, :added_tax)
-    == bill.total.gross.units - bill.basket.before.units
+    == bill.total.gross.units - bill.bought.basket.before.units
   claim every role: Role {
     role is :subtotal | :basket_discount | :added_tax | :total or sum_of(printed, role) == 0
   }
 
-  savings_add_up(bill.basket.savings, :basket_discount)
+  savings_add_up(bill.bought.basket.savings, :basket_discount)
 }
 
 proof fn payments_add_up(payments: [Payment], total: Price) {

@@ -1,17 +1,18 @@
 // What a receipt or a gift copy has to read as, apart from its spaces and line breaks. Only claims
 // use this.
-import ./bill { Bill, Charge, GroupTotal }
+import ./bill { Bill }
 import ./figures { amount_paid }
 import ./gift { Gift, GiftItem }
 import ./ink { ink }
 import ./layout { Paper }
 import ./pricing { Saving }
 import ./sale { Payment, Price, Sale, quantity_text }
+import ./side { Charge, GroupTotal }
 import ./tax { Taxed }
 
 pub spec fn wording(sale: Sale, bill: Bill, paper: Paper) -> [Int] {
   heading_words(sale.shop, sale.header, paper)
-    + bill.charges.flat_map(charge => charge_words(charge))
+    + bill.bought.charges.flat_map(charge => charge_words(charge))
     + total_words(bill, paper)
     + payment_words(sale.payments, bill.total.gross)
     + paper.rule()
@@ -58,8 +59,12 @@ pub spec fn saving_words(savings: [Saving]) -> [Int] {
 pub spec fn total_words(bill: Bill, paper: Paper) -> [Int] {
   is_added = bill.taxation is :added
   paper.rule()
-    + only_if(is_added or bill.basket.savings.size > 0, "Subtotal", bill.basket.before.units)
-    + saving_words(bill.basket.savings)
+    + only_if(
+      is_added or bill.bought.basket.savings.size > 0,
+      "Subtotal",
+      bill.bought.basket.before.units,
+    )
+    + saving_words(bill.bought.basket.savings)
     + only_if(is_added, "Tax", bill.total.tax.units)
     + labeled("TOTAL", bill.total.gross.units)
 }

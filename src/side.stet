@@ -1,0 +1,235 @@
+// Works out a list of items and its basket discounts, as a sale of their own.
+import ./pricing { Reduced, add_up, cost_of, full_price, left_after, reduce }
+import ./sale { Discount, Item, Price, Problem, TaxGroup, Taxation }
+import ./tax { Taxed, add_up_taxed, apply_tax, is_fair_share, spread }
+
+pub data Charge { item: Item, price: Reduced }
+
+// What a tax group's goods come to, after its share of the basket's discounts.
+pub data GroupTotal { group: TaxGroup, taxed: Taxed }
+
+pub type Side {
+  pub readonly charges: List<Charge>,
+  pub readonly basket: Reduced,
+  pub readonly taxation: Taxation,
+  pub readonly groups: List<GroupTotal>,
+  pub readonly total: Taxed,
+}
+  claim @basket.before.units == @charges.sum(charge => charge.price.after.units)
+  claim @basket.after == if @taxation is :included { @total.gross } else { @total.net }
+  claim @total.net.units == @groups.sum(each => each.taxed.net.units)
+  claim @total.tax.units == @groups.sum(each => each.taxed.tax.units)
+  claim @total.gross.units == @groups.sum(each => each.taxed.gross.units)
+
+// What an item costs after its own discounts, in cents.
+pub spec fn price_of(item: Item) -> Int { left_after(cost_of(item), item.discounts) }
+
+pub spec fn subtotal_of(items: [Item]) -> Int { items.sum(item => price_of(item)) }
+
+// What the goods cost after all discounts, and before any added tax.
+pub spec fn worth_of(items: [Item], discounts: [Discount]) -> Int {
+  left_after(subtotal_of(items), discounts)
+}
+
+spec fn goods_of(items: [Item], code: Char) -> Int {
+  items.sum(item => if item.tax_code == code { price_of(item) } else { 0 })
+}
+
+spec fn are_charges_of(charges: [Charge], items: [Item]) -> Bool {
+  charges.size == items.size and every at, charge in charges {
+    charge.item == items[at] and charge.price.comes_from(cost_of(items[at]), items[at].discounts)
+  }
+}
+
+// True if a group is taxed at its own rate, on its own goods less a fair share of the discount.
+spec fn is_total_of(total: GroupTotal, items: [Item], discount: Int, taxation: Taxation) -> Bool {
+  goods = goods_of(items, total.group.code)
+  share = goods - total.taxed.charged(taxation)
+  0 <= share <= goods
+    and is_fair_share(share, discount, goods, subtotal_of(items))
+    and total.taxed.is_at(total.group.rate, taxation)
+}
+
+// True if each of the side's figures is the one that its items and basket discounts call for.
+pub spec fn Side.is_for(
+  self,
+  items: [Item],
+  discounts: [Discount],
+  groups: [TaxGroup],
+  taxation: Taxation,
+) -> Bool {
+  discount = subtotal_of(items) - worth_of(items, discounts)
+  are_charges_of(@charges, items)
+    and @basket.comes_from(subtotal_of(items), discounts)
+    and @taxation == taxation
+    and @groups.map(each => each.group) == groups
+    and every each in @groups { is_total_of(each, items, discount, taxation) }
+}
+
+pub spec fn has_code(groups: [TaxGroup], code: Char) -> Bool {
+  any group in groups { group.code == code }
+}
+
+// Added tax may double a total, so one that's over half of the largest amount counts as too large.
+spec fn is_too_large(items: [Item], discounts: [Discount], taxation: Taxation) -> Bool {
+  (any item in items { cost_of(item) > Int.max_value() })
+    or subtotal_of(items) > Int.max_value()
+    or (taxation is :added and 2 * worth_of(items, discounts) > Int.max_value())
+}
+
+// True if `problem` would be a true thing to say of a sale of just these goods.
+pub spec fn goods_have_problem(
+  items: [Item],
+  discounts: [Discount],
+  groups: [TaxGroup],
+  taxation: Taxation,
+  problem: Problem,
+) -> Bool {
+  match problem {
+    :too_large => is_too_large(items, discounts, taxation)
+    :item_below_zero(at) => at < items.size and price_of(items[at]) < 0
+    :basket_below_zero => worth_of(items, discounts) < 0
+    :unknown_tax_code(at) => at < items.size and not has_code(groups, items[at].tax_code)
+    else => false
+  }
+}
+
+pub fn Side.of(
+  items: [Item],
+  discounts: [Discount],
+  tax_groups: [TaxGroup],
+  taxation: Taxation,
+) -> Side fails Problem {
+  proved require has_distinct_codes(tax_groups)
+  claim if succeeds { result.is_for(items, discounts, tax_groups, taxation) }
+  claim if fails problem {
+    goods_have_problem(items, discounts, tax_groups, taxation, problem)
+  }
+
+  claim if succeeds {
+    every problem: Problem {
+      problem is :too_large
+        or not goods_have_problem(items, discounts, tax_groups, taxation, problem)
+    }
+  }
+
+  var charges = List<Charge>()
+  for at, item in items {
+    invariant are_charges_of(charges, items[..at])
+
+    price = reduce(full_price(item), item.discounts) else fail :item_below_zero(at)
+    charges.push(Charge { item, price })
+  }
+
+  prove charges.map(charge => charge.item) == items
+  prove charges.sum(charge => charge.price.after.units) == subtotal_of(items)
+  subtotal = add_up(charges.map(charge => charge.price.after))
+  prove subtotal.units == subtotal_of(items)
+  basket = reduce(subtotal, discounts) else fail :basket_below_zero
+  groups = total_groups(charges, basket, tax_groups, taxation)
+  prove basket.before.units - basket.after.units == subtotal_of(items) - worth_of(items, discounts)
+  prove every each in groups {
+    is_total_of(each, items, subtotal_of(items) - worth_of(items, discounts), taxation)
+  }
+
+  prove groups.map(each => each.taxed).sum(part => part.gross.units)
+    == groups.sum(each => each.taxed.gross.units)
+  prove if taxation is :included {
+    groups.sum(each => each.taxed.gross.units) == basket.after.units
+  }
+
+  total = add_up_taxed(groups.map(each => each.taxed))
+  Side { charges, basket, taxation, groups, total }
+}
+
+pub spec fn has_distinct_codes(groups: [TaxGroup]) -> Bool {
+  every at, group in groups {
+    every earlier in 0..at { groups[earlier].code != group.code }
+  }
+}
+
+// All of the basket's discounts are spread as one, so that their rounding can't pile up in a group.
+fn total_groups(
+  charges: [Charge],
+  basket: Reduced,
+  groups: [TaxGroup],
+  taxation: Taxation,
+) -> List<GroupTotal> fails Problem {
+  spec items = charges.map(charge => charge.item)
+  spec discount = basket.before.units - basket.after.units
+
+  proved require basket.before.units == charges.sum(charge => charge.price.after.units)
+  proved require are_charges_of(charges, items) and has_distinct_codes(groups)
+
+  claim if succeeds {
+    basket.after.units == result.sum(each => each.taxed.charged(taxation))
+      and result.sum(each => each.taxed.gross.units) <= 2 * basket.after.units
+  }
+
+  claim if succeeds {
+    result.map(each => each.group) == groups
+      and every each in result { is_total_of(each, items, discount, taxation) }
+  }
+
+  claim if succeeds {
+    every item in items { has_code(groups, item.tax_code) }
+  }
+
+  claim if fails problem {
+    is_unknown_code(problem, items, groups)
+      or (problem is :too_large and taxation is :added and 2 * basket.after.units > Int.max_value())
+  }
+
+  goods = goods_by_group(charges, groups)
+  shares = spread(basket.before - basket.after, goods)
+  prove basket.before.units == subtotal_of(items)
+  var totals = List<GroupTotal>()
+  for at, group in groups {
+    invariant totals.sum(each => each.taxed.charged(taxation))
+      == goods[..at].sum(price => price.units) - shares[..at].sum(share => share.units)
+    invariant totals.sum(each => each.taxed.gross.units)
+      <= 2 * totals.sum(each => each.taxed.charged(taxation))
+
+    taxed = apply_tax(goods[at] - shares[at], group.rate, taxation)
+    totals.push(GroupTotal { group, taxed })
+  }
+
+  totals
+}
+
+spec fn is_unknown_code(problem: Problem, items: [Item], groups: [TaxGroup]) -> Bool {
+  problem is :unknown_tax_code(at) and at < items.size and not has_code(groups, items[at].tax_code)
+}
+
+// What each group's items cost, after their own discounts.
+fn goods_by_group(charges: [Charge], groups: [TaxGroup]) -> List<Price> fails Problem {
+  spec items = charges.map(charge => charge.item)
+
+  proved require are_charges_of(charges, items) and has_distinct_codes(groups)
+  proved require charges.sum(charge => charge.price.after.units) <= Int.max_value()
+  claim if succeeds {
+    result.size == groups.size
+      and result.sum(price => price.units) == charges.sum(charge => charge.price.after.units)
+      and every at, group in groups { result[at].units == goods_of(items, group.code) }
+  }
+
+  claim if succeeds {
+    every item in items { has_code(groups, item.tax_code) }
+  }
+
+  claim if fails problem { is_unknown_code(problem, items, groups) }
+
+  var goods = List<Price>.filled(groups.size, 0)
+  for at, charge in charges {
+    invariant goods.sum(price => price.units) == charges[..at].sum(each => each.price.after.units)
+
+    // Each item counts toward its own group, and no other.
+    invariant every each, group in groups { goods[each].units == goods_of(items[..at], group.code) }
+
+    position =
+      groups.find_where(group => group.code == charge.item.tax_code) else fail :unknown_tax_code(at)
+    goods[position] = add_up([goods[position], charge.price.after])
+  }
+
+  goods
+}
