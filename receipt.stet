@@ -7,13 +7,13 @@ import ./src/figures { amount_paid, figures }
 import ./src/gift { Gift }
 import ./src/layout { Paper, lay_out }
 import ./src/page { Columns, Line, amounts_on, ink_on, is_printable }
-import ./src/sale { Price, Problem, Sale }
+import ./src/sale { Money, Problem, Sale }
 import ./src/sums { adds_up, figures_add_up, figures_have_whole_rows, rows_add_up, summary_adds_up }
 import ./src/wording { gift_wording, wording }
 
 // What the customer has to pay, which is the total that the receipt will print. Ask for it before
 // taking payment, so that the checkout needn't repeat the rounding.
-export fn total(sale: Sale) -> Price fails Problem {
+export fn total(sale: Sale) -> Money fails Problem {
   claim if succeeds {
     added_tax = if sale.taxation is :added { Bill.of(sale).total.tax.units } else { 0 }
     result.units == discounted_total(sale) + added_tax

@@ -1,4 +1,4 @@
-import ./src/sale { Payment }
+import ./src/sale { Payment, Price }
 import ./src/samples { groceries, item, sale_of }
 
 fn paper(printed: [Line]) -> Text {

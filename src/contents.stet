@@ -10,7 +10,7 @@ import ./gift { Gift, GiftItem }
 import ./ink { ink, joined_ink }
 import ./layout { Block, Paper, amounts_of, count_summaries, ink_of }
 import ./pricing { Saving, add_up }
-import ./sale { Item, Money, Payment, Price, Problem, Sale }
+import ./sale { Item, Money, Payment, Problem, Sale }
 import ./side { Charge, GroupTotal }
 import ./tax_table { TaxRow, rows_ink, summary_ink, table_amounts }
 import ./wording {
@@ -179,7 +179,7 @@ fn Draft.add_totals(edit self, bill: Bill) {
   @add_line("TOTAL", :total, bill.total.gross, :prominent)
 }
 
-fn Draft.add_payments(edit self, payments: [Payment], total: Price) fails Problem {
+fn Draft.add_payments(edit self, payments: [Payment], total: Money) fails Problem {
   claim if succeeds {
     every paper: Paper { @wrote(old self, paper, payment_words(payments, total)) }
   }

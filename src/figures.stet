@@ -2,7 +2,7 @@
 import ./amount { Amount, Role }
 import ./bill { Bill }
 import ./pricing { Saving }
-import ./sale { Money, Payment, Price, Sale }
+import ./sale { Money, Payment, Sale }
 import ./side { Charge, GroupTotal }
 
 pub spec fn figures(sale: Sale, bill: Bill) -> [Amount] {
@@ -34,7 +34,7 @@ pub spec fn amount_paid(payments: [Payment]) -> Int {
   payments.sum(payment => payment.amount.units)
 }
 
-pub spec fn payment_figures(payments: [Payment], total: Price) -> [Amount] {
+pub spec fn payment_figures(payments: [Payment], total: Money) -> [Amount] {
   payments.map(payment => Amount { role: :payment, value: payment.amount })
     + if_positive(:change, amount_paid(payments) - total.units)
     + if_positive(:due, total.units - amount_paid(payments))

@@ -5,9 +5,14 @@ import ./sale { Discount, Item, Percent, Price, Problem, Reduction }
 const whole_weight = 1000
 pub const whole_percent = 100_000
 
-// True if `cents` is the nearest whole number to the fraction, with a half rounded up.
+// True if `cents` is the nearest whole number to the fraction, with a half rounded away from zero.
 pub spec fn is_nearest(cents: Int, numerator: Int, denominator: Int) -> Bool {
-  -denominator < 2 * (cents * denominator - numerator) <= denominator
+  error = 2 * (cents * denominator - numerator)
+  if numerator < 0 {
+    -denominator <= error < denominator
+  } else {
+    -denominator < error <= denominator
+  }
 }
 
 pub spec fn is_full_price(price: Price, item: Item) -> Bool {

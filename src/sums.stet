@@ -6,7 +6,7 @@ import ./figures {
   summary_figures, total_figures,
 }
 import ./pricing { Saving }
-import ./sale { Payment, Price, Sale }
+import ./sale { Money, Payment, Sale }
 import ./side { Charge, GroupTotal }
 
 // The sums that a customer could check with a pencil.
@@ -121,7 +121,7 @@ proof fn totals_add_up(bill: Bill) {
   savings_add_up(bill.bought.basket.savings, :basket_discount)
 }
 
-proof fn payments_add_up(payments: [Payment], total: Price) {
+proof fn payments_add_up(payments: [Payment], total: Money) {
   spec printed = payment_figures(payments, total)
 
   require amount_paid(payments) <= Int.max_value()

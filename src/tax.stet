@@ -1,6 +1,6 @@
 // Spreads a basket's discount over the tax groups, and works out each group's tax.
-import ./pricing { add_up, is_nearest, percent_of, whole_percent }
-import ./sale { Percent, Price, Problem, Taxation }
+import ./pricing { is_nearest, whole_percent }
+import ./sale { Money, Percent, Price, Problem, Taxation }
 
 // True if `share` is less than a cent from the exact `part / whole` of `discount`.
 pub spec fn is_fair_share(share: Int, discount: Int, part: Int, whole: Int) -> Bool {
@@ -27,7 +27,8 @@ pub fn spread(discount: Price, goods: [Price]) -> List<Price> {
   shares.map(share => Price(share))
 }
 
-pub type Taxed { pub readonly net: Price, pub readonly tax: Price, pub readonly gross: Price }
+// These are negative where more is returned than bought.
+pub type Taxed { pub readonly net: Money, pub readonly tax: Money, pub readonly gross: Money }
   claim @net.units + @tax.units == @gross.units
 
 // The part of a taxed amount that the prices stand for.
@@ -41,51 +42,58 @@ pub spec fn Taxed.is_at(self, rate: Percent, taxation: Taxation) -> Bool {
   is_nearest(@tax.units, @charged(taxation) * rate.units, whole)
 }
 
+// True if the net amount and the tax don't have opposite signs, so that neither exceeds the gross.
+pub spec fn Taxed.has_one_sign(self) -> Bool {
+  (@net >= 0 and @tax >= 0) or (@net <= 0 and @tax <= 0)
+}
+
 // The tax is rounded once for a whole group, and not for each item.
-pub fn apply_tax(price: Price, rate: Percent, taxation: Taxation) -> Taxed fails Problem {
-  claim if taxation is :included {
-    succeeds
-      and result.gross == price
-      and is_nearest(result.tax.units, price.units * rate.units, 100_000 + rate.units)
+pub fn apply_tax(price: Money, rate: Percent, taxation: Taxation) -> Taxed fails Problem {
+  claim if succeeds {
+    result.charged(taxation) == price.units and result.is_at(rate, taxation)
   }
 
-  claim if taxation is :added and succeeds {
-    result.net == price and is_nearest(result.tax.units, price.units * rate.units, 100_000)
+  claim if succeeds {
+    result.has_one_sign() and result.tax.units.abs() <= price.units.abs()
   }
 
-  claim if succeeds { result.tax <= price }
-  claim if fails problem { problem is :too_large and 2 * price.units > Int.max_value() }
+  claim if fails problem {
+    problem is :too_large and taxation is :added and 2 * price.units.abs() > Int.max_value()
+  }
 
   match taxation {
     :included => {
-      tax: Price = price.mul_div(rate.units, whole_percent + rate.units, :half_up) else never
+      tax = price.mul_div(rate.units, whole_percent + rate.units, :half_up) else never
       Taxed { net: price - tax, tax, gross: price }
     }
     :added => {
-      tax = percent_of(price, rate)
-      Taxed { net: price, tax, gross: add_up([price, tax]) }
+      tax = price.mul_div(rate.units, whole_percent, :half_up) else never
+      gross = price.checked_add(tax) else fail :too_large
+      Taxed { net: price, tax, gross }
     }
   }
 }
 
 pub fn add_up_taxed(parts: [Taxed]) -> Taxed fails Problem {
+  proved require every part in parts { part.has_one_sign() }
   claim if succeeds {
     result.net.units == parts.sum(part => part.net.units)
       and result.tax.units == parts.sum(part => part.tax.units)
       and result.gross.units == parts.sum(part => part.gross.units)
   }
 
-  claim if parts.sum(part => part.gross.units) > Int.max_value() {
-    fails :too_large
-  } else {
-    succeeds
+  claim if fails problem {
+    problem is :too_large
+      and (parts.sum(part => max(part.gross.units, 0)) > Int.max_value()
+        or parts.sum(part => max(-part.gross.units, 0)) > Int.max_value())
   }
 
   var sum = Taxed { net: 0, tax: 0, gross: 0 }
   for part in parts {
-    // The gross is the largest of the three, so it's the first to overflow.
-    gross = add_up([sum.gross, part.gross])
-    sum = Taxed { net: sum.net + part.net, tax: sum.tax + part.tax, gross }
+    net = sum.net.checked_add(part.net) else fail :too_large
+    tax = sum.tax.checked_add(part.tax) else fail :too_large
+    gross = sum.gross.checked_add(part.gross) else fail :too_large
+    sum = Taxed { net, tax, gross }
   }
 
   sum

@@ -14,7 +14,7 @@ test "a basket of free goods has nothing to spread" {
   expect spread(0, []) == []
 }
 
-fn taxed(price: Price, rate: Percent, taxation: Taxation) -> Text {
+fn taxed(price: Money, rate: Percent, taxation: Taxation) -> Text {
   parts = apply_tax(price, rate, taxation)
   "{parts.net} + {parts.tax} = {parts.gross}"
 }
@@ -32,4 +32,20 @@ test "tax that takes a price past 64 bits is refused" {
   largest = Price.units(Int.max_value())
   expect apply_tax(largest, 100, :included).gross == largest
   expect apply_tax(largest, 0.001, :added) fails :too_large
+}
+
+test "half a cent of tax on a negative amount rounds away from zero" {
+  expect taxed(-0.25, 10, :added) == "-0.25 + -0.03 = -0.28"
+  expect taxed(-0.03, 20, :included) == "-0.02 + -0.01 = -0.03"
+  expect taxed(-0.09, 5, :added) == "-0.09 + 0.00 = -0.09"
+}
+
+test "a negative amount is taxed as the positive one is" (
+  price: Price,
+  rate: Percent,
+  taxation: Taxation,
+) {
+  charged = apply_tax(price, rate, taxation) catch _ { return }
+  refunded = apply_tax(-price, rate, taxation)
+  expect add_up_taxed([charged, refunded]) == Taxed { net: 0, tax: 0, gross: 0 }
 }

@@ -6,7 +6,7 @@ import ./gift { Gift, GiftItem }
 import ./ink { ink }
 import ./layout { Paper }
 import ./pricing { Saving }
-import ./sale { Payment, Price, Sale, quantity_text }
+import ./sale { Money, Payment, Sale, quantity_text }
 import ./side { Charge, GroupTotal }
 import ./tax { Taxed }
 
@@ -73,7 +73,7 @@ pub spec fn tender_words(payments: [Payment]) -> [Int] {
   payments.flat_map(payment => labeled(payment.name, payment.amount.units))
 }
 
-pub spec fn payment_words(payments: [Payment], total: Price) -> [Int] {
+pub spec fn payment_words(payments: [Payment], total: Money) -> [Int] {
   change = amount_paid(payments) - total.units
   tender_words(payments)
     + only_if(change > 0, "Change", change)
