@@ -3,7 +3,7 @@ import ./src/amount { sum_of }
 import ./src/bill { Bill, discounted_total, has_problem }
 import ./src/contents { gift_blocks, receipt_blocks }
 import ./src/entry { all_fit }
-import ./src/figures { amount_paid, figures }
+import ./src/figures { can_settle, figures }
 import ./src/gift { Gift }
 import ./src/layout { Paper, lay_out }
 import ./src/page { Columns, Line, amounts_on, ink_on, is_printable }
@@ -58,7 +58,7 @@ export fn lines(sale: Sale, columns: Columns) -> List<Line> fails Problem {
     match problem {
       :too_narrow(needed) =>
         columns < needed and not all_fit(figures(sale, Bill.of(sale)), needed - 4)
-      :too_large => has_problem(sale, problem) or amount_paid(sale.payments) > Int.max_value()
+      :too_large => has_problem(sale, problem) or not can_settle(sale, total(sale))
       else => has_problem(sale, problem)
     }
   }

@@ -80,6 +80,27 @@ test "payments that don't fit in 64 bits are refused" {
   expect lines(Sale { ..groceries(), payments }, 48) fails :too_large
 }
 
+test "refunds follow the payments as negative amounts, and count against them" {
+  payments: List<Payment> = [Payment { name: "Card", amount: 10 }]
+  refunds: List<Payment> = [
+    Payment { name: "Cash", amount: 5 },
+    Payment { name: "None", amount: 0 },
+  ]
+  expect paper(lines(Sale { ..sale_of([item("Tea", 2)]), payments, refunds }, 16)[3..7]) == """
+    Card     10.00
+    Cash     -5.00
+    None      0.00
+    Change    3.00
+    """
+}
+
+test "refunds that don't fit in 64 bits are refused, as is a sum that's due" {
+  gold = Payment { name: "Gold", amount: Price.units(Int.max_value()) }
+  expect lines(Sale { ..sale_of([]), refunds: [gold] }, 48) succeeds
+  expect lines(Sale { ..sale_of([]), payments: [gold], refunds: [gold, gold] }, 48) fails :too_large
+  expect lines(Sale { ..sale_of([item("Tea", 0.01)]), refunds: [gold] }, 48) fails :too_large
+}
+
 test "a gift copy lists the goods, and nothing about money" {
   sale = Sale { ..groceries(), gift_footer: ["Exchange within 30 days"] }
   expect paper(gift_lines(sale, 28)) == """

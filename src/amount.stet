@@ -1,8 +1,8 @@
 // The amounts that a receipt prints.
-import ./sale { Money }
+import ./sale { Money, Price }
 
-// What an amount stands for. The last six are the tax summary's: three for each group, and three
-// for the groups together.
+// What an amount stands for. The tax summary has three for each group, and three for the groups
+// together. C sees these as numbers, so a new one goes last.
 pub type Role =
   | unit_price
   | item
@@ -20,9 +20,19 @@ pub type Role =
   | summary_net
   | summary_tax
   | summary_gross
+  | refund
 
-// A discount's value is negative, as it's printed.
+// The value has the sign that it's printed with, so a refund's is negative.
 pub data Amount { role: Role, value: Money }
+
+// The checkout passes in no negative figure, so each is given its sign as it's printed.
+pub type Sign = plus | minus
+
+pub fn Sign.on(self, price: Price) -> Money {
+  claim result.units == if self is :minus { -price.units } else { price.units }
+
+  if self is :minus { -price } else { price }
+}
 
 // How an amount is written, as in -1234.50.
 pub spec fn written(amount: Amount) -> [u8] { fixed_point_text(amount.value.units, 2) }

@@ -1,10 +1,10 @@
 // Chooses what a receipt says, and in what order.
-import ./amount { Amount, Role }
+import ./amount { Amount, Role, Sign }
 import ./bill { Bill }
 import ./entry { Detail, Entry, Rank }
 import ./figures {
-  amount_paid, charge_figures, figures, group_figures, payment_figures, saving_figures,
-  summary_figures, total_figures,
+  can_settle, charge_figures, figures, group_figures, payment_figures, saving_figures,
+  summary_figures, tender_figures, total_figures,
 }
 import ./gift { Gift, GiftItem }
 import ./ink { ink, joined_ink }
@@ -26,7 +26,7 @@ pub fn receipt_blocks(sale: Sale, bill: Bill) -> List<Block> fails Problem {
     }
   }
 
-  claim if amount_paid(sale.payments) > Int.max_value() { fails :too_large } else { succeeds }
+  claim if can_settle(sale, bill.total.gross) { succeeds } else { fails :too_large }
 
   var draft = Draft {}
   draft.add_heading(sale.shop, sale.header)
@@ -43,7 +43,7 @@ pub fn receipt_blocks(sale: Sale, bill: Bill) -> List<Block> fails Problem {
   }
 
   draft.add_totals(bill)
-  draft.add_payments(sale.payments, bill.total.gross)
+  draft.add_settlement(sale, bill.total.gross)
   draft.add_tax_summary(bill)
   draft.add_footer(sale.footer)
   draft.blocks
@@ -179,28 +179,33 @@ fn Draft.add_totals(edit self, bill: Bill) {
   @add_line("TOTAL", :total, bill.total.gross, :prominent)
 }
 
-fn Draft.add_payments(edit self, payments: [Payment], total: Money) fails Problem {
+// The payments, the refunds, and what's left to settle after them.
+fn Draft.add_settlement(edit self, sale: Sale, total: Money) fails Problem {
   claim if succeeds {
-    every paper: Paper { @wrote(old self, paper, payment_words(payments, total)) }
+    every paper: Paper { @wrote(old self, paper, payment_words(sale, total)) }
   }
 
-  claim if amount_paid(payments) > Int.max_value() { fails :too_large } else { succeeds }
+  claim if can_settle(sale, total) { succeeds } else { fails :too_large }
   claim if succeeds {
-    amounts_of(@blocks) == amounts_of(old @blocks) + payment_figures(payments, total)
+    amounts_of(@blocks) == amounts_of(old @blocks) + payment_figures(sale, total)
   }
 
-  paid = add_up(payments.map(payment => payment.amount))
-  for at, payment in payments {
-    invariant every paper: Paper { @wrote(old self, paper, tender_words(payments[..at])) }
-    invariant amounts_of(@blocks)
-      == amounts_of(old @blocks)
-        + payments[..at].map(each => Amount { role: :payment, value: each.amount })
+  paid: Money = add_up(sale.payments.map(payment => payment.amount))
+  refunded: Money = add_up(sale.refunds.map(refund => refund.amount))
+  @add_tenders(sale.payments, :payment, :plus)
+  @add_tenders(sale.refunds, :refund, :minus)
 
-    @add_line(payment.name, :payment, payment.amount)
-  }
+  received = paid - refunded
+  left = max(total, received).checked_sub(min(total, received)) else fail :too_large
+  if received < total { @add_line("Still due", :due, left) }
+  if received > total { @add_line("Change", :change, left) }
+}
 
-  if paid > total { @add_line("Change", :change, paid - total) }
-  if paid < total { @add_line("Still due", :due, total - paid) }
+fn Draft.add_tenders(edit self, payments: [Payment], role: Role, sign: Sign) {
+  claim every paper: Paper { @wrote(old self, paper, tender_words(payments, sign)) }
+  claim amounts_of(@blocks) == amounts_of(old @blocks) + tender_figures(payments, role, sign)
+
+  for payment in payments { @add_line(payment.name, role, sign.on(payment.amount)) }
 }
 
 fn Draft.add_tax_summary(edit self, bill: Bill) {

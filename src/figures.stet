@@ -1,5 +1,5 @@
 // Which amounts a receipt has to print, in reading order. Only claims use this.
-import ./amount { Amount, Role }
+import ./amount { Amount, Role, Sign }
 import ./bill { Bill }
 import ./pricing { Saving }
 import ./sale { Money, Payment, Sale }
@@ -8,7 +8,7 @@ import ./side { Charge, GroupTotal }
 pub spec fn figures(sale: Sale, bill: Bill) -> [Amount] {
   bill.bought.charges.flat_map(charge => charge_figures(charge))
     + total_figures(bill)
-    + payment_figures(sale.payments, bill.total.gross)
+    + payment_figures(sale, bill.total.gross)
     + summary_figures(bill)
 }
 
@@ -34,10 +34,28 @@ pub spec fn amount_paid(payments: [Payment]) -> Int {
   payments.sum(payment => payment.amount.units)
 }
 
-pub spec fn payment_figures(payments: [Payment], total: Money) -> [Amount] {
-  payments.map(payment => Amount { role: :payment, value: payment.amount })
-    + if_positive(:change, amount_paid(payments) - total.units)
-    + if_positive(:due, total.units - amount_paid(payments))
+// What the customer still owes, in cents. It's negative if the shop owes the customer.
+pub spec fn balance_of(sale: Sale, total: Money) -> Int {
+  total.units - amount_paid(sale.payments) + amount_paid(sale.refunds)
+}
+
+// True if the payments, the refunds and what's left to settle each fit in 64 bits.
+pub spec fn can_settle(sale: Sale, total: Money) -> Bool {
+  amount_paid(sale.payments) <= Int.max_value()
+    and amount_paid(sale.refunds) <= Int.max_value()
+    and balance_of(sale, total).abs() <= Int.max_value()
+}
+
+pub spec fn tender_figures(payments: [Payment], role: Role, sign: Sign) -> [Amount] {
+  payments.map(payment => Amount { role, value: sign.on(payment.amount) })
+}
+
+pub spec fn payment_figures(sale: Sale, total: Money) -> [Amount] {
+  balance = balance_of(sale, total)
+  tender_figures(sale.payments, :payment, :plus)
+    + tender_figures(sale.refunds, :refund, :minus)
+    + if_positive(:due, balance)
+    + if_positive(:change, -balance)
 }
 
 pub spec fn group_figures(groups: [GroupTotal]) -> [Amount] {

@@ -71,6 +71,8 @@ pub data Sale {
   footer: List<Text> = [],
   // A gift copy ends with these lines, in place of `footer`.
   gift_footer: List<Text> = [],
+  // The money that's paid out to the customer.
+  refunds: List<Payment> = [],
 }
 
 // Positions count from 0.

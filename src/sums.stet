@@ -2,11 +2,11 @@
 import ./amount { Amount, Role, sum_of }
 import ./bill { Bill }
 import ./figures {
-  amount_paid, charge_figures, figures, group_figures, payment_figures, saving_figures,
+  can_settle, charge_figures, figures, group_figures, payment_figures, saving_figures,
   summary_figures, total_figures,
 }
 import ./pricing { Saving }
-import ./sale { Money, Payment, Sale }
+import ./sale { Money, Sale }
 import ./side { Charge, GroupTotal }
 
 // The sums that a customer could check with a pencil.
@@ -14,10 +14,11 @@ pub spec fn adds_up(printed: [Amount]) -> Bool {
   goods = sum_of(printed, :item) + sum_of(printed, :item_discount)
   total = sum_of(printed, :total)
   subtotal = sum_of(printed, :subtotal)
+  received = sum_of(printed, :payment) + sum_of(printed, :refund)
 
   goods + sum_of(printed, :basket_discount) + sum_of(printed, :added_tax) == total
     and (subtotal == goods or (subtotal == 0 and goods == total))
-    and sum_of(printed, :payment) - sum_of(printed, :change) + sum_of(printed, :due) == total
+    and received - sum_of(printed, :change) + sum_of(printed, :due) == total
 }
 
 // The tax summary adds up down each column and across its last row, and ends in the total.
@@ -48,7 +49,7 @@ pub spec fn rows_add_up(printed: [Amount]) -> Bool {
 pub proof fn figures_add_up(sale: Sale, bill: Bill) {
   spec printed = figures(sale, bill)
 
-  require amount_paid(sale.payments) <= Int.max_value()
+  require can_settle(sale, bill.total.gross)
 
   claim adds_up(printed) and summary_adds_up(printed)
   claim sum_of(printed, :total) == bill.total.gross.units
@@ -57,13 +58,13 @@ pub proof fn figures_add_up(sale: Sale, bill: Bill) {
     sum_of(printed, role)
       == sum_of(bill.bought.charges.flat_map(charge => charge_figures(charge)), role)
         + sum_of(total_figures(bill), role)
-        + sum_of(payment_figures(sale.payments, bill.total.gross), role)
+        + sum_of(payment_figures(sale, bill.total.gross), role)
         + sum_of(summary_figures(bill), role)
   }
 
   charges_add_up(bill.bought.charges)
   totals_add_up(bill)
-  payments_add_up(sale.payments, bill.total.gross)
+  payments_add_up(sale, bill.total.gross)
   summary_sums(bill)
 }
 
@@ -121,14 +122,18 @@ proof fn totals_add_up(bill: Bill) {
   savings_add_up(bill.bought.basket.savings, :basket_discount)
 }
 
-proof fn payments_add_up(payments: [Payment], total: Money) {
-  spec printed = payment_figures(payments, total)
+proof fn payments_add_up(sale: Sale, total: Money) {
+  spec printed = payment_figures(sale, total)
 
-  require amount_paid(payments) <= Int.max_value()
+  require can_settle(sale, total)
 
-  claim sum_of(printed, :payment) - sum_of(printed, :change) + sum_of(printed, :due) == total.units
+  claim sum_of(printed, :payment)
+      + sum_of(printed, :refund)
+      - sum_of(printed, :change)
+      + sum_of(printed, :due)
+    == total.units
   claim every role: Role {
-    role is :payment | :change | :due or sum_of(printed, role) == 0
+    role is :payment | :refund | :change | :due or sum_of(printed, role) == 0
   }
 }
 

@@ -1,7 +1,8 @@
 // What a receipt or a gift copy has to read as, apart from its spaces and line breaks. Only claims
 // use this.
+import ./amount { Sign }
 import ./bill { Bill }
-import ./figures { amount_paid }
+import ./figures { balance_of }
 import ./gift { Gift, GiftItem }
 import ./ink { ink }
 import ./layout { Paper }
@@ -14,7 +15,7 @@ pub spec fn wording(sale: Sale, bill: Bill, paper: Paper) -> [Int] {
   heading_words(sale.shop, sale.header, paper)
     + bill.bought.charges.flat_map(charge => charge_words(charge))
     + total_words(bill, paper)
-    + payment_words(sale.payments, bill.total.gross)
+    + payment_words(sale, bill.total.gross)
     + paper.rule()
     + summary_words(bill, paper.has_table)
     + footer_words(sale.footer, paper)
@@ -69,15 +70,16 @@ pub spec fn total_words(bill: Bill, paper: Paper) -> [Int] {
     + labeled("TOTAL", bill.total.gross.units)
 }
 
-pub spec fn tender_words(payments: [Payment]) -> [Int] {
-  payments.flat_map(payment => labeled(payment.name, payment.amount.units))
+pub spec fn tender_words(payments: [Payment], sign: Sign) -> [Int] {
+  payments.flat_map(payment => labeled(payment.name, sign.on(payment.amount).units))
 }
 
-pub spec fn payment_words(payments: [Payment], total: Money) -> [Int] {
-  change = amount_paid(payments) - total.units
-  tender_words(payments)
-    + only_if(change > 0, "Change", change)
-    + only_if(change < 0, "Still due", -change)
+pub spec fn payment_words(sale: Sale, total: Money) -> [Int] {
+  balance = balance_of(sale, total)
+  tender_words(sale.payments, :plus)
+    + tender_words(sale.refunds, :minus)
+    + only_if(balance > 0, "Still due", balance)
+    + only_if(balance < 0, "Change", -balance)
 }
 
 pub spec fn summary_words(bill: Bill, is_table: Bool) -> [Int] {
