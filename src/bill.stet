@@ -1,34 +1,59 @@
 // Works out all of a sale's figures, with no thought for how they're printed.
 import unicode
-import ./sale { Problem, Sale, TaxGroup, Taxation }
+import ./sale { Item, Problem, Sale, TaxGroup, Taxation }
 import ./side { GroupTotal, Side, goods_have_problem, has_code, has_distinct_codes, worth_of }
-import ./tax { Taxed }
+import ./tax { Taxed, add_up_taxed, apply_tax }
 
 pub type Bill {
   pub readonly bought: Side,
+  // The returned goods as they were sold, so none of these figures is negative.
+  pub readonly returned: Side,
   pub readonly taxation: Taxation,
-  // Only the groups that have items.
+  // What's bought less what's returned, for each group that has an item of either kind.
   pub readonly groups: List<GroupTotal>,
   pub readonly total: Taxed,
 }
-  claim @total.charged(@taxation) == @bought.basket.after.units
+  claim @total.charged(@taxation) == @bought.basket.after.units - @returned.basket.after.units
   claim @total.net.units == @groups.sum(each => each.taxed.net.units)
   claim @total.tax.units == @groups.sum(each => each.taxed.tax.units)
   claim @total.gross.units == @groups.sum(each => each.taxed.gross.units)
 
-// What the goods cost after all discounts, and before any added tax.
-pub spec fn discounted_total(sale: Sale) -> Int { worth_of(sale.items, sale.basket_discounts) }
+// What's bought less what's returned, after all discounts and before any added tax.
+pub spec fn discounted_total(sale: Sale) -> Int {
+  worth_of(sale.items, sale.basket_discounts)
+    - worth_of(sale.returned_items, sale.returned_basket_discounts)
+}
 
 // The groups that get a row in the tax summary.
 spec fn groups_in_use(sale: Sale) -> [TaxGroup] {
-  sale.tax_groups.filter(group => sale.items.any(item => item.tax_code == group.code))
+  sale.tax_groups.filter(group => {
+    sale.items.any(item => item.tax_code == group.code)
+      or sale.returned_items.any(item => item.tax_code == group.code)
+  })
+}
+
+// True if each group is taxed at its own rate, on what's bought in it less what's returned.
+spec fn are_balances_of(
+  rows: [GroupTotal],
+  bought: [GroupTotal],
+  returned: [GroupTotal],
+  taxation: Taxation,
+) -> Bool {
+  rows.size == bought.size and rows.size == returned.size and every at, row in rows {
+    row.group == bought[at].group
+      and row.taxed.charged(taxation)
+        == bought[at].taxed.charged(taxation) - returned[at].taxed.charged(taxation)
+      and row.taxed.is_at(row.group.rate, taxation)
+  }
 }
 
 // True if each of the bill's figures is the one that the sale calls for.
 pub spec fn Bill.is_for(self, sale: Sale) -> Bool {
-  @bought.is_for(sale.items, sale.basket_discounts, groups_in_use(sale), sale.taxation)
+  used = groups_in_use(sale)
+  @bought.is_for(sale.items, sale.basket_discounts, used, sale.taxation)
+    and @returned.is_for(sale.returned_items, sale.returned_basket_discounts, used, sale.taxation)
     and @taxation == sale.taxation
-    and @groups == @bought.groups
+    and are_balances_of(@groups, @bought.groups, @returned.groups, sale.taxation)
 }
 
 spec fn is_bad_code(groups: [TaxGroup], at: Int) -> Bool {
@@ -38,8 +63,24 @@ spec fn is_bad_code(groups: [TaxGroup], at: Int) -> Bool {
 
 // True if `problem` is a true thing to say of the sale's figures.
 pub spec fn has_problem(sale: Sale, problem: Problem) -> Bool {
-  if problem is :bad_tax_code(at) { return is_bad_code(sale.tax_groups, at) }
+  match problem {
+    :too_narrow(_) => false
+    :bad_tax_code(at) => is_bad_code(sale.tax_groups, at)
+    :too_large => purchases_have(sale, :too_large) or returns_have(sale, :too_large)
+    :item_below_zero(_) | :basket_below_zero | :unknown_tax_code(_) => purchases_have(sale, problem)
+    :returned_item_below_zero(at) => returns_have(sale, :item_below_zero(at))
+    :returned_basket_below_zero => returns_have(sale, :basket_below_zero)
+    :returned_unknown_tax_code(at) => returns_have(sale, :unknown_tax_code(at))
+  }
+}
+
+spec fn purchases_have(sale: Sale, problem: Problem) -> Bool {
   goods_have_problem(sale.items, sale.basket_discounts, sale.tax_groups, sale.taxation, problem)
+}
+
+spec fn returns_have(sale: Sale, problem: Problem) -> Bool {
+  discounts = sale.returned_basket_discounts
+  goods_have_problem(sale.returned_items, discounts, sale.tax_groups, sale.taxation, problem)
 }
 
 pub fn Bill.of(sale: Sale) -> Bill fails Problem {
@@ -50,9 +91,51 @@ pub fn Bill.of(sale: Sale) -> Bill fails Problem {
   }
 
   check_tax_codes(sale.tax_groups)
-  used = sale.tax_groups.filter(group => sale.items.any(item => item.tax_code == group.code))
+  used = sale.tax_groups.filter(
+    group => is_used(group, sale.items) or is_used(group, sale.returned_items)
+  )
   bought = Side.of(sale.items, sale.basket_discounts, used, sale.taxation)
-  Bill { taxation: sale.taxation, groups: bought.groups, total: bought.total, bought }
+  returned = Side.of(
+    sale.returned_items, sale.returned_basket_discounts, used, sale.taxation,
+  ) catch problem {
+    fail about_returns(problem)
+  }
+
+  groups = balance_groups(bought.groups, returned.groups, sale.taxation)
+  total = add_up_taxed(groups.map(each => each.taxed))
+  Bill { bought, returned, taxation: sale.taxation, groups, total }
+}
+
+fn is_used(group: TaxGroup, items: [Item]) -> Bool {
+  items.any(item => item.tax_code == group.code)
+}
+
+fn about_returns(problem: Problem) -> Problem {
+  match problem {
+    :item_below_zero(at) => :returned_item_below_zero(at)
+    :basket_below_zero => :returned_basket_below_zero
+    :unknown_tax_code(at) => :returned_unknown_tax_code(at)
+    else => problem
+  }
+}
+
+// Taxes what's bought less what's returned in each group. Subtracting one side's tax from the
+// other's would round twice.
+fn balance_groups(
+  bought: [GroupTotal],
+  returned: [GroupTotal],
+  taxation: Taxation,
+) -> List<GroupTotal> fails Problem {
+  proved require bought.size == returned.size
+  claim if succeeds { are_balances_of(result, bought, returned, taxation) }
+
+  var rows = List<GroupTotal>()
+  for at, GroupTotal { group, taxed } in bought {
+    price = taxed.price(taxation) - returned[at].taxed.price(taxation)
+    rows.push(GroupTotal { group, taxed: apply_tax(price, group.rate, taxation) })
+  }
+
+  rows
 }
 
 fn check_tax_codes(groups: [TaxGroup]) fails Problem {

@@ -1,5 +1,5 @@
 import ./sale { Item, Price }
-import ./samples { coupon, groceries, item, sale_of }
+import ./samples { coupon, empty_bottles, exchange, groceries, item, return_of, sale_of, swap_of }
 
 fn summary(sale: Sale) -> List<Text> {
   Bill.of(sale).groups.map(each => {
@@ -67,4 +67,52 @@ test "with added tax, a total is refused only once it doesn't fit in 64 bits" {
   expect Bill.of(sale).total.gross.units == Int.max_value()
   expect Bill.of(Sale { ..sale, items: [item("Moon", Price.units(net + 1))] }) fails :too_large
   expect Bill.of(Sale { ..sale, items: sale.items + [item("Tea", 0.01, 'B')] }) fails :too_large
+}
+
+test "a group's row and the total are negative if more is returned than bought" {
+  expect summary(empty_bottles()) == ["A 1.21 + 0.08 = 1.29", "B -1.68 + -0.32 = -2.00"]
+  expect Bill.of(empty_bottles()).total.gross == -0.71
+}
+
+test "returning a whole sale gives back what it charged in each group" {
+  expect summary(return_of(groceries()))
+    == ["A -11.61 + -0.81 = -12.42", "B -15.30 + -2.91 = -18.21"]
+}
+
+test "each list of basket discounts is taken of its own goods, and spread over them" {
+  expect summary(exchange()) == ["A 16.82 + 1.18 = 18.00", "B 30.25 + 5.75 = 36.00"]
+}
+
+// Taxed apart, the sides would have 0.01 and 0.00.
+test "a group is taxed once, on what's bought less what's returned" {
+  sale = Sale { ..swap_of(item("Nut", 0.08), item("Bolt", 0.07)), taxation: each(Taxation.all) }
+  expect summary(sale) == ["A 0.01 + 0.00 = 0.01"]
+}
+
+test "a basket discount is limited by its own goods alone" {
+  sale = swap_of(item("Tea", 5), item("Mug", 3))
+  expect Bill.of(Sale { ..sale, basket_discounts: [coupon(4)] }).total.gross == -2
+  expect Bill.of(Sale { ..sale, basket_discounts: [coupon(6)] }) fails :basket_below_zero
+  expect Bill.of(Sale { ..sale, returned_basket_discounts: [coupon(3)] }).total.gross == 5
+  too_much = Sale { ..sale, returned_basket_discounts: [coupon(3.01)] }
+  expect Bill.of(too_much) fails :returned_basket_below_zero
+  expect Bill.of(Sale { ..too_much, returned_items: [] }) fails :returned_basket_below_zero
+}
+
+test "a refusal gives a returned item's position among the returns" {
+  var sale = swap_of(item("Tea", 5), item("Mug", 3))
+  sale.returned_items.push(item("Jug", 1, 'Z'))
+  expect Bill.of(sale) fails :returned_unknown_tax_code(1)
+  sale.returned_items[1] = Item { ..item("Jug", 1), discounts: [coupon(1.01)] }
+  expect Bill.of(sale) fails :returned_item_below_zero(1)
+}
+
+test "a side that doesn't fit in 64 bits is refused, though the other would cancel it" {
+  moon = item("Moon", Price.units(Int.max_value()))
+  even = swap_of(moon, moon)
+  expect Bill.of(even).total.gross == 0
+  expect Bill.of(Sale { ..even, items: [] }).total.gross.units == -Int.max_value()
+  expect Bill.of(Sale { ..even, items: [moon, item("Tea", 0.01)] }) fails :too_large
+  expect Bill.of(Sale { ..even, returned_items: [moon, item("Tea", 0.01)] }) fails :too_large
+  expect Bill.of(Sale { ..even, taxation: :added }) fails :too_large
 }

@@ -63,7 +63,7 @@ pub data Sale {
   // Lines under the name, such as the address, the date and the receipt's number.
   header: List<Text> = [],
   items: List<Item>,
-  // These apply to the whole basket, in order, after the items' own discounts.
+  // These apply to all that's bought, in order, after the items' own discounts.
   basket_discounts: List<Discount> = [],
   tax_groups: List<TaxGroup>,
   taxation: Taxation = :included,
@@ -71,6 +71,10 @@ pub data Sale {
   footer: List<Text> = [],
   // A gift copy ends with these lines, in place of `footer`.
   gift_footer: List<Text> = [],
+  // Goods that are brought back, with the prices and discounts that they had when sold.
+  returned_items: List<Item> = [],
+  // The basket discounts that the returned goods had when sold. They apply to those goods alone.
+  returned_basket_discounts: List<Discount> = [],
   // The money that's paid out to the customer.
   refunds: List<Payment> = [],
 }
@@ -89,3 +93,9 @@ pub type Problem =
   | unknown_tax_code(Size)
   // The tax group at this position has a code that's invisible, or that an earlier one has.
   | bad_tax_code(Size)
+  // The discounts of the returned item at this position come to more than its price.
+  | returned_item_below_zero(Size)
+  // The returns' basket discounts come to more than the returned items do.
+  | returned_basket_below_zero
+  // No tax group has the code of the returned item at this position.
+  | returned_unknown_tax_code(Size)

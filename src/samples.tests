@@ -33,3 +33,32 @@ pub fn groceries() -> Sale {
     footer: ["Thank you!"],
   }
 }
+
+// All of a sale's goods, brought back.
+pub fn return_of(sale: Sale) -> Sale {
+  Sale {
+    items: [],
+    tax_groups: sale.tax_groups,
+    taxation: sale.taxation,
+    returned_items: sale.items,
+    returned_basket_discounts: sale.basket_discounts,
+  }
+}
+
+pub fn swap_of(bought: Item, returned: Item) -> Sale {
+  Sale { ..sale_of([bought]), returned_items: [returned] }
+}
+
+pub fn empty_bottles() -> Sale {
+  swap_of(item("Milk", 1.29), Item { ..item("Bottle", 0.25, 'B'), quantity: :count(8) })
+}
+
+pub fn exchange() -> Sale {
+  Sale {
+    ..sale_of([item("Jacket", 80, 'B'), item("Book", 20)]),
+    basket_discounts: [Discount { name: "Sale", off: :percent(10) }],
+    returned_items: [Item { ..item("Shoes", 50, 'B'), discounts: [coupon(5)] }],
+    returned_basket_discounts: [Discount { name: "Winter", off: :percent(20) }],
+    payments: [Payment { name: "Cash", amount: 60 }],
+  }
+}

@@ -1,4 +1,4 @@
-// Works out a list of items and its basket discounts, as a sale of their own.
+// Works out one side of a sale, the bought goods or the returned ones, as a sale of its own.
 import ./pricing { Reduced, add_up, cost_of, full_price, left_after, reduce }
 import ./sale { Discount, Item, Price, Problem, TaxGroup, Taxation }
 import ./tax { Taxed, add_up_taxed, apply_tax, is_fair_share, spread }

@@ -32,6 +32,13 @@ pub type Taxed { pub readonly net: Money, pub readonly tax: Money, pub readonly 
   claim @net.units + @tax.units == @gross.units
 
 // The part of a taxed amount that the prices stand for.
+pub fn Taxed.price(self, taxation: Taxation) -> Money {
+  claim result.units == @charged(taxation)
+
+  if taxation is :included { @gross } else { @net }
+}
+
+// The same in cents, for claims.
 pub spec fn Taxed.charged(self, taxation: Taxation) -> Int {
   if taxation is :included { @gross.units } else { @net.units }
 }
