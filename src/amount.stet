@@ -21,8 +21,14 @@ pub type Role =
   | summary_tax
   | summary_gross
   | refund
+  | refund_due
+  | returned_unit_price
+  | returned_item
+  | returned_item_discount
+  | returned_basket_discount
 
-// The value has the sign that it's printed with, so a refund's is negative.
+// The value has the sign that it's printed with, so a refund's or a returned item's is
+// negative, and a discount on returned goods is positive.
 pub data Amount { role: Role, value: Money }
 
 // The checkout passes in no negative figure, so each is given its sign as it's printed.
@@ -32,6 +38,12 @@ pub fn Sign.on(self, price: Price) -> Money {
   claim result.units == if self is :minus { -price.units } else { price.units }
 
   if self is :minus { -price } else { price }
+}
+
+// Which way goods go, and the roles of an item's amounts.
+pub table Trade | unit_price_role: Role | item_role: Role | discount_role: Role {
+  bought        | :unit_price           | :item           | :item_discount
+  returned      | :returned_unit_price  | :returned_item  | :returned_item_discount
 }
 
 // How an amount is written, as in -1234.50.

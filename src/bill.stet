@@ -1,6 +1,6 @@
 // Works out all of a sale's figures, with no thought for how they're printed.
 import unicode
-import ./sale { Item, Problem, Sale, TaxGroup, Taxation }
+import ./sale { Item, Money, Problem, Sale, TaxGroup, Taxation }
 import ./side { GroupTotal, Side, goods_have_problem, has_code, has_distinct_codes, worth_of }
 import ./tax { Taxed, add_up_taxed, apply_tax }
 
@@ -104,6 +104,13 @@ pub fn Bill.of(sale: Sale) -> Bill fails Problem {
   groups = balance_groups(bought.groups, returned.groups, sale.taxation)
   total = add_up_taxed(groups.map(each => each.taxed))
   Bill { bought, returned, taxation: sale.taxation, groups, total }
+}
+
+// What's bought less what's returned, before any basket discount.
+pub fn Bill.subtotal(self) -> Money {
+  claim result.units == @bought.basket.before.units - @returned.basket.before.units
+
+  @bought.basket.before - @returned.basket.before
 }
 
 fn is_used(group: TaxGroup, items: [Item]) -> Bool {

@@ -1,10 +1,10 @@
 // Chooses what a receipt says, and in what order.
-import ./amount { Amount, Role, Sign }
+import ./amount { Amount, Role, Sign, Trade }
 import ./bill { Bill }
 import ./entry { Detail, Entry, Rank }
 import ./figures {
-  can_settle, charge_figures, figures, group_figures, payment_figures, saving_figures,
-  summary_figures, tender_figures, total_figures,
+  can_settle, charge_figures, figures, goods_figures, group_figures, payment_figures,
+  saving_figures, summary_figures, tender_figures, total_figures,
 }
 import ./gift { Gift, GiftItem }
 import ./ink { ink, joined_ink }
@@ -14,8 +14,9 @@ import ./sale { Item, Money, Payment, Problem, Sale }
 import ./side { Charge, GroupTotal }
 import ./tax_table { TaxRow, rows_ink, summary_ink, table_amounts }
 import ./wording {
-  charge_words, footer_words, gift_item_words, gift_wording, group_words, heading_words, labeled,
-  payment_words, saving_words, summary_words, tender_words, total_words, wording,
+  charge_words, footer_words, gift_item_words, gift_wording, goods_words, group_words,
+  heading_words, labeled, payment_words, return_words, saving_words, summary_words, tender_words,
+  total_words, wording,
 }
 
 pub fn receipt_blocks(sale: Sale, bill: Bill) -> List<Block> fails Problem {
@@ -30,18 +31,8 @@ pub fn receipt_blocks(sale: Sale, bill: Bill) -> List<Block> fails Problem {
 
   var draft = Draft {}
   draft.add_heading(sale.shop, sale.header)
-  spec headed = draft
-  for at, charge in bill.bought.charges {
-    invariant every paper: Paper {
-      draft.wrote(headed, paper, bill.bought.charges[..at].flat_map(each => charge_words(each)))
-    }
-
-    invariant amounts_of(draft.blocks)
-      == bill.bought.charges[..at].flat_map(each => charge_figures(each))
-
-    draft.add_charge(charge)
-  }
-
+  draft.add_charges(bill.bought.charges, :bought)
+  draft.add_returns(bill.returned.charges)
   draft.add_totals(bill)
   draft.add_settlement(sale, bill.total.gross)
   draft.add_tax_summary(bill)
@@ -139,29 +130,52 @@ fn Draft.add_centered(edit self, texts: [Text]) {
   for text in texts { @add(:centered(text)) }
 }
 
+fn Draft.add_returns(edit self, charges: [Charge]) {
+  claim every paper: Paper { @wrote(old self, paper, return_words(charges)) }
+  claim amounts_of(@blocks) == amounts_of(old @blocks) + goods_figures(charges, :returned)
+
+  if not charges.is_empty() { @add(:heading("RETURNED")) }
+  @add_charges(charges, :returned)
+}
+
+fn Draft.add_charges(edit self, charges: [Charge], trade: Trade) {
+  claim every paper: Paper { @wrote(old self, paper, goods_words(charges, trade)) }
+  claim amounts_of(@blocks) == amounts_of(old @blocks) + goods_figures(charges, trade)
+
+  for at, charge in charges {
+    invariant every paper: Paper { @wrote(old self, paper, goods_words(charges[..at], trade)) }
+    invariant amounts_of(@blocks) == amounts_of(old @blocks) + goods_figures(charges[..at], trade)
+
+    @add_charge(charge, trade)
+  }
+}
+
 // An item, with its discounts under it.
-fn Draft.add_charge(edit self, charge: Charge) {
-  claim every paper: Paper { @wrote(old self, paper, charge_words(charge)) }
-  claim amounts_of(@blocks) == amounts_of(old @blocks) + charge_figures(charge)
+fn Draft.add_charge(edit self, charge: Charge, trade: Trade) {
+  claim every paper: Paper { @wrote(old self, paper, charge_words(charge, trade)) }
+  claim amounts_of(@blocks) == amounts_of(old @blocks) + charge_figures(charge, trade)
 
   item = charge.item
-  amount = Amount { role: :item, value: charge.price.before }
-  @add(:entry(Entry { label: item.name, detail: detail_of(item), amount, mark: item.tax_code }))
-  @add_savings(charge.price.savings, :item_discount, :nested)
+  sign: Sign = if trade is :bought { :plus } else { :minus }
+  detail = detail_of(item, trade.unit_price_role)
+  amount = Amount { role: trade.item_role, value: sign.on(charge.price.before) }
+  @add(:entry(Entry { label: item.name, detail, amount, mark: item.tax_code }))
+  @add_savings(charge.price.savings, trade.discount_role, sign, :nested)
 }
 
 // One piece needs no detail, since its amount is its price.
-fn detail_of(item: Item) -> Detail? {
+fn detail_of(item: Item, role: Role) -> Detail? {
   if item.quantity == :count(1) { return none }
-  unit_price = Amount { role: :unit_price, value: item.unit_price }
+  unit_price = Amount { role, value: item.unit_price }
   Detail { quantity: "{item.quantity.label()} x", unit_price }
 }
 
-fn Draft.add_savings(edit self, savings: [Saving], role: Role, rank: Rank) {
-  claim every paper: Paper { @wrote(old self, paper, saving_words(savings)) }
-  claim amounts_of(@blocks) == amounts_of(old @blocks) + saving_figures(savings, role)
+// `sign` is that of the goods, and their savings have the opposite one.
+fn Draft.add_savings(edit self, savings: [Saving], role: Role, sign: Sign, rank: Rank) {
+  claim every paper: Paper { @wrote(old self, paper, saving_words(savings, sign)) }
+  claim amounts_of(@blocks) == amounts_of(old @blocks) + saving_figures(savings, role, sign)
 
-  for saving in savings { @add_line(saving.name, role, -saving.amount, rank) }
+  for saving in savings { @add_line(saving.name, role, -sign.on(saving.amount), rank) }
 }
 
 // The way from the items to the total. There's no subtotal if nothing comes between them.
@@ -170,11 +184,13 @@ fn Draft.add_totals(edit self, bill: Bill) {
   claim amounts_of(@blocks) == amounts_of(old @blocks) + total_figures(bill)
 
   @add(:rule)
-  if not bill.bought.basket.savings.is_empty() or bill.taxation is :added {
-    @add_line("Subtotal", :subtotal, bill.bought.basket.before)
+  (bought, returned) = (bill.bought.basket, bill.returned.basket)
+  if not bought.savings.is_empty() or not returned.savings.is_empty() or bill.taxation is :added {
+    @add_line("Subtotal", :subtotal, bill.subtotal())
   }
 
-  @add_savings(bill.bought.basket.savings, :basket_discount, :ordinary)
+  @add_savings(bought.savings, :basket_discount, :plus, :ordinary)
+  @add_savings(returned.savings, :returned_basket_discount, :minus, :ordinary)
   if bill.taxation is :added { @add_line("Tax", :added_tax, bill.total.tax) }
   @add_line("TOTAL", :total, bill.total.gross, :prominent)
 }
@@ -198,7 +214,8 @@ fn Draft.add_settlement(edit self, sale: Sale, total: Money) fails Problem {
   received = paid - refunded
   left = max(total, received).checked_sub(min(total, received)) else fail :too_large
   if received < total { @add_line("Still due", :due, left) }
-  if received > total { @add_line("Change", :change, left) }
+  if received > total and total < 0 { @add_line("Refund due", :refund_due, left) }
+  if received > total and total >= 0 { @add_line("Change", :change, left) }
 }
 
 fn Draft.add_tenders(edit self, payments: [Payment], role: Role, sign: Sign) {

@@ -1,32 +1,52 @@
 // Which amounts a receipt has to print, in reading order. Only claims use this.
-import ./amount { Amount, Role, Sign }
+import ./amount { Amount, Role, Sign, Trade }
 import ./bill { Bill }
 import ./pricing { Saving }
 import ./sale { Money, Payment, Sale }
 import ./side { Charge, GroupTotal }
 
 pub spec fn figures(sale: Sale, bill: Bill) -> [Amount] {
-  bill.bought.charges.flat_map(charge => charge_figures(charge))
+  goods_figures(bill.bought.charges, :bought)
+    + goods_figures(bill.returned.charges, :returned)
     + total_figures(bill)
     + payment_figures(sale, bill.total.gross)
     + summary_figures(bill)
 }
 
-pub spec fn charge_figures(charge: Charge) -> [Amount] {
-  only_if(charge.item.quantity != :count(1), :unit_price, charge.item.unit_price)
-    + [Amount { role: :item, value: charge.price.before }]
-    + saving_figures(charge.price.savings, :item_discount)
+pub spec fn goods_figures(charges: [Charge], trade: Trade) -> [Amount] {
+  charges.flat_map(charge => charge_figures(charge, trade))
 }
 
-pub spec fn saving_figures(savings: [Saving], role: Role) -> [Amount] {
-  savings.map(saving => Amount { role, value: -saving.amount })
+pub spec fn charge_figures(charge: Charge, trade: Trade) -> [Amount] {
+  has_detail = charge.item.quantity != :count(1)
+  match trade {
+    :bought => {
+      only_if(has_detail, :unit_price, charge.item.unit_price)
+        + [Amount { role: :item, value: charge.price.before }]
+        + saving_figures(charge.price.savings, :item_discount, :plus)
+    }
+    :returned => {
+      only_if(has_detail, :returned_unit_price, charge.item.unit_price)
+        + [Amount { role: :returned_item, value: -charge.price.before }]
+        + saving_figures(charge.price.savings, :returned_item_discount, :minus)
+    }
+  }
+}
+
+// `sign` is that of the goods.
+pub spec fn saving_figures(savings: [Saving], role: Role, sign: Sign) -> [Amount] {
+  savings.map(saving => Amount { role, value: -sign.on(saving.amount) })
+}
+
+pub spec fn has_subtotal(bill: Bill) -> Bool {
+  bill.bought.basket.savings.size + bill.returned.basket.savings.size > 0 or bill.taxation is :added
 }
 
 pub spec fn total_figures(bill: Bill) -> [Amount] {
-  is_added = bill.taxation is :added
-  only_if(is_added or bill.bought.basket.savings.size > 0, :subtotal, bill.bought.basket.before)
-    + saving_figures(bill.bought.basket.savings, :basket_discount)
-    + only_if(is_added, :added_tax, bill.total.tax)
+  only_if(has_subtotal(bill), :subtotal, bill.subtotal())
+    + saving_figures(bill.bought.basket.savings, :basket_discount, :plus)
+    + saving_figures(bill.returned.basket.savings, :returned_basket_discount, :minus)
+    + only_if(bill.taxation is :added, :added_tax, bill.total.tax)
     + [Amount { role: :total, value: bill.total.gross }]
 }
 
@@ -55,7 +75,7 @@ pub spec fn payment_figures(sale: Sale, total: Money) -> [Amount] {
   tender_figures(sale.payments, :payment, :plus)
     + tender_figures(sale.refunds, :refund, :minus)
     + if_positive(:due, balance)
-    + if_positive(:change, -balance)
+    + if_positive(if total < 0 { :refund_due } else { :change }, -balance)
 }
 
 pub spec fn group_figures(groups: [GroupTotal]) -> [Amount] {

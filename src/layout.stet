@@ -13,13 +13,14 @@ pub type Block =
   | title(Text)
   | centered(Text)
   | left(Text)
+  | heading(Text)
   | rule
   | entry(Entry)
   | tax_table(List<TaxRow>)
 
 pub spec fn Block.amounts(self) -> [Amount] {
   match self {
-    :title(_) | :centered(_) | :left(_) | :rule => []
+    :title(_) | :centered(_) | :left(_) | :heading(_) | :rule => []
     :entry(entry) => entry.amounts()
     :tax_table(rows) => table_amounts(rows)
   }
@@ -41,7 +42,7 @@ pub spec fn Paper.rule(self) -> [Int] { ink(repeated_byte('-', @columns)) }
 
 pub spec fn Block.ink(self, paper: Paper) -> [Int] {
   match self {
-    :title(text) | :centered(text) | :left(text) => ink(text)
+    :title(text) | :centered(text) | :left(text) | :heading(text) => ink(text)
     :rule => paper.rule()
     :entry(entry) => entry.ink()
     :tax_table(rows) => summary_ink(rows, paper.has_table)
@@ -117,7 +118,7 @@ fn Block.widest_amount(self) -> Int {
   claim is_widest(result, @amounts())
 
   match self {
-    :title(_) | :centered(_) | :left(_) | :rule => 0
+    :title(_) | :centered(_) | :left(_) | :heading(_) | :rule => 0
     :entry(entry) => widest(entry.amounts())
     :tax_table(rows) => widest(rows.flat_map(row => row.amounts()))
   }
@@ -146,6 +147,7 @@ fn Block.print(self, edit page: Page, edge: Int) {
     }
     :centered(text) => print_centered(edit page, text, :plain)
     :left(text) => page.print_all(wrap(text, page.columns), :plain)
+    :heading(text) => page.print_all(wrap(text, page.columns), :bold)
     :rule => page.print(Span.rule(page.columns), :plain)
     :entry(entry) => entry.print(edit page, edge)
     :tax_table(rows) => print_tax_table(edit page, rows, edge)

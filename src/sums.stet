@@ -1,8 +1,8 @@
 // Shows that the amounts which a receipt has to print add up. Only claims use this.
-import ./amount { Amount, Role, sum_of }
+import ./amount { Amount, Role, Sign, Trade, sum_of }
 import ./bill { Bill }
 import ./figures {
-  can_settle, charge_figures, figures, group_figures, payment_figures, saving_figures,
+  can_settle, figures, goods_figures, group_figures, payment_figures, saving_figures,
   summary_figures, total_figures,
 }
 import ./pricing { Saving }
@@ -11,14 +11,17 @@ import ./side { Charge, GroupTotal }
 
 // The sums that a customer could check with a pencil.
 pub spec fn adds_up(printed: [Amount]) -> Bool {
-  goods = sum_of(printed, :item) + sum_of(printed, :item_discount)
+  bought = sum_of(printed, :item) + sum_of(printed, :item_discount)
+  goods = bought + sum_of(printed, :returned_item) + sum_of(printed, :returned_item_discount)
+  discounts = sum_of(printed, :basket_discount) + sum_of(printed, :returned_basket_discount)
   total = sum_of(printed, :total)
   subtotal = sum_of(printed, :subtotal)
   received = sum_of(printed, :payment) + sum_of(printed, :refund)
+  to_pay_out = sum_of(printed, :change) + sum_of(printed, :refund_due)
 
-  goods + sum_of(printed, :basket_discount) + sum_of(printed, :added_tax) == total
+  goods + discounts + sum_of(printed, :added_tax) == total
     and (subtotal == goods or (subtotal == 0 and goods == total))
-    and received - sum_of(printed, :change) + sum_of(printed, :due) == total
+    and received - to_pay_out + sum_of(printed, :due) == total
 }
 
 // The tax summary adds up down each column and across its last row, and ends in the total.
@@ -56,13 +59,15 @@ pub proof fn figures_add_up(sale: Sale, bill: Bill) {
 
   prove every role: Role {
     sum_of(printed, role)
-      == sum_of(bill.bought.charges.flat_map(charge => charge_figures(charge)), role)
+      == sum_of(goods_figures(bill.bought.charges, :bought), role)
+        + sum_of(goods_figures(bill.returned.charges, :returned), role)
         + sum_of(total_figures(bill), role)
         + sum_of(payment_figures(sale, bill.total.gross), role)
         + sum_of(summary_figures(bill), role)
   }
 
-  charges_add_up(bill.bought.charges)
+  charges_add_up(bill.bought.charges, :bought)
+  charges_add_up(bill.returned.charges, :returned)
   totals_add_up(bill)
   payments_add_up(sale, bill.total.gross)
   summary_sums(bill)
@@ -83,27 +88,37 @@ proof fn groups_have_whole_rows(groups: [GroupTotal]) {
   }
 }
 
-proof fn savings_add_up(savings: [Saving], role: Role) {
+proof fn savings_add_up(savings: [Saving], role: Role, sign: Sign) {
+  spec saved = savings.sum(saving => saving.amount.units)
+
   claim every each: Role {
-    sum_of(saving_figures(savings, role), each)
-      == if each == role { -savings.sum(saving => saving.amount.units) } else { 0 }
+    sum_of(saving_figures(savings, role, sign), each)
+      == if each != role { 0 } else if sign is :plus { -saved } else { saved }
   }
 
-  if savings.size > 0 { savings_add_up(savings[..savings.size - 1], role) }
+  if savings.size > 0 { savings_add_up(savings[..savings.size - 1], role, sign) }
 }
 
-proof fn charges_add_up(charges: [Charge]) {
-  spec printed = charges.flat_map(charge => charge_figures(charge))
+proof fn charges_add_up(charges: [Charge], trade: Trade) {
+  spec printed = goods_figures(charges, trade)
+  spec cost = charges.sum(charge => charge.price.after.units)
 
-  claim sum_of(printed, :item) + sum_of(printed, :item_discount)
-    == charges.sum(charge => charge.price.after.units)
+  claim sum_of(printed, trade.item_role) + sum_of(printed, trade.discount_role)
+    == if trade is :bought { cost } else { -cost }
   claim every role: Role {
-    role is :unit_price | :item | :item_discount or sum_of(printed, role) == 0
+    role == trade.unit_price_role
+      or role == trade.item_role
+      or role == trade.discount_role
+      or sum_of(printed, role) == 0
   }
 
   if charges.last() is some(last) {
-    charges_add_up(charges[..charges.size - 1])
-    savings_add_up(last.price.savings, :item_discount)
+    charges_add_up(charges[..charges.size - 1], trade)
+    savings_add_up(
+      last.price.savings,
+      trade.discount_role,
+      if trade is :bought { :plus } else { :minus },
+    )
   }
 }
 
@@ -111,29 +126,31 @@ proof fn totals_add_up(bill: Bill) {
   spec printed = total_figures(bill)
 
   claim sum_of(printed, :total) == bill.total.gross.units
-  claim sum_of(printed, :subtotal) == bill.bought.basket.before.units
-    or (sum_of(printed, :subtotal) == 0 and bill.bought.basket.before == bill.total.gross)
-  claim sum_of(printed, :basket_discount) + sum_of(printed, :added_tax)
-    == bill.total.gross.units - bill.bought.basket.before.units
+  claim sum_of(printed, :subtotal) == bill.subtotal().units
+    or (sum_of(printed, :subtotal) == 0 and bill.subtotal() == bill.total.gross)
+  claim sum_of(printed, :basket_discount)
+      + sum_of(printed, :returned_basket_discount)
+      + sum_of(printed, :added_tax)
+    == bill.total.gross.units - bill.subtotal().units
   claim every role: Role {
-    role is :subtotal | :basket_discount | :added_tax | :total or sum_of(printed, role) == 0
+    role is :subtotal | :basket_discount | :returned_basket_discount | :added_tax | :total
+      or sum_of(printed, role) == 0
   }
 
-  savings_add_up(bill.bought.basket.savings, :basket_discount)
+  savings_add_up(bill.bought.basket.savings, :basket_discount, :plus)
+  savings_add_up(bill.returned.basket.savings, :returned_basket_discount, :minus)
 }
 
 proof fn payments_add_up(sale: Sale, total: Money) {
   spec printed = payment_figures(sale, total)
+  spec received = sum_of(printed, :payment) + sum_of(printed, :refund)
+  spec to_pay_out = sum_of(printed, :change) + sum_of(printed, :refund_due)
 
   require can_settle(sale, total)
 
-  claim sum_of(printed, :payment)
-      + sum_of(printed, :refund)
-      - sum_of(printed, :change)
-      + sum_of(printed, :due)
-    == total.units
+  claim received - to_pay_out + sum_of(printed, :due) == total.units
   claim every role: Role {
-    role is :payment | :refund | :change | :due or sum_of(printed, role) == 0
+    role is :payment | :refund | :change | :refund_due | :due or sum_of(printed, role) == 0
   }
 }
 

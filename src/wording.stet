@@ -1,8 +1,8 @@
 // What a receipt or a gift copy has to read as, apart from its spaces and line breaks. Only claims
 // use this.
-import ./amount { Sign }
+import ./amount { Sign, Trade }
 import ./bill { Bill }
-import ./figures { balance_of }
+import ./figures { balance_of, has_subtotal }
 import ./gift { Gift, GiftItem }
 import ./ink { ink }
 import ./layout { Paper }
@@ -13,7 +13,8 @@ import ./tax { Taxed }
 
 pub spec fn wording(sale: Sale, bill: Bill, paper: Paper) -> [Int] {
   heading_words(sale.shop, sale.header, paper)
-    + bill.bought.charges.flat_map(charge => charge_words(charge))
+    + goods_words(bill.bought.charges, :bought)
+    + return_words(bill.returned.charges)
     + total_words(bill, paper)
     + payment_words(sale, bill.total.gross)
     + paper.rule()
@@ -43,30 +44,35 @@ pub spec fn footer_words(footer: [Text], paper: Paper) -> [Int] {
   if footer.size == 0 { [] } else { paper.rule() + footer.flat_map(text => ink(text)) }
 }
 
-pub spec fn charge_words(charge: Charge) -> [Int] {
+pub spec fn return_words(charges: [Charge]) -> [Int] {
+  (if charges.size == 0 { [] } else { ink("RETURNED") }) + goods_words(charges, :returned)
+}
+
+pub spec fn goods_words(charges: [Charge], trade: Trade) -> [Int] {
+  charges.flat_map(charge => charge_words(charge, trade))
+}
+
+pub spec fn charge_words(charge: Charge, trade: Trade) -> [Int] {
   item = charge.item
+  sign: Sign = if trade is :returned { :minus } else { :plus }
   detail = labeled(quantity_text(item.quantity) + " x", item.unit_price.units)
   ink(item.name)
     + (if item.quantity == :count(1) { [] } else { detail })
-    + money(charge.price.before.units)
+    + money(sign.on(charge.price.before).units)
     + ink(utf8_of(Int(item.tax_code)))
-    + saving_words(charge.price.savings)
+    + saving_words(charge.price.savings, sign)
 }
 
-pub spec fn saving_words(savings: [Saving]) -> [Int] {
-  savings.flat_map(saving => labeled(saving.name, -saving.amount.units))
+pub spec fn saving_words(savings: [Saving], sign: Sign) -> [Int] {
+  savings.flat_map(saving => labeled(saving.name, -sign.on(saving.amount).units))
 }
 
 pub spec fn total_words(bill: Bill, paper: Paper) -> [Int] {
-  is_added = bill.taxation is :added
   paper.rule()
-    + only_if(
-      is_added or bill.bought.basket.savings.size > 0,
-      "Subtotal",
-      bill.bought.basket.before.units,
-    )
-    + saving_words(bill.bought.basket.savings)
-    + only_if(is_added, "Tax", bill.total.tax.units)
+    + only_if(has_subtotal(bill), "Subtotal", bill.subtotal().units)
+    + saving_words(bill.bought.basket.savings, :plus)
+    + saving_words(bill.returned.basket.savings, :minus)
+    + only_if(bill.taxation is :added, "Tax", bill.total.tax.units)
     + labeled("TOTAL", bill.total.gross.units)
 }
 
