@@ -41,7 +41,19 @@ data Offer { name: Name, off: Off }
 type Offers = List<Offer> where it.size <= 3
 data Purchase { name: Name, measure: Measure, price: Cents, group: Group, offers: Offers }
 data Tender { name: Name, cents: Cents }
-data Visit { purchases: List<Purchase>, offers: Offers, taxation: Taxation, paid: List<Tender> }
+data Basket { purchases: List<Purchase> = [], offers: Offers = [] }
+
+data Visit {
+  bought: Basket,
+  returned: Basket,
+  taxation: Taxation,
+  paid: List<Tender>,
+  refunded: List<Tender>,
+}
+
+fn Visit.goods(self) -> List<Purchase> { @bought.purchases + @returned.purchases }
+
+fn Visit.without_returns(self) -> Visit { Visit { ..self, returned: Basket {}, refunded: [] } }
 
 fn discounts(offers: [Offer]) -> List<Discount> {
   offers.map(offer => {
@@ -70,6 +82,10 @@ fn item_of(purchase: Purchase) -> Item {
   }
 }
 
+fn payment_of(tender: Tender) -> Payment {
+  Payment { name: tender.name.text, amount: Money.units(tender.cents) }
+}
+
 const shop = "茶屋 Tea House"
 
 fn sale_of(visit: Visit) -> Sale {
@@ -78,22 +94,22 @@ fn sale_of(visit: Visit) -> Sale {
     header: ["12 Mill Lane", "Till 3", "06.01.27 14:05"],
     footer: ["Thank you!", "You have 1250 points", "Come again"],
     gift_footer: ["Exchange within 30 days", "Keep this copy", "Enjoy!"],
-    items: visit.purchases.map(item_of),
-    basket_discounts: discounts(visit.offers),
+    items: visit.bought.purchases.map(item_of),
+    basket_discounts: discounts(visit.bought.offers),
     tax_groups: Group.all.map(group => TaxGroup {
       code: group.code,
       rate: Thousandths.units(group.rate),
     }),
     taxation: visit.taxation,
-    payments: visit.paid.map(paid => Payment {
-      name: paid.name.text,
-      amount: Money.units(paid.cents),
-    }),
+    payments: visit.paid.map(payment_of),
+    returned_items: visit.returned.purchases.map(item_of),
+    returned_basket_discounts: discounts(visit.returned.offers),
+    refunds: visit.refunded.map(payment_of),
   }
 }
 
 fn rounded(numerator: Int, denominator: Int) -> Int {
-  (2 * numerator + denominator) / (2 * denominator)
+  numerator.sign() * ((2 * numerator.abs() + denominator) / (2 * denominator))
 }
 
 fn full_price(purchase: Purchase) -> Int {
@@ -131,12 +147,13 @@ fn Sheet.write(edit self, before: Str, cents: Int, after: Str = "\n") {
   @amounts.push(cents)
 }
 
-// Prints each offer, and returns what's left to pay, or none if that goes below zero.
-fn Sheet.take_offers(edit self, price: Int, offers: [Offer]) -> Int? {
+// Prints each offer, and returns what's left to pay, or none if that goes below zero. `sign` is
+// -1 for returned goods.
+fn Sheet.take_offers(edit self, price: Int, offers: [Offer], sign: Int) -> Int? {
   var left = price
   for offer in offers {
     off = saving(left, offer.off)
-    @write(offer.name.shown(), -off)
+    @write(offer.name.shown(), -sign * off)
     left -= off
     if left < 0 { return none }
   }
@@ -144,14 +161,14 @@ fn Sheet.take_offers(edit self, price: Int, offers: [Offer]) -> Int? {
   left
 }
 
-fn Sheet.write_purchase(edit self, purchase: Purchase) {
+fn Sheet.write_purchase(edit self, purchase: Purchase, sign: Int) {
   @text.add(purchase.name.shown())
   if purchase.measure != :pieces(1) {
     if purchase.name.text.has('\n') { @text.add("\n") }
     @write(" {purchase.measure.shown()} x", purchase.price, "")
   }
 
-  @write("", full_price(purchase), " {purchase.group.code}\n")
+  @write("", sign * full_price(purchase), " {purchase.group.code}\n")
 }
 
 // Cuts each offer down to what's left to pay, and returns what's left after them all.
@@ -165,16 +182,20 @@ fn trim_offers(edit offers: [Offer], price: Int) -> Int {
   left
 }
 
-// Most generated visits have an offer that's too large, and would only ever test the refusal.
-fn affordable(take visit: Visit) -> Visit {
-  var subtotal = 0
-  for edit purchase in visit.purchases {
+fn Basket.trimmed(self) -> Basket {
+  var basket = self, subtotal = 0
+  for edit purchase in basket.purchases {
     price = full_price(purchase)
     subtotal += trim_offers(edit purchase.offers, price)
   }
 
-  _ = trim_offers(edit visit.offers, subtotal)
-  visit
+  _ = trim_offers(edit basket.offers, subtotal)
+  basket
+}
+
+// Most generated visits have an offer that's too large, and would only ever test the refusal.
+fn affordable(visit: Visit) -> Visit {
+  Visit { ..visit, bought: visit.bought.trimmed(), returned: visit.returned.trimmed() }
 }
 
 // Each spare cent goes to the group that's furthest below its exact share.
@@ -190,31 +211,62 @@ fn shares_of(discount: Int, goods: [Int]) -> List<Int> {
 }
 
 data SummaryRow { title: Text, amounts: List<Int> }
-data Expected { sheet: Sheet, summary: List<SummaryRow>, total: Int }
+data Expected { sheet: Sheet, summary: List<SummaryRow>, total: Int, has_returns: Bool }
 
 // A rule of any length.
 const rule = "---\n"
 const heading = "{shop}\n12 Mill Lane\nTill 3\n06.01.27 14:05\n{rule}"
 
-// Every word and amount that the receipt should show, in reading order.
-fn model(visit: Visit) -> Expected fails Problem {
-  var sheet = Sheet { text: heading }, goods = List.filled(Group.all.size, 0)
-  for at, purchase in visit.purchases {
-    sheet.write_purchase(purchase)
-    left = sheet.take_offers(full_price(purchase), purchase.offers) else fail :item_below_zero(at)
+// Prints the items with their own offers, and returns what they cost in each group.
+fn Sheet.write_goods(edit self, basket: Basket, sign: Int) -> List<Int> fails Problem {
+  var goods = List.filled(Group.all.size, 0)
+  for at, purchase in basket.purchases {
+    @write_purchase(purchase, sign)
+    left = @take_offers(full_price(purchase), purchase.offers, sign) else {
+      fail if sign > 0 { Problem.item_below_zero(at) } else { Problem.returned_item_below_zero(at) }
+    }
+
     goods[Int(purchase.group)] += left
   }
 
+  // The basket's offers are printed later, but refused before the next basket is looked at.
+  var scrap = Sheet {}
+  if scrap.take_offers(goods.sum(), basket.offers, sign) is none {
+    fail if sign > 0 { Problem.basket_below_zero } else { Problem.returned_basket_below_zero }
+  }
+
+  goods
+}
+
+// Prints a basket's offers, and returns what's left of each group's goods.
+fn Sheet.spread_offers(edit self, goods: [Int], offers: [Offer], sign: Int) -> List<Int> {
+  left = @take_offers(goods.sum(), offers, sign) else never
+  shares = shares_of(goods.sum() - left, goods)
+  List.filled_by(goods.size, at => goods[at] - shares[at])
+}
+
+// Every word and amount that the receipt should show, in reading order.
+fn model(visit: Visit) -> Expected fails Problem {
+  var sheet = Sheet { text: heading }
+  bought = sheet.write_goods(visit.bought, 1)
+  has_returns = not visit.returned.purchases.is_empty()
+  if has_returns { sheet.text.add("RETURNED\n") }
+  returned = sheet.write_goods(visit.returned, -1)
+
   sheet.text.add(rule)
   is_added = visit.taxation is :added
-  if is_added or not visit.offers.is_empty() { sheet.write("Subtotal", goods.sum()) }
-  discounted = sheet.take_offers(goods.sum(), visit.offers) else fail :basket_below_zero
-  shares = shares_of(goods.sum() - discounted, goods)
+  if is_added or visit.bought.offers.size + visit.returned.offers.size > 0 {
+    sheet.write("Subtotal", bought.sum() - returned.sum())
+  }
+
+  charged = sheet.spread_offers(bought, visit.bought.offers, 1)
+  credited = sheet.spread_offers(returned, visit.returned.offers, -1)
+  discounted = charged.sum() - credited.sum()
 
   var summary = List<SummaryRow>(), all_tax = 0
   for at, group in Group.all {
-    if not visit.purchases.any(purchase => purchase.group == group) { continue }
-    base = goods[at] - shares[at]
+    if not visit.goods().any(purchase => purchase.group == group) { continue }
+    base = charged[at] - credited[at]
     tax = rounded(base * group.rate, if is_added { 100_000 } else { 100_000 + group.rate })
     net = if is_added { base } else { base - tax }
     summary.push(SummaryRow { title: group.title, amounts: [net, tax, net + tax] })
@@ -226,10 +278,15 @@ fn model(visit: Visit) -> Expected fails Problem {
   if is_added { sheet.write("Tax", all_tax) }
   sheet.write("TOTAL", to_pay)
   for tender in visit.paid { sheet.write(tender.name.shown(), tender.cents) }
-  paid = visit.paid.sum(tender => tender.cents)
-  if paid > to_pay { sheet.write("Change", paid - to_pay) }
-  if paid < to_pay { sheet.write("Still due", to_pay - paid) }
-  Expected { sheet, summary, total: to_pay }
+  for tender in visit.refunded { sheet.write(tender.name.shown(), -tender.cents) }
+  owed =
+    to_pay - visit.paid.sum(tender => tender.cents) + visit.refunded.sum(tender => tender.cents)
+  if owed > 0 { sheet.write("Still due", owed) }
+  if owed < 0 {
+    sheet.write(if to_pay < 0 { "Refund due" } else { "Change" }, -owed)
+  }
+
+  Expected { sheet, summary, total: to_pay, has_returns }
 }
 
 fn Expected.amounts(self) -> List<Int> { @sheet.amounts + @summary.flat_map(row => row.amounts) }
@@ -287,12 +344,19 @@ fn all_fit(printed: [Line], columns: Columns) -> Bool {
   )
 }
 
-// Amounts end in one column, and only the shop's name and the total stand out.
+// Amounts end in one column, and only the shop's name, RETURNED and the total stand out.
 fn expect_aligned_and_styled(printed: [Line], expected: Expected, columns: Paper, edge: Int) {
   for line in printed {
     last = line.amounts.last() else continue
-    if last.role is :unit_price { continue }  // It goes with the quantity, under the name.
-    text = if last.role is :item { line.text.cut_last(' ').0 } else { line.text[..] }
+
+    // A unit price goes with the quantity, under the name.
+    if last.role is :unit_price | :returned_unit_price { continue }
+    text = if last.role is :item | :returned_item {
+      line.text.cut_last(' ').0
+    } else {
+      line.text[..]
+    }
+
     expect text.ends_with(money(last.value.units))
     expect unicode.display_width(text) == if line.style is :wide { edge / 2 } else { edge }
   }
@@ -300,6 +364,7 @@ fn expect_aligned_and_styled(printed: [Line], expected: Expected, columns: Paper
   total_line = "TOTAL {money(expected.total)}"
   var wide = "", bold = ""
   if unicode.display_width(shop) <= columns / 2 { wide.add(shop) } else { bold.add(shop) }
+  if expected.has_returns { bold.add("RETURNED") }
   if total_line.size <= edge / 2 { wide.add(total_line) } else { bold.add(total_line) }
   expect ink(text_of(printed.filter(line => line.style is :wide), columns)) == ink(wide)
   expect ink(text_of(printed.filter(line => line.style is :bold), columns)) == ink(bold)
@@ -307,15 +372,17 @@ fn expect_aligned_and_styled(printed: [Line], expected: Expected, columns: Paper
 
 // An item is stacked only if its name, quantity and amount don't fit on one line.
 fn expect_one_line_if_it_fits(printed: [Line], visit: Visit, edge: Int) {
-  item_lines = printed.filter(line => line.amounts.any(amount => amount.role is :item))
-  for at, purchase in visit.purchases {
+  item_lines =
+    printed.filter(line => line.amounts.any(amount => amount.role is :item | :returned_item))
+  for at, purchase in visit.goods() {
     if purchase.name is :blank | :mixed { continue }
     var label = copy purchase.name.text
     if purchase.measure != :pieces(1) {
       label.add("  {purchase.measure.shown()} x {money(purchase.price)}")
     }
 
-    fits = unicode.display_width("{label} {money(full_price(purchase))}") <= edge
+    sign = if at < visit.bought.purchases.size { 1 } else { -1 }
+    fits = unicode.display_width("{label} {money(sign * full_price(purchase))}") <= edge
     expect item_lines[at].text.starts_with(label) == fits
   }
 }
@@ -333,7 +400,7 @@ fn expect_the_models_receipt(visit: Visit, columns: Paper) {
     == words_by_line(expected.text(endless))
 
   margin =
-    visit.purchases.map(purchase => if purchase.group is :reduced { 3 } else { 2 }).max() else 0
+    visit.goods().map(purchase => if purchase.group is :reduced { 3 } else { 2 }).max() else 0
   needed = (expected.amounts().map(cents => money(cents).size).max() else never) + margin
   if columns < needed {
     expect lines(sale, columns) fails :too_narrow(width) and width == needed
@@ -350,7 +417,30 @@ fn expect_the_models_receipt(visit: Visit, columns: Paper) {
 
 test "a sale is printed or refused as the model says" (visit: Visit, columns: Paper) {
   expect_the_models_receipt(visit, columns)
+  expect_the_models_receipt(Visit { ..visit, bought: visit.bought.trimmed() }, columns)
   expect_the_models_receipt(affordable(visit), columns)
+}
+
+test "a sale without returns is printed or refused as the model says" (
+  visit: Visit,
+  columns: Paper,
+) {
+  expect_the_models_receipt(visit.without_returns(), columns)
+  expect_the_models_receipt(affordable(visit.without_returns()), columns)
+}
+
+// The amounts of the tax summary, which end in the total.
+fn summary_of(visit: Visit) -> List<Int> {
+  amounts = lines(sale_of(visit), endless).flat_map(line => line.amounts)
+  start = amounts.find_where(amount => amount.role is :group_net | :summary_net) else never
+  amounts[start..].map(amount => amount.value.units)
+}
+
+test "returning all of a sale gives back what was charged" (visit: Visit, columns: Paper) {
+  sold = affordable(visit.without_returns())
+  undone = Visit { ..visit, bought: Basket {}, returned: sold.bought }
+  expect summary_of(undone) == summary_of(sold).map(cents => -cents)
+  expect_the_models_receipt(undone, columns)
 }
 
 // Generated lists are short, so this one has many of everything.
@@ -367,15 +457,24 @@ fn long_visit(taxation: Taxation, payments: Size) -> Visit {
 
   paid =
     List.filled_by(payments, at => Tender { name: Name.all[at % Name.all.size], cents: 15_000 })
-  affordable(Visit { purchases, offers, taxation, paid })
+  bought = Basket { purchases, offers }
+  returned = Basket { purchases: purchases[70..], offers: offers[1..] }
+  affordable(Visit { bought, returned, taxation, paid, refunded: paid[..payments / 2] })
 }
 
 test "a long sale is printed as the model says" {
-  expect_the_models_receipt(long_visit(each(Taxation.all), each(2, 3, 20)), each(12, 42))
+  visit = long_visit(each(Taxation.all), each(2, 3, 20))
+  expect_the_models_receipt(visit.without_returns(), each(12, 42))
+}
+
+test "a long exchange is printed as the model says, whichever side is worth more" {
+  var visit = long_visit(each(Taxation.all), 4)
+  if each(false, true) { swap(edit visit.bought, edit visit.returned) }
+  expect_the_models_receipt(visit, each(12, 42))
 }
 
 fn gift_model(visit: Visit) -> Text {
-  goods = visit.purchases.map(purchase => {
+  goods = visit.bought.purchases.map(purchase => {
     times = if purchase.measure is :pieces(_) { " x" } else { "" }
     "{purchase.measure.shown()}{times} {purchase.name.shown().replace("19.99", "***")}\n"
   })
@@ -406,13 +505,20 @@ test "any sale is printed or refused, and never stops the call" (sale: Sale, col
   expect all_fit(gift_lines(sale, columns), columns)
   tax_groups = sale.tax_groups.first_items(1).map(group => TaxGroup { ..group, code: 'A' })
   items = sale.items.map(item => Item { ..item, tax_code: 'A' })
-  printed = lines(Sale { ..sale, items, tax_groups }, columns) catch _ { return }
-  expect all_fit(printed, columns)
+  returned_items = sale.returned_items.map(item => Item { ..item, tax_code: 'A' })
+  both = Sale { ..sale, items, returned_items, tax_groups }
+  purchase = Sale { ..both, returned_items: [], returned_basket_discounts: [], refunds: [] }
+  refund = Sale { ..both, items: [], basket_discounts: [], payments: [] }
+  for tried in [both, purchase, refund] {
+    printed = lines(tried, columns) catch _ { continue }
+    expect all_fit(printed, columns)
+  }
 }
 
 test "a sale is printed on paper of any width that a caller may pass" (columns: Columns) {
   visit = long_visit(:included, 1)
-  sale = sale_of(Visit { ..visit, purchases: visit.purchases[..3], offers: [] })
+  few = Basket { purchases: visit.bought.purchases[..3] }
+  sale = sale_of(Visit { ..visit, bought: few, returned: each(Basket {}, few) })
   expect all_fit(gift_lines(sale, columns), columns)
   printed = lines(sale, columns) catch :too_narrow(_) { return }
   expect all_fit(printed, columns)
