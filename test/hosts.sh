@@ -14,6 +14,8 @@ dist/checkout 32 > dist/receipt.txt
 diff hosts/c/expected/receipt.txt dist/receipt.txt
 dist/checkout 32 --gift > dist/gift.txt
 diff hosts/c/expected/gift.txt dist/gift.txt
+dist/checkout 32 --exchange > dist/exchange.txt
+diff hosts/c/expected/exchange.txt dist/exchange.txt
 
 # A receipt that couldn't be written isn't a success.
 status=0

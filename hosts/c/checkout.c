@@ -1,6 +1,6 @@
 // A small checkout, which rings up one sale and prints it on standard output.
 //
-//     checkout COLUMNS [--gift]
+//     checkout COLUMNS [--gift | --exchange]
 #include <stdio.h>
 #include <stdlib.h>
 #include <string.h>
@@ -33,15 +33,20 @@ static int stopped(void) {
   return 1;
 }
 
-static int check_out(receipt_Heap *heap, int64_t columns) {
-  receipt_Sale sale = sample_sale;
+static int check_out(receipt_Heap *heap, receipt_Sale sale, int64_t columns) {
   receipt_Decimal2OrProblem total;
   if (receipt_try_total(heap, &sale, &total) != receipt_RETURNED) return stopped();
   if (total.kind == receipt_Decimal2OrProblem_failed) return refuse(total.failed);
 
-  // The customer pays in notes of five.
-  receipt_Payment payments[] = {{.name = TEXT("Cash"), .amount = (total.ok + 499) / 500 * 500}};
-  sale.payments = (receipt_PaymentList)LIST(payments);
+  // The customer pays in notes of five, or is paid out a negative total to the cent.
+  receipt_Payment cash[] = {{.name = TEXT("Cash")}};
+  if (total.ok < 0) {
+    cash[0].amount = -total.ok;
+    sale.refunds = (receipt_PaymentList)LIST(cash);
+  } else {
+    cash[0].amount = (total.ok + 499) / 500 * 500;
+    sale.payments = (receipt_PaymentList)LIST(cash);
+  }
 
   receipt_LineListOrProblem lines;
   if (receipt_try_lines(heap, &sale, columns, &lines) != receipt_RETURNED) return stopped();
@@ -61,15 +66,17 @@ static int print_gift_copy(receipt_Heap *heap, int64_t columns) {
 
 int main(int argc, char **argv) {
   bool is_gift = argc == 3 && strcmp(argv[2], "--gift") == 0;
+  bool is_exchange = argc == 3 && strcmp(argv[2], "--exchange") == 0;
   char *end = NULL;
-  long columns = argc == 2 || is_gift ? strtol(argv[1], &end, 10) : 0;
+  long columns = argc == 2 || is_gift || is_exchange ? strtol(argv[1], &end, 10) : 0;
   if (end == NULL || end == argv[1] || *end != '\0') {
-    fputs("usage: checkout COLUMNS [--gift]\n", stderr);
+    fputs("usage: checkout COLUMNS [--gift | --exchange]\n", stderr);
     return 2;
   }
 
   receipt_Heap heap = {0};
-  int status = is_gift ? print_gift_copy(&heap, columns) : check_out(&heap, columns);
+  receipt_Sale sale = is_exchange ? sample_exchange : sample_sale;
+  int status = is_gift ? print_gift_copy(&heap, columns) : check_out(&heap, sale, columns);
   receipt_free_heap(&heap);  // This frees the lines too.
   if (fflush(stdout) != 0 || ferror(stdout)) {
     fputs("The receipt couldn't be printed.\n", stderr);

@@ -39,3 +39,29 @@ static const receipt_Sale sample_sale = {
   .footer = LIST(footer),
   .gift_footer = LIST(gift_footer),
 };
+
+// An exchange. The shoes are given as they were sold, and the library changes the signs.
+static receipt_Discount ten_off[] = {{.name = TEXT("Sale"), .off = PERCENT(10)}};
+static receipt_Discount winter[] = {{.name = TEXT("Winter"), .off = PERCENT(20)}};
+
+static receipt_Item jacket_and_book[] = {
+  {.name = TEXT("Jacket"), .quantity = COUNT(1), .unit_price = 8000, .tax_code = 'B'},
+  {.name = TEXT("Book"), .quantity = COUNT(1), .unit_price = 2000, .tax_code = 'A'},
+};
+
+static receipt_Item shoes[] = {
+  {.name = TEXT("Shoes"), .quantity = COUNT(1), .unit_price = 5000, .tax_code = 'B',
+   .discounts = LIST(coupon)},
+};
+
+static const receipt_Sale sample_exchange = {
+  .shop = TEXT("Corner Shop"),
+  .header = LIST(header),
+  .items = LIST(jacket_and_book),
+  .basket_discounts = LIST(ten_off),
+  .tax_groups = LIST(tax_groups),
+  .taxation = receipt_Taxation_included,
+  .footer = LIST(footer),
+  .returned_items = LIST(shoes),
+  .returned_basket_discounts = LIST(winter),
+};

@@ -37,22 +37,24 @@ static int64_t last_amount(receipt_Text text) {
 }
 
 static void expect_sums(receipt_LineList lines, int64_t total) {
-  int64_t sums[receipt_Role_summary_gross + 1] = {0};
+  int64_t sums[receipt_Role_returned_basket_discount + 1] = {0};
   for (size_t at = 0; at < lines.size; at++) {
     receipt_AmountList amounts = lines.data[at].amounts;
     if (amounts.size) sums[amounts.data[amounts.size - 1].role] += last_amount(lines.data[at].text);
   }
 
   int64_t goods = sums[receipt_Role_item] + sums[receipt_Role_item_discount];
-  EXPECT(goods + sums[receipt_Role_basket_discount] + sums[receipt_Role_added_tax] == total);
+  goods += sums[receipt_Role_returned_item] + sums[receipt_Role_returned_item_discount];
+  goods += sums[receipt_Role_basket_discount] + sums[receipt_Role_returned_basket_discount];
+  EXPECT(goods + sums[receipt_Role_added_tax] == total);
   EXPECT(sums[receipt_Role_total] == total && sums[receipt_Role_group_gross] == total);
 }
 
-static size_t count_item_amounts(receipt_LineList lines) {
+static size_t count_amounts(receipt_LineList lines, receipt_Role role) {
   size_t count = 0;
   for (size_t at = 0; at < lines.size; at++) {
     receipt_AmountList amounts = lines.data[at].amounts;
-    count += amounts.size && amounts.data[amounts.size - 1].role == receipt_Role_item;
+    count += amounts.size && amounts.data[amounts.size - 1].role == role;
   }
   return count;
 }
@@ -77,7 +79,8 @@ static void expect_good_receipt(const receipt_Sale *sale, int columns) {
   EXPECT(total.kind == receipt_Decimal2OrProblem_ok && lines.kind == receipt_LineListOrProblem_ok);
   expect_fit(lines.ok, columns);
   expect_sums(lines.ok, total.ok);
-  EXPECT(count_item_amounts(lines.ok) == sale->items.size);
+  EXPECT(count_amounts(lines.ok, receipt_Role_item) == sale->items.size);
+  EXPECT(count_amounts(lines.ok, receipt_Role_returned_item) == sale->returned_items.size);
   receipt_drop_LineList(&lines.ok);
 
   receipt_LineList gift = receipt_gift_lines(sale, columns);
@@ -100,14 +103,52 @@ static void test_every_roll(void) {
   EXPECT(refused.failed.kind == receipt_Problem_too_narrow && refused.failed.too_narrow == 7);
 }
 
-static bool stops(receipt_Item item, int64_t columns) {
-  receipt_Sale sale = sample_sale;
-  sale.items = (receipt_ItemList){.data = &item, .size = 1};
+static void test_return_on_every_roll(void) {
+  receipt_Sale sale = {
+    .tax_groups = LIST(tax_groups),
+    .returned_items = LIST(items),
+    .returned_basket_discounts = LIST(spring),
+  };
+  EXPECT(receipt_total(&sale).ok == -3063);
+  for (int columns = 8; columns <= 80; columns++) {
+    sale.taxation = receipt_Taxation_included;
+    expect_good_receipt(&sale, columns);
+    sale.taxation = receipt_Taxation_added;
+    expect_good_receipt(&sale, columns);
+  }
+}
+
+// A checkout that knows nothing of returns may have logged or stored these numbers.
+static void test_numbering(void) {
+  EXPECT(receipt_Role_due == 9 && receipt_Role_summary_gross == 15);
+  EXPECT(receipt_Problem_bad_tax_code == 5);
+}
+
+static bool sale_stops(receipt_Sale sale, int64_t columns) {
   receipt_Heap heap = {0};
   receipt_LineListOrProblem lines;
   bool has_stopped = receipt_try_lines(&heap, &sale, columns, &lines) != receipt_RETURNED;
   receipt_free_heap(&heap);
   return has_stopped;
+}
+
+static bool stops(receipt_Item item, int64_t columns) {
+  receipt_Sale purchase = sample_sale, exchange = sample_sale;
+  purchase.items = exchange.returned_items = (receipt_ItemList){.data = &item, .size = 1};
+  bool has_stopped = sale_stops(purchase, columns);
+  EXPECT(sale_stops(exchange, columns) == has_stopped);
+  return has_stopped;
+}
+
+static void test_negative_refund_or_discount(void) {
+  for (int64_t cents = -1; cents <= 0; cents++) {
+    receipt_Payment refunds[] = {{.name = TEXT("Cash"), .amount = cents}};
+    receipt_Discount discounts[] = {{.name = TEXT("Sale"), .off = CENTS(cents)}};
+    receipt_Sale refunded = sample_exchange, discounted = sample_exchange;
+    refunded.refunds = (receipt_PaymentList)LIST(refunds);
+    discounted.returned_basket_discounts = (receipt_DiscountList)LIST(discounts);
+    EXPECT(sale_stops(refunded, 32) == (cents < 0) && sale_stops(discounted, 32) == (cents < 0));
+  }
 }
 
 static void test_bad_arguments(void) {
@@ -145,6 +186,9 @@ static void test_huge_sale(void) {
   receipt_Sale sale = sample_sale;
   sale.items = (receipt_ItemList){.data = many, .size = ITEMS};
   expect_good_receipt(&sale, 32);
+  sale.returned_items = sale.items;
+  sale.items = sample_sale.items;
+  expect_good_receipt(&sale, 32);
   free(many);
   free(name);
 }
@@ -152,7 +196,10 @@ static void test_huge_sale(void) {
 int main(void) {
   EXPECT(setlocale(LC_CTYPE, "C.UTF-8"));
   test_every_roll();
+  test_return_on_every_roll();
+  test_numbering();
   test_bad_arguments();
+  test_negative_refund_or_discount();
   test_wild_width();
   test_sample_percent();
   test_huge_sale();
