@@ -2,7 +2,7 @@
 import unicode
 import ./sale { Item, Money, Problem, Sale, TaxGroup, Taxation }
 import ./side { GroupTotal, Side, goods_have_problem, has_code, has_distinct_codes, worth_of }
-import ./tax { Taxed, add_up_taxed, apply_tax }
+import ./tax { Taxed, above_zero, add_up_taxed, below_zero, can_add_up, tax_difference }
 
 pub type Bill {
   pub readonly bought: Side,
@@ -94,6 +94,7 @@ pub fn Bill.of(sale: Sale) -> Bill fails Problem {
   used = sale.tax_groups.filter(
     group => is_used(group, sale.items) or is_used(group, sale.returned_items)
   )
+  prove used == groups_in_use(sale)
   bought = Side.of(sale.items, sale.basket_discounts, used, sale.taxation)
   returned = Side.of(
     sale.returned_items, sale.returned_basket_discounts, used, sale.taxation,
@@ -102,7 +103,11 @@ pub fn Bill.of(sale: Sale) -> Bill fails Problem {
   }
 
   groups = balance_groups(bought.groups, returned.groups, sale.taxation)
+  prove can_add_up(groups.map(each => each.taxed))
   total = add_up_taxed(groups.map(each => each.taxed))
+  proof charged_adds_up(bought.groups, bought.total, sale.taxation)
+  proof charged_adds_up(returned.groups, returned.total, sale.taxation)
+  proof charged_adds_up(groups, total, sale.taxation)
   Bill { bought, returned, taxation: sale.taxation, groups, total }
 }
 
@@ -126,20 +131,50 @@ fn about_returns(problem: Problem) -> Problem {
   }
 }
 
-// Taxes what's bought less what's returned in each group. Subtracting one side's tax from the
-// other's would round twice.
+spec fn are_sold(totals: [GroupTotal], taxation: Taxation) -> Bool {
+  every each in totals { each.taxed.is_sold_at(each.group.rate, taxation) }
+}
+
+spec fn charged_in(totals: [GroupTotal], taxation: Taxation) -> Int {
+  totals.sum(each => each.taxed.charged(taxation))
+}
+
+proof fn charged_adds_up(totals: [GroupTotal], sum: Taxed, taxation: Taxation) {
+  require sum.net.units == totals.sum(each => each.taxed.net.units)
+  require sum.gross.units == gross_of(totals)
+  claim sum.charged(taxation) == charged_in(totals, taxation)
+}
+
+spec fn gross_of(totals: [GroupTotal]) -> Int { totals.sum(each => each.taxed.gross.units) }
+
 fn balance_groups(
   bought: [GroupTotal],
   returned: [GroupTotal],
   taxation: Taxation,
 ) -> List<GroupTotal> fails Problem {
-  proved require bought.size == returned.size
-  claim if succeeds { are_balances_of(result, bought, returned, taxation) }
+  proved require bought.map(each => each.group) == returned.map(each => each.group)
+  proved require are_sold(bought, taxation) and are_sold(returned, taxation)
+  claim succeeds and are_balances_of(result, bought, returned, taxation)
+  claim succeeds
+    and charged_in(result, taxation)
+      == charged_in(bought, taxation) - charged_in(returned, taxation)
+
+  // The rows lie between the two sides, so they can be added up if each side can.
+  claim succeeds and every row in result { row.taxed.has_one_sign() }
+  claim succeeds and above_zero(result.map(row => row.taxed)) <= gross_of(bought)
+  claim succeeds and below_zero(result.map(row => row.taxed)) <= gross_of(returned)
 
   var rows = List<GroupTotal>()
   for at, GroupTotal { group, taxed } in bought {
-    price = taxed.price(taxation) - returned[at].taxed.price(taxation)
-    rows.push(GroupTotal { group, taxed: apply_tax(price, group.rate, taxation) })
+    invariant are_balances_of(rows, bought[..at], returned[..at], taxation)
+    invariant charged_in(rows, taxation)
+      == charged_in(bought[..at], taxation) - charged_in(returned[..at], taxation)
+    invariant above_zero(rows.map(row => row.taxed)) <= gross_of(bought[..at])
+    invariant below_zero(rows.map(row => row.taxed)) <= gross_of(returned[..at])
+
+    prove returned[at].group == group
+    balance = tax_difference(taxed, returned[at].taxed, group.rate, taxation)
+    rows.push(GroupTotal { group, taxed: balance })
   }
 
   rows

@@ -24,8 +24,8 @@ pub spec fn is_full_price(price: Price, item: Item) -> Bool {
   }
 }
 
-// The whole number that `is_nearest` accepts.
-spec fn nearest(numerator: Int, denominator: Int) -> Int {
+// The whole number that `is_nearest` accepts, for a fraction that isn't negative.
+pub spec fn nearest(numerator: Int, denominator: Int) -> Int {
   if denominator > 0 { (2 * numerator + denominator).floor_div(2 * denominator) } else { 0 }
 }
 

@@ -1,7 +1,7 @@
 // Works out one side of a sale, the bought goods or the returned ones, as a sale of its own.
 import ./pricing { Reduced, add_up, cost_of, full_price, left_after, reduce }
 import ./sale { Discount, Item, Price, Problem, TaxGroup, Taxation }
-import ./tax { Taxed, add_up_taxed, apply_tax, is_fair_share, spread }
+import ./tax { Taxed, above_zero, add_up_taxed, apply_tax, below_zero, is_fair_share, spread }
 
 pub data Charge { item: Item, price: Reduced }
 
@@ -47,7 +47,7 @@ spec fn is_total_of(total: GroupTotal, items: [Item], discount: Int, taxation: T
   share = goods - total.taxed.charged(taxation)
   0 <= share <= goods
     and is_fair_share(share, discount, goods, subtotal_of(items))
-    and total.taxed.is_at(total.group.rate, taxation)
+    and total.taxed.is_sold_at(total.group.rate, taxation)
 }
 
 // True if each of the side's figures is the one that its items and basket discounts call for.
@@ -132,8 +132,9 @@ pub fn Side.of(
     is_total_of(each, items, subtotal_of(items) - worth_of(items, discounts), taxation)
   }
 
-  prove groups.map(each => each.taxed).sum(part => part.gross.units)
-    == groups.sum(each => each.taxed.gross.units)
+  prove every each in groups { each.taxed.gross >= 0 }
+  prove below_zero(groups.map(each => each.taxed)) == 0
+  prove above_zero(groups.map(each => each.taxed)) == groups.sum(each => each.taxed.gross.units)
   prove if taxation is :included {
     groups.sum(each => each.taxed.gross.units) == basket.after.units
   }

@@ -1,5 +1,5 @@
 // Spreads a basket's discount over the tax groups, and works out each group's tax.
-import ./pricing { is_nearest, whole_percent }
+import ./pricing { is_nearest, nearest, whole_percent }
 import ./sale { Money, Percent, Price, Problem, Taxation }
 
 // True if `share` is less than a cent from the exact `part / whole` of `discount`.
@@ -32,13 +32,6 @@ pub type Taxed { pub readonly net: Money, pub readonly tax: Money, pub readonly 
   claim @net.units + @tax.units == @gross.units
 
 // The part of a taxed amount that the prices stand for.
-pub fn Taxed.price(self, taxation: Taxation) -> Money {
-  claim result.units == @charged(taxation)
-
-  if taxation is :included { @gross } else { @net }
-}
-
-// The same in cents, for claims.
 pub spec fn Taxed.charged(self, taxation: Taxation) -> Int {
   if taxation is :included { @gross.units } else { @net.units }
 }
@@ -65,7 +58,10 @@ pub fn apply_tax(price: Money, rate: Percent, taxation: Taxation) -> Taxed fails
   }
 
   claim if fails problem {
-    problem is :too_large and taxation is :added and 2 * price.units.abs() > Int.max_value()
+    problem is :too_large
+      and taxation is :added
+      and 2 * price.units.abs() > Int.max_value()
+      and price.units.abs() + nearest(price.units.abs() * rate.units, 100_000) > Int.max_value()
   }
 
   match taxation {
@@ -81,6 +77,38 @@ pub fn apply_tax(price: Money, rate: Percent, taxation: Taxation) -> Taxed fails
   }
 }
 
+// True if this is what a group could come to in a sale without returns.
+pub spec fn Taxed.is_sold_at(self, rate: Percent, taxation: Taxation) -> Bool {
+  @net >= 0 and @tax >= 0 and @is_at(rate, taxation)
+}
+
+// Taxes what's bought less what's returned. Subtracting one tax from the other would round twice.
+pub fn tax_difference(bought: Taxed, returned: Taxed, rate: Percent, taxation: Taxation) -> Taxed
+    fails Problem {
+  proved require bought.is_sold_at(rate, taxation) and returned.is_sold_at(rate, taxation)
+  claim succeeds
+    and result.charged(taxation) == bought.charged(taxation) - returned.charged(taxation)
+  claim succeeds and result.is_at(rate, taxation) and result.has_one_sign()
+  claim succeeds and -returned.gross.units <= result.gross.units <= bought.gross.units
+
+  price = if taxation is :included {
+    bought.gross - returned.gross
+  } else {
+    bought.net - returned.net
+  }
+
+  apply_tax(price, rate, taxation)
+}
+
+// True if the positive parts fit in 64 bits together, and so do the negative ones.
+pub spec fn can_add_up(parts: [Taxed]) -> Bool {
+  above_zero(parts) <= Int.max_value() and below_zero(parts) <= Int.max_value()
+}
+
+pub spec fn above_zero(parts: [Taxed]) -> Int { parts.sum(part => max(part.gross.units, 0)) }
+
+pub spec fn below_zero(parts: [Taxed]) -> Int { parts.sum(part => max(-part.gross.units, 0)) }
+
 pub fn add_up_taxed(parts: [Taxed]) -> Taxed fails Problem {
   proved require every part in parts { part.has_one_sign() }
   claim if succeeds {
@@ -89,14 +117,16 @@ pub fn add_up_taxed(parts: [Taxed]) -> Taxed fails Problem {
       and result.gross.units == parts.sum(part => part.gross.units)
   }
 
-  claim if fails problem {
-    problem is :too_large
-      and (parts.sum(part => max(part.gross.units, 0)) > Int.max_value()
-        or parts.sum(part => max(-part.gross.units, 0)) > Int.max_value())
-  }
+  claim if fails problem { problem is :too_large and not can_add_up(parts) }
 
   var sum = Taxed { net: 0, tax: 0, gross: 0 }
-  for part in parts {
+  for at, part in parts {
+    invariant -below_zero(parts[..at]) <= sum.net.units <= above_zero(parts[..at])
+    invariant -below_zero(parts[..at]) <= sum.tax.units <= above_zero(parts[..at])
+    invariant -below_zero(parts[..at]) <= sum.gross.units <= above_zero(parts[..at])
+
+    prove above_zero(parts[..at + 1]) <= above_zero(parts)
+    prove below_zero(parts[..at + 1]) <= below_zero(parts)
     net = sum.net.checked_add(part.net) else fail :too_large
     tax = sum.tax.checked_add(part.tax) else fail :too_large
     gross = sum.gross.checked_add(part.gross) else fail :too_large

@@ -85,7 +85,7 @@ pub spec fn payment_words(sale: Sale, total: Money) -> [Int] {
   tender_words(sale.payments, :plus)
     + tender_words(sale.refunds, :minus)
     + only_if(balance > 0, "Still due", balance)
-    + only_if(balance < 0, "Change", -balance)
+    + only_if(balance < 0, if total < 0 { "Refund due" } else { "Change" }, -balance)
 }
 
 pub spec fn summary_words(bill: Bill, is_table: Bool) -> [Int] {
