@@ -7,12 +7,17 @@ import ./src/figures { can_settle, figures }
 import ./src/gift { Gift }
 import ./src/layout { Paper, lay_out }
 import ./src/page { Columns, Line, amounts_on, ink_on, is_printable }
+import ./src/returns {
+  are_opposite_bills, are_taxed_alike, have_same_codes, is_return_of, return_has_the_opposite_bill,
+  same_codes_use_same_groups,
+}
 import ./src/sale { Money, Problem, Sale }
 import ./src/sums { adds_up, figures_add_up, figures_have_whole_rows, rows_add_up, summary_adds_up }
 import ./src/wording { gift_wording, wording }
 
 // What the customer has to pay, which is the total that the receipt will print. Ask for it before
-// taking payment, so that the checkout needn't repeat the rounding.
+// taking payment, so that the checkout needn't repeat the rounding. It's negative if the returns
+// are worth more than what's bought.
 export fn total(sale: Sale) -> Money fails Problem {
   claim if succeeds {
     added_tax = if sale.taxation is :added { Bill.of(sale).total.tax.units } else { 0 }
@@ -70,7 +75,8 @@ export fn lines(sale: Sale, columns: Columns) -> List<Line> fails Problem {
   lay_out(blocks, columns)
 }
 
-// A copy that lists the items without their prices. It works out no amounts, so it's never refused.
+// A copy that lists the bought items without their prices. It works out no amounts, so it's never
+// refused. You may pass it other names and another header than the receipt had.
 export fn gift_lines(sale: Sale, columns: Columns) -> List<Line> {
   claim every line in result { is_printable(line, columns) }
   claim amounts_on(result) == []
@@ -83,7 +89,7 @@ export fn gift_lines(sale: Sale, columns: Columns) -> List<Line> {
 }
 
 // A gift copy says nothing about money: two sales of the same goods get the same one, whatever
-// their prices, discounts, taxes and payments.
+// their prices, discounts, taxes, payments, returns and refunds.
 pub proof fn gift_copy_ignores_money(a: Sale, b: Sale, columns: Columns) {
   require a.shop == b.shop and a.header == b.header and a.gift_footer == b.gift_footer
   require a.items.size == b.items.size
@@ -104,4 +110,40 @@ pub proof fn refusal_names_the_width(sale: Sale, columns: Columns, other: Column
     (if lines(sale, other) returns _ { other >= needed })
       and (if lines(sale, other) fails _ { other < needed })
   }
+}
+
+// Returning all of a sale's items, with its basket discounts, is never refused, and gives back
+// exactly what was charged, in total and in every group.
+pub proof fn return_undoes_the_sale(sale: Sale, back: Sale) {
+  require is_return_of(back, sale)
+
+  claim if Bill.of(sale) returns bill { are_opposite_bills(Bill.of(back), bill) }
+  claim if total(sale) returns charged { total(back).units == -charged.units }
+
+  if Bill.of(sale) returns bill { return_has_the_opposite_bill(back, sale, bill) }
+}
+
+// No discount on what's bought changes any figure of the returned goods.
+pub proof fn returns_ignore_discounts_on_purchases(a: Sale, b: Sale) {
+  require a.returned_items == b.returned_items
+  require a.returned_basket_discounts == b.returned_basket_discounts
+  require are_taxed_alike(a, b) and have_same_codes(a.items, b.items)
+
+  claim if Bill.of(a) returns first and Bill.of(b) returns second {
+    identical(first.returned, second.returned)
+  }
+
+  same_codes_use_same_groups(a, b)
+}
+
+// Nor the reverse.
+pub proof fn purchases_ignore_discounts_on_returns(a: Sale, b: Sale) {
+  require a.items == b.items and a.basket_discounts == b.basket_discounts
+  require are_taxed_alike(a, b) and have_same_codes(a.returned_items, b.returned_items)
+
+  claim if Bill.of(a) returns first and Bill.of(b) returns second {
+    identical(first.bought, second.bought)
+  }
+
+  same_codes_use_same_groups(a, b)
 }

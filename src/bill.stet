@@ -24,16 +24,18 @@ pub spec fn discounted_total(sale: Sale) -> Int {
     - worth_of(sale.returned_items, sale.returned_basket_discounts)
 }
 
+pub spec fn is_in_use(group: TaxGroup, sale: Sale) -> Bool {
+  sale.items.any(item => item.tax_code == group.code)
+    or sale.returned_items.any(item => item.tax_code == group.code)
+}
+
 // The groups that get a row in the tax summary.
-spec fn groups_in_use(sale: Sale) -> [TaxGroup] {
-  sale.tax_groups.filter(group => {
-    sale.items.any(item => item.tax_code == group.code)
-      or sale.returned_items.any(item => item.tax_code == group.code)
-  })
+pub spec fn groups_in_use(sale: Sale) -> [TaxGroup] {
+  sale.tax_groups.filter(group => is_in_use(group, sale))
 }
 
 // True if each group is taxed at its own rate, on what's bought in it less what's returned.
-spec fn are_balances_of(
+pub spec fn are_balances_of(
   rows: [GroupTotal],
   bought: [GroupTotal],
   returned: [GroupTotal],
@@ -84,17 +86,40 @@ spec fn returns_have(sale: Sale, problem: Problem) -> Bool {
 }
 
 pub fn Bill.of(sale: Sale) -> Bill fails Problem {
+  spec in_use = groups_in_use(sale)
+
   claim if succeeds { result.is_for(sale) }
   claim if fails problem { has_problem(sale, problem) }
   claim if succeeds {
     every problem: Problem { problem is :too_large or not has_problem(sale, problem) }
   }
 
+  // Each side is worked out by itself, and putting them together is never refused.
+  claim if succeeds {
+    has_distinct_codes(in_use)
+      and identical(
+        result.bought,
+        Side.of(sale.items, sale.basket_discounts, in_use, sale.taxation),
+      )
+      and identical(
+        result.returned,
+        Side.of(sale.returned_items, sale.returned_basket_discounts, in_use, sale.taxation),
+      )
+  }
+
+  claim if fails problem and problem is not :bad_tax_code(_) {
+    has_distinct_codes(in_use)
+      and (Side.of(sale.items, sale.basket_discounts, in_use, sale.taxation) fails _
+        or Side.of(
+          sale.returned_items, sale.returned_basket_discounts, in_use, sale.taxation,
+        ) fails _)
+  }
+
   check_tax_codes(sale.tax_groups)
   used = sale.tax_groups.filter(
     group => is_used(group, sale.items) or is_used(group, sale.returned_items)
   )
-  prove used == groups_in_use(sale)
+  prove used == in_use
   bought = Side.of(sale.items, sale.basket_discounts, used, sale.taxation)
   returned = Side.of(
     sale.returned_items, sale.returned_basket_discounts, used, sale.taxation,
