@@ -1,5 +1,6 @@
 // Finds the numbers in a text that the checkout wrote, such as 12.50, 1'299.00 and 1万5000.
 import unicode
+import ./masking { is_number_part }
 
 // A point or a comma.
 pub fn is_mark(c: Char) -> Bool { c is '.' | ',' | '．' | '，' | '\u{66b}' }
@@ -22,6 +23,8 @@ pub fn takes_room(c: Char) -> Bool { c == '\n' or unicode.char_width(c) > 0 }
 // True if `c` is part of a number. `before` and `after` are the characters around it that take
 // room.
 pub fn is_in_number(before: [Char], c: Char, after: [Char]) -> Bool {
+  claim if result { is_number_part(before, c, after) }
+
   if unicode.is_digit(c) { return true }
   if is_mark(c) {
     return begins_with_digit(after) and (ends_in_digit(before) or is_first_point(before, c))

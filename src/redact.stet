@@ -3,13 +3,19 @@
 import unicode
 import ./currency { begins_with_currency, ends_with_currency }
 import ./ink { char_at, ink, is_ink, joined_ink }
+import ./masking {
+  chars_of, is_copy, is_number_at, joined_chars, loses_only_numbers, may_add_asterisks, may_drop,
+  may_keep, taking_room, visible_around, visible_chars,
+}
 import ./numeral { count_digits, is_in_number, is_mark, takes_room }
 import ./wrap { tidy }
 
 const mask = "***"
 
 // True if `shown` is `text` but for its numbers, which it may have masked.
-pub spec fn is_masked(shown: [u8], text: [u8]) -> Bool { letters(shown) == letters(text) }
+pub spec fn is_masked(shown: [u8], text: [u8]) -> Bool {
+  letters(shown) == letters(text) and loses_only_numbers(shown, text)
+}
 
 spec fn letters(text: [u8]) -> [Int] { ink(text).filter(code => is_letter(char_at(code))) }
 
@@ -41,9 +47,15 @@ pub fn hide_prices(text: Str) -> Text {
     prove letters("*") == []
   }
 
+  spec printed = visible_chars(tidied)
+  prove tidied.char_list() == chars_of(tidied)
+  prove visible_chars("") == []
+  prove is_copy([], printed, 0)
+  prove visible_in(tokens) == printed
   var shown = ""
   for at, token in tokens {
     invariant letters(shown) == letters_in(tokens[..at])
+    invariant is_copy(visible_chars(shown), printed, visible_in(tokens[..at]).size)
 
     is_hidden = token.is_number
       and is_price(
@@ -53,6 +65,7 @@ pub fn hide_prices(text: Str) -> Text {
       )
     proof joined_letters(shown, mask)
     proof joined_letters(shown, token.text)
+    proof may_show_or_hide(shown, tokens, at)
     shown.add(if is_hidden { mask } else { token.text })
   }
 
@@ -125,14 +138,74 @@ spec fn numbers_have_no_letters(tokens: [Token]) -> Bool {
   every token in tokens { not token.is_number or letters(token.text) == [] }
 }
 
+spec fn Token.visible(self) -> [Char] { visible_chars(@text) }
+
+spec fn visible_in(tokens: [Token]) -> [Char] { tokens.flat_map(token => token.visible()) }
+
+// For each visible character, whether its token is a number.
+spec fn number_flags(tokens: [Token]) -> [Bool] {
+  tokens.flat_map(token => token.visible().map(_ => token.is_number))
+}
+
+// True if each character of a number token is part of a number, where it stands in `printed`.
+spec fn numbers_are_real(tokens: [Token], printed: [Char]) -> Bool {
+  every at, is_number in number_flags(tokens) { not is_number or is_number_at(printed, at) }
+}
+
+proof fn each_character_has_a_flag(tokens: [Token]) {
+  claim number_flags(tokens).size == visible_in(tokens).size
+
+  if tokens.size > 0 { each_character_has_a_flag(tokens[..tokens.size - 1]) }
+}
+
+proof fn may_show_or_hide(shown: Str, tokens: [Token], at: Int) {
+  spec printed = visible_in(tokens)
+
+  require 0 <= at < tokens.size and numbers_are_real(tokens, printed)
+  require is_copy(visible_chars(shown), printed, visible_in(tokens[..at]).size)
+
+  claim is_copy(visible_chars(shown + tokens[at].text), printed, visible_in(tokens[..at + 1]).size)
+  claim if tokens[at].is_number {
+    is_copy(visible_chars(shown + mask), printed, visible_in(tokens[..at + 1]).size)
+  }
+
+  done = visible_chars(shown)
+  (from, to) = (visible_in(tokens[..at]).size, visible_in(tokens[..at + 1]).size)
+  prove printed == visible_in(tokens[..at]) + tokens[at].visible() + visible_in(tokens[at + 1..])
+  prove to == from + tokens[at].visible().size
+  prove printed[from..to] == tokens[at].visible()
+  joined_chars(shown, tokens[at].text)
+  may_keep(done, printed, from, to)
+  if tokens[at].is_number {
+    each_character_has_a_flag(tokens[..at])
+    prove number_flags(tokens)
+      == number_flags(tokens[..at]) + number_flags([tokens[at]]) + number_flags(tokens[at + 1..])
+    prove every each in from..to {
+      each < number_flags(tokens).size and number_flags(tokens)[each]
+    }
+
+    may_drop(done, printed, from, to)
+    joined_chars("*", "*")
+    joined_chars("*", "**")
+    prove chars_of("*") == ['*']
+    joined_chars(shown, mask)
+    may_add_asterisks(done, printed, to, visible_chars(mask))
+  }
+}
+
 fn tokens_of(chars: [Char]) -> List<Token> {
   claim letters_in(result) == letters_among(chars) and numbers_have_no_letters(result)
+  claim visible_in(result) == taking_room(chars) and numbers_are_real(result, taking_room(chars))
 
   visible = chars.filter(takes_room)
+  prove visible == taking_room(chars)
   var tokens = List<Token>(), passed = 0
   for at, c in chars {
     invariant letters_in(tokens) == letters_among(chars[..at]) and numbers_have_no_letters(tokens)
-    invariant passed == chars[..at].filter(takes_room).size
+    invariant passed == taking_room(chars[..at]).size
+    invariant number_flags(tokens).size == passed
+    invariant visible_in(tokens) == taking_room(chars[..at])
+    invariant numbers_are_real(tokens, taking_room(chars))
 
     prove letters_among(chars[..at + 1]) == letters_among(chars[..at]) + letters(utf8_of(Int(c)))
     prove if not is_letter(c) { letters(utf8_of(Int(c))) == [] }
@@ -142,20 +215,37 @@ fn tokens_of(chars: [Char]) -> List<Token> {
       tokens.last()?.is_number else false
     }
 
+    proof visible_around(chars, at)
+    prove if is_number and takes_room(c) { is_number_at(taking_room(chars), passed) }
     if takes_room(c) { passed += 1 }
-    if edit tokens.last() is some(last) and last.is_number == is_number {
-      last.push(c)
-    } else {
-      tokens.push(Token { is_number, text: "{c}" })
-    }
+    add_character(edit tokens, c, is_number)
   }
 
   tokens
 }
 
+fn add_character(edit tokens: List<Token>, c: Char, is_number: Bool) {
+  claim letters_in(tokens) == letters_in(old tokens) + letters(utf8_of(Int(c)))
+  claim if numbers_have_no_letters(old tokens)
+      and (not is_number or letters(utf8_of(Int(c))) == []) {
+    numbers_have_no_letters(tokens)
+  }
+
+  claim visible_in(tokens) == visible_in(old tokens) + taking_room([c])
+  claim number_flags(tokens) == number_flags(old tokens) + taking_room([c]).map(_ => is_number)
+
+  prove chars_of(utf8_of(Int(c))) == [c]
+  if edit tokens.last() is some(last) and last.is_number == is_number {
+    last.push(c)
+  } else {
+    tokens.push(Token { is_number, text: "{c}" })
+  }
+}
+
 fn Token.push(edit self, c: Char) {
   claim @is_number == old @is_number
     and letters(@text) == letters(old @text) + letters(utf8_of(Int(c)))
+  claim @visible() == (old self).visible() + taking_room([c])
 
   @text.push_char(c)
 }

@@ -72,6 +72,7 @@ test "numbers that aren't prices stay" {
     "BBQ rub 200 g, Liqueur 50 cl, 500 krówki, 3 рубашки, 1080p",
     "In € or EUR. 30 days, or in €. 14 days",
     "1,000 pins",
+    "Levi's 501, Levi’s, 万年筆, 2万年筆, 10\u{a0}kg, Dr.\u{202f}Oetker",
     "1 000 pins, 06.01.27 123",
     "Kellogg's 500 g, 5'11, 2万個, 3千葉",
     "👨\u{200d}👩\u{200d}👧 cafe\u{301} 2",

@@ -2,6 +2,7 @@
 import unicode
 import ./bond { Bond, bonds_of }
 import ./ink { cut_keeps_ink, ink, ink_of_all, parts_keep_ink, words_keep_ink }
+import ./masking { chars_of, tidied_chars }
 import ./numeral { takes_room }
 import ./span { Span, ink_in }
 
@@ -34,10 +35,12 @@ pub fn wrap(text: Str, width: RowWidth) -> List<Span> {
 // double-width space.
 pub fn tidy(text: Str) -> Text {
   claim ink(result) == ink(text)
+  claim chars_of(result) == tidied_chars(text)
 
   var tidied = ""
   for c in text.chars {
     invariant ink(tidied) + ink(_rest) == ink(text)
+    invariant chars_of(tidied) + tidied_chars(_rest) == tidied_chars(text)
 
     if c is '\u{ad}' | '\u{fe0f}' { continue }
     is_space = c == '\u{3000}' or (c != '\n' and c.is_unsafe_to_print())
