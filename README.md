@@ -1,5 +1,5 @@
 # receipt
-A library for a checkout program in C, which lays out a sale on narrow fixed-width paper. You pass in items, weights, discounts, tax groups and payments, and the paper's width. You get back styled lines, and keep the printer and the payment handling.
+A library for a checkout program in C, which lays out a sale on narrow fixed-width paper. You pass in items, weights, discounts, tax groups and payments, any returns and refunds, and the paper's width. You get back styled lines, and keep the printer and the payment handling.
 
 ```text
      C o r n e r   S h o p
@@ -35,21 +35,43 @@ All       26.91   3.72   30.63
 stet release receipt.stet --lib c -o dist/c
 cc -O2 -iquote dist/c hosts/c/checkout.c dist/c/receipt_rt.c dist/c/receipt_try.c \
   dist/c/libreceipt.a -pthread -o dist/checkout
-dist/checkout 32          # the receipt above, on 32 columns
-dist/checkout 48 --gift   # its gift copy, on 48
+dist/checkout 32              # the receipt above, on 32 columns
+dist/checkout 48 --gift       # its gift copy, on 48
+dist/checkout 32 --exchange   # a sale in which shoes are returned
 ```
 hosts/c/checkout.c is a small caller to start from, and hosts/c/sample.h shows how to fill in a sale. dist/c/receipt.h describes each type.
 
 | Call | Gives |
 |-|-|
-| `receipt_total(&sale)` | What the customer has to pay, for use before you take payment |
+| `receipt_total(&sale)` | What the customer has to pay, for use before you take payment. It's negative if the shop has to pay |
 | `receipt_lines(&sale, columns)` | The receipt |
-| `receipt_gift_lines(&sale, columns)` | A gift copy, without prices |
+| `receipt_gift_lines(&sale, columns)` | A gift copy of what was bought, without prices |
 
 - **Numbers.** Money is in cents. Weights and percentages are in thousandths, so 8.875% is 8875.
 - **Lines.** Each has UTF-8 `text` with no zero byte after it, the `amounts` that it shows, and a `style`: plain, bold or wide, which is the printer's double width. Print each from the left edge. Free them with `receipt_drop_LineList`, or with their heap.
-- **Refusals.** The first two calls give a `receipt_Problem` for a discount that's larger than the goods, a bad or unknown tax code, or a sum beyond 64 bits. `receipt_lines` also refuses paper that can't hold the widest amount and the tax codes beside it, and says how many columns would do.
-- **Bad arguments** stop a call: bad UTF-8, a negative price or weight, a count under 1, a percentage outside 0 to 100, or a width outside 4 to 1,000 columns. That aborts the program, unless you call the `receipt_try_` form, as checkout.c does.
+- **Refusals.** The first two calls give a `receipt_Problem` for a discount that's larger than the goods, a bad or unknown tax code, or a sum beyond 64 bits. `receipt_lines` also refuses paper that can't hold the widest amount, with any minus sign, and the tax codes beside it, and says how many columns would do.
+- **Bad arguments** stop a call: bad UTF-8, a negative amount or weight, a count under 1, a percentage outside 0 to 100, or a width outside 4 to 1,000 columns. That aborts the program, unless you call the `receipt_try_` form, as checkout.c does.
+- **Gift copies.** A price in a name or the header is hidden by how it looks, so "Gift card 25" stays and "Rioja 0.75 l" loses its size. Where that matters, pass other names and another header when you ask for the gift copy. The sale needn't be the one that the receipt was printed from.
+
+## Returns, exchanges and refunds
+A sale has three lists for these, which you can leave empty. Pass no negative figure, since the library changes the signs.
+
+| List | Holds | Its amounts' roles |
+|-|-|-|
+| `returned_items` | The goods brought back, with the prices and discounts that they had when sold | `returned_unit_price`, `returned_item`, `returned_item_discount` |
+| `returned_basket_discounts` | The basket discounts that those goods had | `returned_basket_discount` |
+| `refunds` | The money paid out | `refund` |
+
+```text
+Milk                      1.29 A
+RETURNED
+Bottle  8 x 0.25         -2.00 B
+--------------------------------
+ T O T A L           - 0 . 7 1
+Cash                     -0.50
+Refund due                0.21
+```
+"Refund due" has the role `refund_due`. A refusal over the returns' discounts or tax codes is `returned_item_below_zero`, `returned_basket_below_zero` or `returned_unknown_tax_code`, and a position counts among the returned items.
 
 NOTES.md has the rules for rounding, wrapping and gift copies.
 
@@ -59,30 +81,37 @@ The claims are in receipt.stet. They're about the lines that a call returns, and
 For every receipt and gift copy:
 - No line is wider than the paper, by Unicode's character widths, which count twice on a wide line. Your printer's font has to agree with those.
 - No line holds a control character.
-- Each amount that a line lists is in its text, whole, and set off by spaces.
+- Each amount that a line lists is in its text, whole, with its minus sign, and set off by spaces.
 
 For every receipt, to the cent:
-- The items, the discounts and any added tax add up to the total, which is the one that `receipt_total` gives.
-- The payments, less the change, plus what's still due, equal the total.
+- With their signs, the bought and returned items, the discounts and any added tax add up to the total, which is the one that `receipt_total` gives.
+- The payments, less the refunds and any change or refund due, plus what's still due, equal the total.
 - In the tax summary, net plus tax is gross in each row, each column adds up to the last row, and that row's gross is the total.
-- It lists just the sale's amounts, in order (src/figures.stet). An item's amount is its unit price times its quantity, and each discount is taken of what the ones before it left, both to the nearest cent.
-- Each tax group that has items has a row, which taxes the group's own goods at its own rate, after its share of the basket's discounts. That share is less than a cent from its exact value, and no more than the goods.
+- It lists just the sale's amounts, in order (src/figures.stet). An item's amount is its unit price times its quantity, and each discount is taken of what the ones before it left, both to the nearest cent. Returned goods have the opposite signs, apart from their unit prices.
+- Each tax group that has bought or returned items has a row, which taxes what's bought less what's returned, once and at the group's own rate. Each of those two first bears its share of its own basket's discounts, which is less than a cent from its exact value, and no more than the goods.
 - Apart from spaces and line breaks, it reads exactly as src/wording.stet says, on any paper. So no letter of a name is lost, and each amount follows the name and quantity, or the word such as "Change", that it belongs to. How a rate is spelled is only tested.
 
+For returns:
+- Returning all of a sale's items, with its basket discounts, gives the same total, and the same net, tax and gross in every group, with the opposite sign. `receipt_total` never refuses such a return.
+- No discount on what's bought changes a returned item's amount, a discount on the returns or a group's share of one, nor the reverse.
+
 For every refusal:
-- The problem that it names is real, so a sale that has none is printed on paper three columns wider than its widest amount. The one exception is that, with added tax, a sale of 2^62 cents or more may be called too large. That it's refused only beyond 64 bits is tested.
-- A sale with too large a discount, or a bad or unknown tax code, is always refused. Any ASCII letter, digit or sign is a good code. Which other characters count as visible is only tested.
+- The problem that it names is real, so a sale that has none is printed on paper three columns wider than its widest amount. The one exception is that, with added tax, bought or returned goods of 2^62 cents or more may be called too large. That they're refused only beyond 64 bits is tested.
+- A sale with too large a discount, or a bad or unknown tax code, is always refused, whether that's among its purchases or its returns. Any ASCII letter, digit or sign is a good code. Which other characters count as visible is only tested.
 - Paper that's too narrow is refused with the least width that would do.
 
 For every gift copy:
-- It lists no amounts, and stays the same whatever the prices, discounts, taxes and payments are.
-- It has the shop, the header, every item with its quantity, and the gift footer, in order. Hiding prices changes nothing in those texts but spaces, asterisks, characters that take no room, and those that numbers are written with: digits, points, commas, apostrophes, and magnitudes such as 万.
+- It lists no amounts, and stays the same whatever the prices, discounts, taxes, payments, returns and refunds are.
+- It has the shop, the header, every bought item with its quantity, and the gift footer, in order.
+- Of the characters that take room, hiding prices adds only asterisks, and removes only parts of numbers (src/masking.stet). So "Levi's" and "万年筆" stay whole. An apostrophe or a no-break space can only go from between one to three digits and just three more, and a point or a comma from before a digit. One or two magnitudes such as 万 can only go from between a digit and another digit or a currency's sign.
 
 ## What's only tested
-The printed text of generated sales, and of one with 120 items, is compared with a plain model in tests/model.tests.
+The printed text of generated sales and exchanges, and of some with 120 items or more, is compared with a plain model in tests/model.tests.
 - **Hiding a price that's written into a name** or another text on a gift copy, and that other numbers stay. It goes by how the number looks, and hides any that has two decimals or a dash for them, or is next to a currency's sign or a name that src/currency.stet lists, as in "T-shirt 19.99 M", "Gift card 25,-" and "Gift card $25". So it also hides the measure in "Rioja 0.75 l". Any other number stays, as in "Gift card 25", "Gift card 25.0", "99p" and "19⁹⁹". So does a price in words, or one that reads as part of a date, such as 3.19.99.
 - **Keeping an amount whole that's written into a text,** such as a footer. It's kept on one line if it fits there, but text wraps at any ordinary space, so write "1 299,00 €" with no-break spaces.
 - Spaces, alignment and styles, where lines break, and the choice between one line and a stack, or a table and a stack.
+- That zero prints as 0.00, with no minus sign.
+- That bought or returned goods beyond 64 bits are refused, even if the others would cancel them.
 - Which group bears a spare cent of a basket discount.
 - That a call with good arguments returns. Sums of widths and the places where a word is cut are checked at run time, as are the arguments from C.
-- Calls from C, on 7 to 80 columns and with a sale of 100,000 items. test/hosts.sh runs those.
+- Calls from C, on 7 to 80 columns and with 100,000 items bought or returned. test/hosts.sh runs those.
