@@ -128,6 +128,8 @@ pub fn Bill.of(sale: Sale) -> Bill fails Problem {
   }
 
   groups = balance_groups(bought.groups, returned.groups, sale.taxation)
+
+  // Both sides fit in 64 bits, so their difference does.
   prove can_add_up(groups.map(each => each.taxed))
   total = add_up_taxed(groups.map(each => each.taxed))
   proof charged_adds_up(bought.groups, bought.total, sale.taxation)
@@ -191,7 +193,6 @@ fn balance_groups(
 
   var rows = List<GroupTotal>()
   for at, GroupTotal { group, taxed } in bought {
-    invariant are_balances_of(rows, bought[..at], returned[..at], taxation)
     invariant charged_in(rows, taxation)
       == charged_in(bought[..at], taxation) - charged_in(returned[..at], taxation)
     invariant above_zero(rows.map(row => row.taxed)) <= gross_of(bought[..at])

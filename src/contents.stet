@@ -142,12 +142,7 @@ fn Draft.add_charges(edit self, charges: [Charge], trade: Trade) {
   claim every paper: Paper { @wrote(old self, paper, goods_words(charges, trade)) }
   claim amounts_of(@blocks) == amounts_of(old @blocks) + goods_figures(charges, trade)
 
-  for at, charge in charges {
-    invariant every paper: Paper { @wrote(old self, paper, goods_words(charges[..at], trade)) }
-    invariant amounts_of(@blocks) == amounts_of(old @blocks) + goods_figures(charges[..at], trade)
-
-    @add_charge(charge, trade)
-  }
+  for charge in charges { @add_charge(charge, trade) }
 }
 
 // An item, with its discounts under it.

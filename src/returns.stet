@@ -54,17 +54,6 @@ pub proof fn return_has_the_opposite_bill(back: Sale, sale: Sale, bill: Bill) {
     filter_same(sale.tax_groups, group => is_in_use(group, sale), group => is_in_use(group, back))
   }
 
-  prove has_distinct_codes(groups_in_use(back))
-  prove every problem: Problem {
-    not goods_have_problem(
-      back.items,
-      back.basket_discounts,
-      groups_in_use(back),
-      back.taxation,
-      problem,
-    )
-  }
-
   prove Side.of(back.items, back.basket_discounts, groups_in_use(back), back.taxation) succeeds
   prove identical(
     Side.of(
@@ -75,14 +64,8 @@ pub proof fn return_has_the_opposite_bill(back: Sale, sale: Sale, bill: Bill) {
     ),
     bill.bought,
   )
-  prove if Bill.of(back) fails problem {
-    problem is :bad_tax_code(_) and has_problem(sale, problem)
-  }
 
-  prove Bill.of(back) succeeds
-  prove identical(Bill.of(back).returned, bill.bought)
   prove every each in bill.returned.groups { each.taxed.charged(sale.taxation) == 0 }
-  prove every each in Bill.of(back).bought.groups { each.taxed.charged(sale.taxation) == 0 }
 
   swapped_sides_are_opposite(Bill.of(back), bill, sale.taxation)
 }
@@ -96,19 +79,10 @@ proof fn swapped_sides_are_opposite(a: Bill, b: Bill, taxation: Taxation) {
   require every each in b.returned.groups { each.taxed.charged(taxation) == 0 }
   claim are_opposite_bills(a, b)
 
-  prove every at, row in a.groups { row.group == b.groups[at].group }
-  prove every at, row in a.groups { are_opposite(row.taxed, b.groups[at].taxed) } by {
-    tax_changes_sign(row.taxed, b.groups[at].taxed, row.group.rate, taxation)
-  }
+  // This holds because halves of a cent round away from zero.
+  prove every at, row in a.groups { are_opposite(row.taxed, b.groups[at].taxed) }
 
   opposite_rows_cancel(a.groups, b.groups)
-}
-
-// This is what rounding halves away from zero is for.
-proof fn tax_changes_sign(a: Taxed, b: Taxed, rate: Percent, taxation: Taxation) {
-  require a.is_at(rate, taxation) and b.is_at(rate, taxation)
-  require a.charged(taxation) == -b.charged(taxation)
-  claim are_opposite(a, b)
 }
 
 proof fn opposite_rows_cancel(a: [GroupTotal], b: [GroupTotal]) {

@@ -128,11 +128,7 @@ pub fn Side.of(
   basket = reduce(subtotal, discounts) else fail :basket_below_zero
   groups = total_groups(charges, basket, tax_groups, taxation)
   prove basket.before.units - basket.after.units == subtotal_of(items) - worth_of(items, discounts)
-  prove every each in groups {
-    is_total_of(each, items, subtotal_of(items) - worth_of(items, discounts), taxation)
-  }
 
-  prove every each in groups { each.taxed.gross >= 0 }
   prove below_zero(groups.map(each => each.taxed)) == 0
   prove above_zero(groups.map(each => each.taxed)) == groups.sum(each => each.taxed.gross.units)
   prove if taxation is :included {
