@@ -15,8 +15,8 @@ import ./side { Charge, GroupTotal }
 import ./tax_table { TaxRow, rows_ink, summary_ink, table_amounts }
 import ./wording {
   charge_words, footer_words, gift_item_words, gift_wording, goods_words, group_words,
-  heading_words, labeled, payment_words, return_words, saving_words, summary_words, tender_words,
-  total_words, wording,
+  heading_words, labeled, payment_words, return_words, row_words, saving_words, summary_words,
+  tender_words, total_words, wording,
 }
 
 pub fn receipt_blocks(sale: Sale, bill: Bill) -> List<Block> fails Problem {
@@ -250,6 +250,15 @@ fn summary_rows(bill: Bill) -> List<TaxRow> {
   }
 
   prove table_amounts(rows + [last]) == table_amounts(rows) + [last.net, last.tax, last.gross]
+
+  // Without these steps, the claim about the words needs the longer search.
+  prove every is_table: Bool {
+    rows_ink([last], is_table) == row_words("All", bill.total, is_table)
+  }
+
+  prove every is_table: Bool {
+    rows_ink(rows + [last], is_table) == rows_ink(rows, is_table) + rows_ink([last], is_table)
+  }
 
   rows + [last]
 }

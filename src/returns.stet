@@ -1,7 +1,7 @@
 // Compares the bills of two sales, for the rules about returns. Only claims use this.
-import ./bill { Bill, are_balances_of, groups_in_use, has_problem, is_in_use }
-import ./sale { Item, Percent, Problem, Sale, Taxation }
-import ./side { GroupTotal, Side, goods_have_problem, has_distinct_codes }
+import ./bill { Bill, are_balances_of, groups_in_use, is_in_use }
+import ./sale { Item, Sale, Taxation }
+import ./side { GroupTotal, Side }
 import ./tax { Taxed }
 
 pub spec fn are_taxed_alike(a: Sale, b: Sale) -> Bool {
