@@ -1,7 +1,7 @@
 # Notes
 
 ## Open questions about the spec
-- **Does added tax count toward "a sum beyond 64 bits on either side"?** A group is taxed only on what's bought less what's returned, so neither side's own tax is printed. Taken as yes: goods that would be too large as a sale of their own are too large in an exchange.
+- **What if a fixed amount off the basket is more than what's left of the unmarked items?** Take a voucher of 5.00 on a pen of 3.00 and a marked gift card of 50.00. It has to come off in full, and can't come off the gift card. Taken as a refusal, `basket_below_zero`, as for any discount that's larger than its goods. It isn't cut down to 3.00.
 
 ## Rules that always hold
 1. No line is wider than the paper.
@@ -12,6 +12,8 @@
 6. No letter of a name is lost, and nothing in a name can send the printer a command. Hiding a price removes no apostrophe, no-break space or magnitude such as 万 that isn't part of a number.
 7. Returning all of a sale's items, with its basket discounts, gives back exactly what was charged: the same total, and the same net, tax and gross in every group, with the opposite sign.
 8. A discount on what's bought never changes what a return is worth, nor the reverse.
+9. No basket discount takes a cent off a marked item, which is one that the checkout leaves out of basket discounts.
+10. A sale with no marked item gets the answers that it got before items could be marked.
 
 ## Other rules
 - Each sale says whether its prices include tax.
@@ -20,13 +22,14 @@
 - A character is as wide as Unicode says for a terminal. A line may overrun in a font that draws ×, ° or a Greek letter double-width, or gives a column to a sign such as U+0600.
 - No figure passed in is negative. Returned goods are worked out as a sale of their own, with their own basket discounts, and then each amount but the unit price changes sign.
 - Halves of a cent round away from zero. A weighed item is rounded once, and tax once for each group, on what's bought less what's returned, after all discounts.
-- Discounts apply in the order given, an item's before the basket's. A percentage is taken of what's left.
-- Each list of basket discounts is added together, and spread over its own goods in proportion to what each group's items cost after their own discounts. Spare cents go to the largest remainders, and in a tie to the earlier group.
+- Discounts apply in the order given, an item's before the basket's. A percentage is taken of what's left, which for the basket is what's left of the unmarked items. A fixed amount comes off in full.
+- Each list of basket discounts is added together, and spread over its own goods in proportion to what each group's unmarked items cost after their own discounts. Spare cents go to the largest remainders, and in a tie to the earlier group.
+- An item is unmarked unless the checkout marks it. A marked item keeps its own discounts, prints with no sign of the mark, and counts in the subtotal, the total and its group's row. The mark means the same on a returned item, for the returns' basket discounts.
 - Returned items follow the bought ones and are laid out like them, under "RETURNED", which is bold, at the left edge, and wraps. Their basket discounts follow the others, and refunds follow the payments, as negative amounts.
 - The subtotal covers bought and returned items, and is printed only if a basket discount of either list, or added tax, follows it. The summary has a row for each group with a bought or returned item, even a row of zeros, and for no other.
 - The total, less the payments, plus the refunds, prints as "Still due" if it's above zero. Below zero it prints without its sign, as "Refund due" if the total is negative, and otherwise as "Change", whatever the kind of payment.
 - Returns are refused for the same causes as purchases. If the bought and the returned goods both have a problem, that of the bought ones is named.
-- The bought goods, the returned goods, the payments and the refunds each have to fit in 64 bits, even if another would cancel them. So does what's left to settle.
+- The bought goods, the returned goods, the payments and the refunds each have to fit in 64 bits, even if another would cancel them. So does what's left to settle. Added tax counts toward each side's 64 bits, so goods that are too large as a sale of their own are too large in an exchange.
 - An item takes one line if its name, quantity and amount fit. Otherwise the name wraps, and the quantity goes under it. The amount joins the last of those lines if it fits there.
 - The shop's name and the total are double-width if they fit on one line that way, and otherwise bold. The tax summary is a table if that fits, and otherwise has a line for each amount.
 - Text wraps at spaces, between a hyphen and a letter, and next to a double-width character, but keeps brackets, punctuation and currency signs with their text. A longer word is cut, though not inside a number that would fit on a line after any indent. A number keeps its minus and currency signs if they fit too.
