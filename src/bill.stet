@@ -13,7 +13,9 @@ pub type Bill {
   pub readonly groups: List<GroupTotal>,
   pub readonly total: Taxed,
 }
-  claim @total.charged(@taxation) == @bought.basket.after.units - @returned.basket.after.units
+  claim @total.charged(@taxation)
+    == @bought.total.charged(@taxation) - @returned.total.charged(@taxation)
+  claim @bought.taxation == @taxation and @returned.taxation == @taxation
   claim @total.net.units == @groups.sum(each => each.taxed.net.units)
   claim @total.tax.units == @groups.sum(each => each.taxed.tax.units)
   claim @total.gross.units == @groups.sum(each => each.taxed.gross.units)
@@ -140,9 +142,9 @@ pub fn Bill.of(sale: Sale) -> Bill fails Problem {
 
 // What's bought less what's returned, before any basket discount.
 pub fn Bill.subtotal(self) -> Money {
-  claim result.units == @bought.basket.before.units - @returned.basket.before.units
+  claim result.units == @bought.subtotal.units - @returned.subtotal.units
 
-  @bought.basket.before - @returned.basket.before
+  @bought.subtotal - @returned.subtotal
 }
 
 fn is_used(group: TaxGroup, items: [Item]) -> Bool {

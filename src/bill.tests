@@ -1,5 +1,7 @@
 import ./sale { Item, Price }
-import ./samples { coupon, empty_bottles, exchange, groceries, item, return_of, sale_of, swap_of }
+import ./samples {
+  coupon, empty_bottles, exchange, groceries, item, marked, return_of, sale_of, swap_of,
+}
 
 fn summary(sale: Sale) -> List<Text> {
   Bill.of(sale).groups.map(each => {
@@ -115,4 +117,25 @@ test "a side that doesn't fit in 64 bits is refused, though the other would canc
   expect Bill.of(Sale { ..even, items: [moon, item("Tea", 0.01)] }) fails :too_large
   expect Bill.of(Sale { ..even, returned_items: [moon, item("Tea", 0.01)] }) fails :too_large
   expect Bill.of(Sale { ..even, taxation: :added }) fails :too_large
+}
+
+test "a basket discount that's more than the unmarked items is refused, bought or returned" {
+  var sale = sale_of([item("Pen", 3), marked(item("Gift card", 50))])
+  sale.basket_discounts = [coupon(3)]
+  expect Bill.of(sale).total.gross == 50
+  sale.basket_discounts = each([coupon(3.01)], [coupon(3), coupon(0.01)])
+  expect Bill.of(sale) fails :basket_below_zero
+  expect Bill.of(return_of(sale)) fails :returned_basket_below_zero
+}
+
+test "no fixed amount comes off a basket of only marked items" {
+  sale = Sale { ..sale_of([marked(item("Gift card", 50))]), basket_discounts: [coupon(0.01)] }
+  expect Bill.of(sale) fails :basket_below_zero
+}
+
+test "marked items count toward a side's 64 bits" {
+  moon = marked(item("Moon", Price.units(Int.max_value())))
+  expect Bill.of(sale_of([moon])).total.gross == moon.unit_price
+  expect Bill.of(sale_of([moon, item("Tea", 0.01, 'B')])) fails :too_large
+  expect Bill.of(Sale { ..sale_of([moon]), taxation: :added }) fails :too_large
 }

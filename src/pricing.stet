@@ -73,6 +73,8 @@ pub type Reduced {
   claim @after.units == @before.units - @savings.sum(saving => saving.amount.units)
   claim @after <= @before
 
+pub fn Reduced.saved(self) -> Price { @before - @after }
+
 spec fn cents_off(left: Int, reduction: Reduction) -> Int {
   match reduction {
     :amount(amount) => amount.units

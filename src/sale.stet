@@ -44,6 +44,9 @@ pub data Item {
   // The code of one of the sale's tax groups.
   tax_code: Char,
   discounts: List<Discount> = [],
+  // Marks the item as left out of basket discounts, as a gift card or a deposit is. Its own
+  // discounts still apply.
+  skips_basket_discounts: Bool = false,
 }
 
 // `code` is the character that's printed beside the group's items, such as A or 軽.
@@ -63,7 +66,7 @@ pub data Sale {
   // Lines under the name, such as the address, the date and the receipt's number.
   header: List<Text> = [],
   items: List<Item>,
-  // These apply to all that's bought, in order, after the items' own discounts.
+  // These apply to the bought items that don't skip them, in order, after the items' own discounts.
   basket_discounts: List<Discount> = [],
   tax_groups: List<TaxGroup>,
   taxation: Taxation = :included,
@@ -71,7 +74,7 @@ pub data Sale {
   footer: List<Text> = [],
   // A gift copy ends with these lines, in place of `footer`.
   gift_footer: List<Text> = [],
-  // Goods that are brought back, with the prices and discounts that they had when sold.
+  // Goods that are brought back, with the prices, discounts and marks that they had when sold.
   returned_items: List<Item> = [],
   // The basket discounts that the returned goods had when sold. They apply to those goods alone.
   returned_basket_discounts: List<Discount> = [],
@@ -87,7 +90,7 @@ pub type Problem =
   | too_large
   // The discounts of the item at this position come to more than its price.
   | item_below_zero(Size)
-  // The basket's discounts come to more than its items do.
+  // The basket's discounts come to more than the items that don't skip them.
   | basket_below_zero
   // No tax group has the code of the item at this position.
   | unknown_tax_code(Size)
@@ -95,7 +98,7 @@ pub type Problem =
   | bad_tax_code(Size)
   // The discounts of the returned item at this position come to more than its price.
   | returned_item_below_zero(Size)
-  // The returns' basket discounts come to more than the returned items do.
+  // The returns' basket discounts come to more than the returned items that don't skip them.
   | returned_basket_below_zero
   // No tax group has the code of the returned item at this position.
   | returned_unknown_tax_code(Size)

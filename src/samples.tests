@@ -5,6 +5,8 @@ pub fn item(name: Str, unit_price: Price, tax_code: Char = 'A') -> Item {
   Item { name, unit_price, tax_code }
 }
 
+pub fn marked(item: Item) -> Item { Item { ..item, skips_basket_discounts: true } }
+
 pub fn coupon(amount: Price) -> Discount { Discount { name: "Coupon", off: :amount(amount) } }
 
 pub fn sale_of(items: [Item]) -> Sale {

@@ -5,18 +5,26 @@ import ./tax { Taxed, above_zero, add_up_taxed, apply_tax, below_zero, is_fair_s
 
 pub data Charge { item: Item, price: Reduced }
 
+// How much of the charge the basket's discounts apply to.
+fn Charge.discountable(self) -> Price {
+  if @item.skips_basket_discounts { 0 } else { @price.after }
+}
+
 // What a tax group's goods come to, after its share of the basket's discounts.
 pub data GroupTotal { group: TaxGroup, taxed: Taxed }
 
 pub type Side {
   pub readonly charges: List<Charge>,
+  // What all the items cost after their own discounts.
+  pub readonly subtotal: Price,
+  // The part of the subtotal that basket discounts apply to, before and after them.
   pub readonly basket: Reduced,
   pub readonly taxation: Taxation,
   pub readonly groups: List<GroupTotal>,
   pub readonly total: Taxed,
 }
-  claim @basket.before.units == @charges.sum(charge => charge.price.after.units)
-  claim @basket.after == if @taxation is :included { @total.gross } else { @total.net }
+  claim @subtotal.units == @charges.sum(charge => charge.price.after.units)
+  claim @total.charged(@taxation) == @subtotal.units - @basket.saved().units
   claim @total.net.units == @groups.sum(each => each.taxed.net.units)
   claim @total.tax.units == @groups.sum(each => each.taxed.tax.units)
   claim @total.gross.units == @groups.sum(each => each.taxed.gross.units)
@@ -26,13 +34,24 @@ pub spec fn price_of(item: Item) -> Int { left_after(cost_of(item), item.discoun
 
 pub spec fn subtotal_of(items: [Item]) -> Int { items.sum(item => price_of(item)) }
 
+spec fn discountable_price_of(item: Item) -> Int {
+  if item.skips_basket_discounts { 0 } else { price_of(item) }
+}
+
+// The part of the subtotal that basket discounts apply to.
+spec fn basket_of(items: [Item]) -> Int { items.sum(item => discountable_price_of(item)) }
+
 // What the goods cost after all discounts, and before any added tax.
 pub spec fn worth_of(items: [Item], discounts: [Discount]) -> Int {
-  left_after(subtotal_of(items), discounts)
+  subtotal_of(items) - basket_of(items) + left_after(basket_of(items), discounts)
 }
 
 spec fn goods_of(items: [Item], code: Char) -> Int {
   items.sum(item => if item.tax_code == code { price_of(item) } else { 0 })
+}
+
+spec fn discountable_goods_of(items: [Item], code: Char) -> Int {
+  items.sum(item => if item.tax_code == code { discountable_price_of(item) } else { 0 })
 }
 
 spec fn are_charges_of(charges: [Charge], items: [Item]) -> Bool {
@@ -43,10 +62,10 @@ spec fn are_charges_of(charges: [Charge], items: [Item]) -> Bool {
 
 // True if a group is taxed at its own rate, on its own goods less a fair share of the discount.
 spec fn is_total_of(total: GroupTotal, items: [Item], discount: Int, taxation: Taxation) -> Bool {
-  goods = goods_of(items, total.group.code)
-  share = goods - total.taxed.charged(taxation)
-  0 <= share <= goods
-    and is_fair_share(share, discount, goods, subtotal_of(items))
+  discountable = discountable_goods_of(items, total.group.code)
+  share = goods_of(items, total.group.code) - total.taxed.charged(taxation)
+  0 <= share <= discountable
+    and is_fair_share(share, discount, discountable, basket_of(items))
     and total.taxed.is_sold_at(total.group.rate, taxation)
 }
 
@@ -60,7 +79,8 @@ pub spec fn Side.is_for(
 ) -> Bool {
   discount = subtotal_of(items) - worth_of(items, discounts)
   are_charges_of(@charges, items)
-    and @basket.comes_from(subtotal_of(items), discounts)
+    and @subtotal.units == subtotal_of(items)
+    and @basket.comes_from(basket_of(items), discounts)
     and @taxation == taxation
     and @groups.map(each => each.group) == groups
     and every each in @groups { is_total_of(each, items, discount, taxation) }
@@ -88,7 +108,7 @@ pub spec fn goods_have_problem(
   match problem {
     :too_large => is_too_large(items, discounts, taxation)
     :item_below_zero(at) => at < items.size and price_of(items[at]) < 0
-    :basket_below_zero => worth_of(items, discounts) < 0
+    :basket_below_zero => left_after(basket_of(items), discounts) < 0
     :unknown_tax_code(at) => at < items.size and not has_code(groups, items[at].tax_code)
     else => false
   }
@@ -125,18 +145,19 @@ pub fn Side.of(
   prove charges.sum(charge => charge.price.after.units) == subtotal_of(items)
   subtotal = add_up(charges.map(charge => charge.price.after))
   prove subtotal.units == subtotal_of(items)
-  basket = reduce(subtotal, discounts) else fail :basket_below_zero
+  discountable = add_up(charges.map(charge => charge.discountable()))
+  basket = reduce(discountable, discounts) else fail :basket_below_zero
   groups = total_groups(charges, basket, tax_groups, taxation)
   prove basket.before.units - basket.after.units == subtotal_of(items) - worth_of(items, discounts)
 
   prove below_zero(groups.map(each => each.taxed)) == 0
   prove above_zero(groups.map(each => each.taxed)) == groups.sum(each => each.taxed.gross.units)
   prove if taxation is :included {
-    groups.sum(each => each.taxed.gross.units) == basket.after.units
+    groups.sum(each => each.taxed.gross.units) == worth_of(items, discounts)
   }
 
   total = add_up_taxed(groups.map(each => each.taxed))
-  Side { charges, basket, taxation, groups, total }
+  Side { charges, subtotal, basket, taxation, groups, total }
 }
 
 pub spec fn has_distinct_codes(groups: [TaxGroup]) -> Bool {
@@ -154,13 +175,15 @@ fn total_groups(
 ) -> List<GroupTotal> fails Problem {
   spec items = charges.map(charge => charge.item)
   spec discount = basket.before.units - basket.after.units
+  spec subtotal = charges.sum(charge => charge.price.after.units)
+  spec worth = subtotal - discount
 
-  proved require basket.before.units == charges.sum(charge => charge.price.after.units)
+  proved require basket.before.units == basket_of(items) and subtotal <= Int.max_value()
   proved require are_charges_of(charges, items) and has_distinct_codes(groups)
 
   claim if succeeds {
-    basket.after.units == result.sum(each => each.taxed.charged(taxation))
-      and result.sum(each => each.taxed.gross.units) <= 2 * basket.after.units
+    worth == result.sum(each => each.taxed.charged(taxation))
+      and result.sum(each => each.taxed.gross.units) <= 2 * worth
   }
 
   claim if succeeds {
@@ -174,20 +197,19 @@ fn total_groups(
 
   claim if fails problem {
     is_unknown_code(problem, items, groups)
-      or (problem is :too_large and taxation is :added and 2 * basket.after.units > Int.max_value())
+      or (problem is :too_large and taxation is :added and 2 * worth > Int.max_value())
   }
 
   goods = goods_by_group(charges, groups)
-  shares = spread(basket.before - basket.after, goods)
-  prove basket.before.units == subtotal_of(items)
+  shares = spread(basket.saved(), goods.map(each => each.discountable))
   var totals = List<GroupTotal>()
   for at, group in groups {
     invariant totals.sum(each => each.taxed.charged(taxation))
-      == goods[..at].sum(price => price.units) - shares[..at].sum(share => share.units)
+      == goods[..at].sum(each => each.cost.units) - shares[..at].sum(share => share.units)
     invariant totals.sum(each => each.taxed.gross.units)
       <= 2 * totals.sum(each => each.taxed.charged(taxation))
 
-    taxed = apply_tax(goods[at] - shares[at], group.rate, taxation)
+    taxed = apply_tax(goods[at].cost - shares[at], group.rate, taxation)
     totals.push(GroupTotal { group, taxed })
   }
 
@@ -198,16 +220,27 @@ spec fn is_unknown_code(problem: Problem, items: [Item], groups: [TaxGroup]) -> 
   problem is :unknown_tax_code(at) and at < items.size and not has_code(groups, items[at].tax_code)
 }
 
-// What each group's items cost, after their own discounts.
-fn goods_by_group(charges: [Charge], groups: [TaxGroup]) -> List<Price> fails Problem {
+// What a group's items cost after their own discounts, and how much of that the basket's discounts
+// apply to.
+data Goods { cost: Price = 0, discountable: Price = 0 }
+
+spec fn are_goods_of(goods: [Goods], items: [Item], groups: [TaxGroup]) -> Bool {
+  goods.size == groups.size and every at, group in groups {
+    goods[at].cost.units == goods_of(items, group.code)
+      and goods[at].discountable.units == discountable_goods_of(items, group.code)
+      and goods[at].discountable <= goods[at].cost
+  }
+}
+
+fn goods_by_group(charges: [Charge], groups: [TaxGroup]) -> List<Goods> fails Problem {
   spec items = charges.map(charge => charge.item)
 
   proved require are_charges_of(charges, items) and has_distinct_codes(groups)
   proved require charges.sum(charge => charge.price.after.units) <= Int.max_value()
   claim if succeeds {
-    result.size == groups.size
-      and result.sum(price => price.units) == charges.sum(charge => charge.price.after.units)
-      and every at, group in groups { result[at].units == goods_of(items, group.code) }
+    are_goods_of(result, items, groups)
+      and result.sum(each => each.cost.units) == charges.sum(charge => charge.price.after.units)
+      and result.sum(each => each.discountable.units) == basket_of(items)
   }
 
   claim if succeeds {
@@ -216,16 +249,21 @@ fn goods_by_group(charges: [Charge], groups: [TaxGroup]) -> List<Price> fails Pr
 
   claim if fails problem { is_unknown_code(problem, items, groups) }
 
-  var goods = List<Price>.filled(groups.size, 0)
+  var goods = List.filled(groups.size, Goods {})
   for at, charge in charges {
-    invariant goods.sum(price => price.units) == charges[..at].sum(each => each.price.after.units)
+    invariant goods.sum(each => each.cost.units)
+      == charges[..at].sum(each => each.price.after.units)
+    invariant goods.sum(each => each.discountable.units) == basket_of(items[..at])
 
     // Each item counts toward its own group, and no other.
-    invariant every each, group in groups { goods[each].units == goods_of(items[..at], group.code) }
+    invariant are_goods_of(goods, items[..at], groups)
 
     position =
       groups.find_where(group => group.code == charge.item.tax_code) else fail :unknown_tax_code(at)
-    goods[position] = add_up([goods[position], charge.price.after])
+    goods[position] = Goods {
+      cost: add_up([goods[position].cost, charge.price.after]),
+      discountable: add_up([goods[position].discountable, charge.discountable()]),
+    }
   }
 
   goods
