@@ -39,9 +39,22 @@ type Measure = pieces(Few) | grams(Cents) | thousandths_of_a_pound(Cents)
 type Off = cents(Cents) | thousandths_of_a_percent(Milli)
 data Offer { name: Name, off: Off }
 type Offers = List<Offer> where it.size <= 3
-data Purchase { name: Name, measure: Measure, price: Cents, group: Group, offers: Offers }
+
+data Purchase {
+  name: Name,
+  measure: Measure,
+  price: Cents,
+  group: Group,
+  offers: Offers,
+  is_marked: Bool = false,
+}
+
 data Tender { name: Name, cents: Cents }
 data Basket { purchases: List<Purchase> = [], offers: Offers = [] }
+
+fn Basket.unmarked(self) -> Basket {
+  Basket { ..self, purchases: @purchases.map(each => Purchase { ..each, is_marked: false }) }
+}
 
 data Visit {
   bought: Basket,
@@ -79,6 +92,7 @@ fn item_of(purchase: Purchase) -> Item {
     unit_price: Money.units(purchase.price),
     tax_code: purchase.group.code,
     discounts: discounts(purchase.offers),
+    skips_basket_discounts: purchase.is_marked,
   }
 }
 
@@ -183,13 +197,14 @@ fn trim_offers(edit offers: [Offer], price: Int) -> Int {
 }
 
 fn Basket.trimmed(self) -> Basket {
-  var basket = self, subtotal = 0
+  var basket = self, unmarked = 0
   for edit purchase in basket.purchases {
     price = full_price(purchase)
-    subtotal += trim_offers(edit purchase.offers, price)
+    left = trim_offers(edit purchase.offers, price)
+    if not purchase.is_marked { unmarked += left }
   }
 
-  _ = trim_offers(edit basket.offers, subtotal)
+  _ = trim_offers(edit basket.offers, unmarked)
   basket
 }
 
@@ -217,32 +232,38 @@ data Expected { sheet: Sheet, summary: List<SummaryRow>, total: Int, has_returns
 const rule = "---\n"
 const heading = "{shop}\n12 Mill Lane\nTill 3\n06.01.27 14:05\n{rule}"
 
-// Prints the items with their own offers, and returns what they cost in each group.
-fn Sheet.write_goods(edit self, basket: Basket, sign: Int) -> List<Int> fails Problem {
-  var goods = List.filled(Group.all.size, 0)
+// What a basket's items cost in each group, after their own offers.
+data Goods { marked: List<Int>, unmarked: List<Int> }
+
+fn Goods.subtotal(self) -> Int { @marked.sum() + @unmarked.sum() }
+
+// Prints the items with their own offers.
+fn Sheet.write_goods(edit self, basket: Basket, sign: Int) -> Goods fails Problem {
+  var marked = List.filled(Group.all.size, 0), unmarked = List.filled(Group.all.size, 0)
   for at, purchase in basket.purchases {
     @write_purchase(purchase, sign)
     left = @take_offers(full_price(purchase), purchase.offers, sign) else {
       fail if sign > 0 { Problem.item_below_zero(at) } else { Problem.returned_item_below_zero(at) }
     }
 
-    goods[Int(purchase.group)] += left
+    group = Int(purchase.group)
+    if purchase.is_marked { marked[group] += left } else { unmarked[group] += left }
   }
 
   // The basket's offers are printed later, but refused before the next basket is looked at.
   var scrap = Sheet {}
-  if scrap.take_offers(goods.sum(), basket.offers, sign) is none {
+  if scrap.take_offers(unmarked.sum(), basket.offers, sign) is none {
     fail if sign > 0 { Problem.basket_below_zero } else { Problem.returned_basket_below_zero }
   }
 
-  goods
+  Goods { marked, unmarked }
 }
 
 // Prints a basket's offers, and returns what's left of each group's goods.
-fn Sheet.spread_offers(edit self, goods: [Int], offers: [Offer], sign: Int) -> List<Int> {
-  left = @take_offers(goods.sum(), offers, sign) else never
-  shares = shares_of(goods.sum() - left, goods)
-  List.filled_by(goods.size, at => goods[at] - shares[at])
+fn Sheet.spread_offers(edit self, goods: Goods, offers: [Offer], sign: Int) -> List<Int> {
+  left = @take_offers(goods.unmarked.sum(), offers, sign) else never
+  shares = shares_of(goods.unmarked.sum() - left, goods.unmarked)
+  List.filled_by(shares.size, at => goods.marked[at] + goods.unmarked[at] - shares[at])
 }
 
 // Every word and amount that the receipt should show, in reading order.
@@ -256,7 +277,7 @@ fn model(visit: Visit) -> Expected fails Problem {
   sheet.text.add(rule)
   is_added = visit.taxation is :added
   if is_added or visit.bought.offers.size + visit.returned.offers.size > 0 {
-    sheet.write("Subtotal", bought.sum() - returned.sum())
+    sheet.write("Subtotal", bought.subtotal() - returned.subtotal())
   }
 
   charged = sheet.spread_offers(bought, visit.bought.offers, 1)
@@ -429,6 +450,15 @@ test "a sale without returns is printed or refused as the model says" (
   expect_the_models_receipt(affordable(visit.without_returns()), columns)
 }
 
+test "a sale with no marked item is printed or refused as the model says" (
+  visit: Visit,
+  columns: Paper,
+) {
+  plain = Visit { ..visit, bought: visit.bought.unmarked(), returned: visit.returned.unmarked() }
+  expect_the_models_receipt(plain, columns)
+  expect_the_models_receipt(affordable(plain), columns)
+}
+
 // The amounts of the tax summary, which end in the total.
 fn summary_of(visit: Visit) -> List<Int> {
   amounts = lines(sale_of(visit), endless).flat_map(line => line.amounts)
@@ -471,6 +501,13 @@ test "a long exchange is printed as the model says, whichever side is worth more
   var visit = long_visit(each(Taxation.all), 4)
   if each(false, true) { swap(edit visit.bought, edit visit.returned) }
   expect_the_models_receipt(visit, each(12, 42))
+}
+
+test "a long exchange with marked items is printed as the model says" {
+  var visit = long_visit(each(Taxation.all), 4)
+  for at, edit purchase in visit.bought.purchases { purchase.is_marked = at % 7 < 2 }
+  for at, edit purchase in visit.returned.purchases { purchase.is_marked = at % 7 > 3 }
+  expect_the_models_receipt(affordable(visit), 42)
 }
 
 fn gift_model(visit: Visit) -> Text {
