@@ -118,6 +118,29 @@ static void test_return_on_every_roll(void) {
   }
 }
 
+static void test_marked_item(void) {
+  receipt_Item goods[] = {
+    {.name = TEXT("Shirt"), .quantity = COUNT(1), .unit_price = 4000, .tax_code = 'B'},
+    {.name = TEXT("Gift card"), .quantity = COUNT(1), .unit_price = 5000, .tax_code = 'C'},
+  };
+  receipt_TaxGroup groups[] = {{.code = 'B', .rate = 19000}, {.code = 'C', .rate = 0}};
+  receipt_Sale sale = {
+    .items = LIST(goods),
+    .basket_discounts = LIST(ten_off),
+    .tax_groups = LIST(groups),
+  };
+  EXPECT(receipt_total(&sale).ok == 8100);
+  goods[1].skips_basket_discounts = true;
+  EXPECT(receipt_total(&sale).ok == 8600);
+  for (int columns = 7; columns <= 80; columns++) expect_good_receipt(&sale, columns);
+
+  receipt_Discount voucher[] = {{.name = TEXT("Voucher"), .off = CENTS(4001)}};
+  sale.basket_discounts = (receipt_DiscountList)LIST(voucher);
+  receipt_Decimal2OrProblem refused = receipt_total(&sale);
+  EXPECT(refused.kind == receipt_Decimal2OrProblem_failed);
+  EXPECT(refused.failed.kind == receipt_Problem_basket_below_zero);
+}
+
 // A checkout that knows nothing of returns may have logged or stored these numbers.
 static void test_numbering(void) {
   EXPECT(receipt_Role_due == 9 && receipt_Role_summary_gross == 15);
@@ -189,6 +212,9 @@ static void test_huge_sale(void) {
   sale.returned_items = sale.items;
   sale.items = sample_sale.items;
   expect_good_receipt(&sale, 32);
+  for (size_t at = 0; at < ITEMS; at += 3) many[at].skips_basket_discounts = true;
+  sale.items = sale.returned_items;
+  expect_good_receipt(&sale, 32);
   free(many);
   free(name);
 }
@@ -197,6 +223,7 @@ int main(void) {
   EXPECT(setlocale(LC_CTYPE, "C.UTF-8"));
   test_every_roll();
   test_return_on_every_roll();
+  test_marked_item();
   test_numbering();
   test_bad_arguments();
   test_negative_refund_or_discount();
