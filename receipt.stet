@@ -1,11 +1,15 @@
 // Lays out a sale on narrow fixed-width paper, for a checkout program in C.
 import ./src/amount { sum_of }
-import ./src/bill { Bill, discounted_total, has_problem }
+import ./src/bill { Bill, discounted_total, groups_in_use, has_problem }
 import ./src/contents { gift_blocks, receipt_blocks }
 import ./src/entry { all_fit }
 import ./src/figures { can_settle, figures }
 import ./src/gift { Gift }
 import ./src/layout { Paper, lay_out }
+import ./src/marks {
+  baskets_save_the_same, covers_marked_items, differ_only_in_marked_items, discounts_every_item,
+  has_no_mark, side_covers_marked_items,
+}
 import ./src/page { Columns, Line, amounts_on, ink_on, is_printable }
 import ./src/returns {
   are_opposite_bills, are_taxed_alike, have_same_codes, is_return_of, return_has_the_opposite_bill,
@@ -146,4 +150,53 @@ pub proof fn purchases_ignore_discounts_on_returns(a: Sale, b: Sale) {
   }
 
   same_codes_use_same_groups(a, b)
+}
+
+// No basket discount takes a cent off a marked item, whether it's bought or returned.
+pub proof fn marked_items_are_charged_in_full(sale: Sale) {
+  claim if Bill.of(sale) returns bill {
+    covers_marked_items(bill.bought, sale.items)
+      and covers_marked_items(bill.returned, sale.returned_items)
+  }
+
+  if Bill.of(sale) returns bill {
+    used = groups_in_use(sale)
+    side_covers_marked_items(bill.bought, sale.items, sale.basket_discounts, used)
+    side_covers_marked_items(
+      bill.returned, sale.returned_items, sale.returned_basket_discounts, used,
+    )
+  }
+}
+
+// Nor does a marked item's price make a basket discount take more off the other items.
+pub proof fn basket_discounts_ignore_marked_items(a: Sale, b: Sale) {
+  require a.basket_discounts == b.basket_discounts
+  require a.returned_basket_discounts == b.returned_basket_discounts
+  require differ_only_in_marked_items(a.items, b.items)
+  require differ_only_in_marked_items(a.returned_items, b.returned_items)
+
+  claim if Bill.of(a) returns first and Bill.of(b) returns second {
+    first.bought.basket.savings == second.bought.basket.savings
+      and first.returned.basket.savings == second.returned.basket.savings
+  }
+
+  if Bill.of(a) returns first and Bill.of(b) returns second {
+    baskets_save_the_same(
+      first.bought.basket, second.bought.basket, a.items, b.items, a.basket_discounts,
+    )
+    baskets_save_the_same(
+      first.returned.basket, second.returned.basket, a.returned_items, b.returned_items,
+      a.returned_basket_discounts,
+    )
+  }
+}
+
+// In a sale that marks nothing, basket discounts apply to all of their goods.
+pub proof fn unmarked_sales_discount_every_item(sale: Sale) {
+  require has_no_mark(sale.items) and has_no_mark(sale.returned_items)
+
+  claim if Bill.of(sale) returns bill {
+    discounts_every_item(bill.bought, sale.items, sale.basket_discounts)
+      and discounts_every_item(bill.returned, sale.returned_items, sale.returned_basket_discounts)
+  }
 }

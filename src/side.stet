@@ -39,18 +39,18 @@ spec fn discountable_price_of(item: Item) -> Int {
 }
 
 // The part of the subtotal that basket discounts apply to.
-spec fn basket_of(items: [Item]) -> Int { items.sum(item => discountable_price_of(item)) }
+pub spec fn basket_of(items: [Item]) -> Int { items.sum(item => discountable_price_of(item)) }
 
 // What the goods cost after all discounts, and before any added tax.
 pub spec fn worth_of(items: [Item], discounts: [Discount]) -> Int {
   subtotal_of(items) - basket_of(items) + left_after(basket_of(items), discounts)
 }
 
-spec fn goods_of(items: [Item], code: Char) -> Int {
+pub spec fn goods_of(items: [Item], code: Char) -> Int {
   items.sum(item => if item.tax_code == code { price_of(item) } else { 0 })
 }
 
-spec fn discountable_goods_of(items: [Item], code: Char) -> Int {
+pub spec fn discountable_goods_of(items: [Item], code: Char) -> Int {
   items.sum(item => if item.tax_code == code { discountable_price_of(item) } else { 0 })
 }
 

@@ -1,0 +1,78 @@
+// The rules about items that are left out of basket discounts. Only claims use this.
+import ./pricing { Reduced }
+import ./sale { Discount, Item, TaxGroup }
+import ./side { Side, basket_of, discountable_goods_of, goods_of, price_of, subtotal_of }
+import ./tax { is_fair_share }
+
+spec fn marked_price_of(item: Item) -> Int {
+  if item.skips_basket_discounts { price_of(item) } else { 0 }
+}
+
+spec fn marked_goods_of(items: [Item], code: Char) -> Int {
+  items.sum(item => if item.tax_code == code { marked_price_of(item) } else { 0 })
+}
+
+// True if the side is charged at least what its marked items cost, in total and in every group.
+pub spec fn covers_marked_items(side: Side, items: [Item]) -> Bool {
+  side.total.charged(side.taxation) >= items.sum(item => marked_price_of(item))
+    and every each in side.groups {
+      each.taxed.charged(side.taxation) >= marked_goods_of(items, each.group.code)
+    }
+}
+
+pub spec fn differ_only_in_marked_items(a: [Item], b: [Item]) -> Bool {
+  a.size == b.size and every at, item in a {
+    item == b[at] or (item.skips_basket_discounts and b[at].skips_basket_discounts)
+  }
+}
+
+pub spec fn has_no_mark(items: [Item]) -> Bool {
+  every item in items { not item.skips_basket_discounts }
+}
+
+// True if the discounts are taken of the whole subtotal, and spread over all of each group's goods.
+pub spec fn discounts_every_item(side: Side, items: [Item], discounts: [Discount]) -> Bool {
+  side.basket.comes_from(subtotal_of(items), discounts) and every each in side.groups {
+    goods = goods_of(items, each.group.code)
+    share = goods - each.taxed.charged(side.taxation)
+    0 <= share <= goods
+      and is_fair_share(share, side.basket.saved().units, goods, subtotal_of(items))
+  }
+}
+
+pub proof fn side_covers_marked_items(
+  side: Side,
+  items: [Item],
+  discounts: [Discount],
+  groups: [TaxGroup],
+) {
+  require side.is_for(items, discounts, groups, side.taxation)
+  claim covers_marked_items(side, items)
+
+  prove subtotal_of(items) == basket_of(items) + items.sum(item => marked_price_of(item))
+  prove every code: Char {
+    goods_of(items, code) == discountable_goods_of(items, code) + marked_goods_of(items, code)
+  } by {
+    goods_split_by_mark(items, code)
+  }
+}
+
+proof fn goods_split_by_mark(items: [Item], code: Char) {
+  claim goods_of(items, code) == discountable_goods_of(items, code) + marked_goods_of(items, code)
+
+  if items.size > 0 { goods_split_by_mark(items[..items.size - 1], code) }
+}
+
+pub proof fn baskets_save_the_same(
+  first: Reduced,
+  second: Reduced,
+  a: [Item],
+  b: [Item],
+  discounts: [Discount],
+) {
+  require differ_only_in_marked_items(a, b)
+  require first.comes_from(basket_of(a), discounts) and second.comes_from(basket_of(b), discounts)
+  claim first.savings == second.savings
+
+  prove basket_of(a) == basket_of(b)
+}
