@@ -53,6 +53,26 @@ hosts/c/checkout.c is a small caller to start from, and hosts/c/sample.h shows h
 - **Bad arguments** stop a call: bad UTF-8, a negative amount or weight, a count under 1, a percentage outside 0 to 100, or a width outside 4 to 1,000 columns. That aborts the program, unless you call the `receipt_try_` form, as checkout.c does.
 - **Gift copies.** A price in a name or the header is hidden by how it looks, so "Gift card 25" stays and "Rioja 0.75 l" loses its size. Where that matters, pass other names and another header when you ask for the gift copy. The sale needn't be the one that the receipt was printed from.
 
+## Leaving an item out of basket discounts
+To mark a gift card, a deposit or a book at a fixed price, set its `skips_basket_discounts`:
+
+```c
+receipt_Item card = {.name = TEXT("Gift card"), .quantity = COUNT(1), .unit_price = 5000,
+                     .tax_code = 'C', .skips_basket_discounts = true};
+```
+```text
+Shirt                    40.00 B
+Gift card                50.00 C
+--------------------------------
+Subtotal                 90.00
+10% off                  -4.00
+ T O T A L           8 6 . 0 0
+```
+- Basket discounts are taken of the unmarked items alone, and spread over the tax groups by what those cost. A marked item keeps its own discounts, and prints like any other.
+- A fixed amount comes off in full. If it's more than what's left of the unmarked items, the sale is refused with `basket_below_zero`. A voucher that may pay for anything belongs in `payments`.
+- Mark a returned item if it was marked when sold.
+- An initializer that leaves the field out makes it false, so a checkout that marks nothing only has to be compiled with the new header. If you fill in an item field by field, start from `{0}`.
+
 ## Returns, exchanges and refunds
 A sale has three lists for these, which you can leave empty. Pass no negative figure, since the library changes the signs.
 
@@ -88,12 +108,17 @@ For every receipt, to the cent:
 - The payments, less the refunds and any change or refund due, plus what's still due, equal the total.
 - In the tax summary, net plus tax is gross in each row, each column adds up to the last row, and that row's gross is the total.
 - It lists just the sale's amounts, in order (src/figures.stet). An item's amount is its unit price times its quantity, and each discount is taken of what the ones before it left, both to the nearest cent. Returned goods have the opposite signs, apart from their unit prices.
-- Each tax group that has bought or returned items has a row, which taxes what's bought less what's returned, once and at the group's own rate. Each of those two first bears its share of its own basket's discounts, which is less than a cent from its exact value, and no more than the goods.
+- Each tax group that has bought or returned items has a row, which taxes what's bought less what's returned, once and at the group's own rate. Each of those two first bears its share of its own basket's discounts, which is less than a cent from its exact value, and no more than the group's unmarked goods.
 - Apart from spaces and line breaks, it reads exactly as src/wording.stet says, on any paper. So no letter of a name is lost, and each amount follows the name and quantity, or the word such as "Change", that it belongs to. How a rate is spelled is only tested.
 
 For returns:
 - Returning all of a sale's items, with its basket discounts, gives the same total, and the same net, tax and gross in every group, with the opposite sign. `receipt_total` never refuses such a return.
 - No discount on what's bought changes a returned item's amount, a discount on the returns or a group's share of one, nor the reverse.
+
+For marked items, bought or returned:
+- After the basket's discounts, the goods still come to at least what the marked items cost after their own, in total and in every group.
+- Basket discounts are taken of the unmarked items alone, and a group's share goes by what its unmarked items cost. So no marked item's price changes what a basket discount comes to.
+- If nothing is marked, they're taken of all their goods, and shared by what all of each group's items cost.
 
 For every refusal:
 - The problem that it names is real, so a sale that has none is printed on paper three columns wider than its widest amount. The one exception is that, with added tax, bought or returned goods of 2^62 cents or more may be called too large. That they're refused only beyond 64 bits is tested.
@@ -101,7 +126,7 @@ For every refusal:
 - Paper that's too narrow is refused with the least width that would do.
 
 For every gift copy:
-- It lists no amounts, and stays the same whatever the prices, discounts, taxes, payments, returns and refunds are.
+- It lists no amounts, and stays the same whatever the prices, discounts, marks, taxes, payments, returns and refunds are.
 - It has the shop, the header, every bought item with its quantity, and the gift footer, in order.
 - Of the characters that take room, hiding prices adds only asterisks, and removes only parts of numbers (src/masking.stet). So "Levi's" and "万年筆" stay whole. An apostrophe or a no-break space can only go from between one to three digits and just three more, and a point or a comma from before a digit. One or two magnitudes such as 万 can only go from between a digit and another digit or a currency's sign.
 
@@ -112,6 +137,7 @@ The printed text of generated sales and exchanges, and of some with 120 items or
 - Spaces, alignment and styles, where lines break, and the choice between one line and a stack, or a table and a stack.
 - That zero prints as 0.00, with no minus sign.
 - That bought or returned goods beyond 64 bits are refused, even if the others would cancel them.
+- That a mark doesn't change how an item's lines are laid out.
 - Which group bears a spare cent of a basket discount.
 - That a call with good arguments returns. Sums of widths and the places where a word is cut are checked at run time, as are the arguments from C.
 - Calls from C, on 7 to 80 columns and with 100,000 items bought or returned. test/hosts.sh runs those.
