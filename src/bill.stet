@@ -197,6 +197,8 @@ fn balance_groups(
   for at, GroupTotal { group, taxed } in bought {
     invariant charged_in(rows, taxation)
       == charged_in(bought[..at], taxation) - charged_in(returned[..at], taxation)
+
+    // Each row lies between its two sides, so the rows so far do.
     invariant above_zero(rows.map(row => row.taxed)) <= gross_of(bought[..at])
     invariant below_zero(rows.map(row => row.taxed)) <= gross_of(returned[..at])
 

@@ -52,15 +52,7 @@ pub proof fn side_covers_marked_items(
   prove subtotal_of(items) == basket_of(items) + items.sum(item => marked_price_of(item))
   prove every code: Char {
     goods_of(items, code) == discountable_goods_of(items, code) + marked_goods_of(items, code)
-  } by {
-    goods_split_by_mark(items, code)
   }
-}
-
-proof fn goods_split_by_mark(items: [Item], code: Char) {
-  claim goods_of(items, code) == discountable_goods_of(items, code) + marked_goods_of(items, code)
-
-  if items.size > 0 { goods_split_by_mark(items[..items.size - 1], code) }
 }
 
 pub proof fn baskets_save_the_same(
