@@ -96,39 +96,40 @@ Refund due                0.21
 NOTES.md has the rules for rounding, wrapping and gift copies.
 
 ## What's proved
-The claims are in receipt.stet. They're about the lines that a call returns, and stop short of the C binding and the printer.
+The claims are in receipt.stet. They're about the lines that a call returns, and stop short of the C binding and the printer. An amount here is one that the library prints itself, and lists in a line's `amounts`. What happens to a price that you write into a name or another text is only tested.
 
 For every receipt and gift copy:
 - No line is wider than the paper, by Unicode's character widths, which count twice on a wide line. Your printer's font has to agree with those.
 - No line holds a control character.
-- Each amount that a line lists is in its text, whole, with its minus sign, and set off by spaces.
+- Each amount is in its line's text, whole, with its minus sign, and set off by spaces.
 
 For every receipt, to the cent:
 - With their signs, the bought and returned items, the discounts and any added tax add up to the total, which is the one that `receipt_total` gives.
 - The payments, less the refunds and any change or refund due, plus what's still due, equal the total.
 - In the tax summary, net plus tax is gross in each row, each column adds up to the last row, and that row's gross is the total.
-- It lists just the sale's amounts, in order (src/figures.stet). An item's amount is its unit price times its quantity, and each discount is taken of what the ones before it left, both to the nearest cent. Returned goods have the opposite signs, apart from their unit prices.
-- Each tax group that has bought or returned items has a row, which taxes what's bought less what's returned, once and at the group's own rate. Each of those two first bears its share of its own basket's discounts, which is less than a cent from its exact value, and no more than the group's unmarked goods.
-- Apart from spaces and line breaks, it reads exactly as src/wording.stet says, on any paper. So no letter of a name is lost, and each amount follows the name and quantity, or the word such as "Change", that it belongs to. How a rate is spelled is only tested.
+- It has all of the sale's amounts and no others, in order (src/figures.stet). An item's amount is its unit price times its quantity, and each discount is taken of what the ones before it left, both to the nearest cent. Returned goods have the opposite signs, apart from their unit prices.
+- Basket discounts are shared among the tax groups, for purchases and for returns separately. A group's share is less than a cent from its exact value, and no more than its unmarked items cost.
+- Each tax group that has bought or returned items has a row. Its tax is worked out once, at the group's own rate, on what's bought less what's returned, after all discounts.
+- Apart from spaces and line breaks, it reads exactly as src/wording.stet says, on any paper. So no letter of a name is lost, and each amount follows the name and quantity, or the word such as "Change", that it belongs to. That a row of the tax summary is labeled with the right code and rate, as in "A 7%", is only tested.
 
 For returns:
-- Returning all of a sale's items, with its basket discounts, gives the same total, and the same net, tax and gross in every group, with the opposite sign. `receipt_total` never refuses such a return.
+- Returning a whole sale gives the same total, and the same net, tax and gross in every group, with the opposite sign. `receipt_total` never refuses such a return. It has to have the sale's own items, marks, discounts and tax rates, and neither receipt may be an exchange. In an exchange, or if goods come back a few at a time, rounding can change what they're worth.
 - No discount on what's bought changes a returned item's amount, a discount on the returns or a group's share of one, nor the reverse.
 
-For marked items, bought or returned:
-- After the basket's discounts, the goods still come to at least what the marked items cost after their own, in total and in every group.
+For marked items, among the purchases and among the returns separately:
+- Basket discounts never bring the goods below what the marked items cost after their own discounts, in total or in any tax group.
 - Basket discounts are taken of the unmarked items alone, and a group's share goes by what its unmarked items cost. So no marked item's price changes what a basket discount comes to.
-- If nothing is marked, they're taken of all their goods, and shared by what all of each group's items cost.
+- If nothing is marked, basket discounts are taken of all the items, and a group's share goes by what all of its items cost.
 
-For every refusal:
-- The problem that it names is real, so a sale that has none is printed on paper three columns wider than its widest amount. The one exception is that, with added tax, bought or returned goods of 2^62 cents or more may be called too large. That they're refused only beyond 64 bits is tested.
+For refusals by `receipt_total` and `receipt_lines`:
+- The problem that's named is real, so a sale that has none is printed on paper three columns wider than its widest amount. The one exception is that, with added tax, bought or returned goods of 2^62 cents or more may be called too large. That they're refused only beyond 64 bits is tested.
 - A sale with too large a discount, or a bad or unknown tax code, is always refused, whether that's among its purchases or its returns. Any ASCII letter, digit or sign is a good code. Which other characters count as visible is only tested.
 - Paper that's too narrow is refused with the least width that would do.
 
 For every gift copy:
-- It lists no amounts, and stays the same whatever the prices, discounts, marks, taxes, payments, returns and refunds are.
+- The library prints no amount of its own on it. It stays the same whatever the prices, discounts, marks, taxes, payments, returns and refunds are.
 - It has the shop, the header, every bought item with its quantity, and the gift footer, in order.
-- Of the characters that take room, hiding prices adds only asterisks, and removes only parts of numbers (src/masking.stet). So "Levi's" and "万年筆" stay whole. An apostrophe or a no-break space can only go from between one to three digits and just three more, and a point or a comma from before a digit. One or two magnitudes such as 万 can only go from between a digit and another digit or a currency's sign.
+- Hiding prices adds only asterisks, and removes only digits and the signs within a number, as in 1'299.00 and 1万5000 (src/masking.stet). So "Levi's" and "万年筆" lose nothing. Which numbers it hides isn't proved, so a price in a name could stay, or a date could go. Nor is it proved to keep characters of no width, such as an accent that's written apart from its letter.
 
 ## What's only tested
 The printed text of generated sales and exchanges, and of some with 120 items or more, is compared with a plain model in tests/model.tests.
