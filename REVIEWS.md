@@ -25,7 +25,7 @@ All of it went through the C interface of a release build.
    - Got: `Date.....***` and `Return by.....***`.
 4. **After a row of dots, an amount is parted from a currency sign that a no-break space joins to it, or from a minus sign after it.**
    - Input: on 32 columns, the footer `Guthaben...............1 299,00 €`, with 15 dots and both spaces no-break, as README.md advises.
-   - Right: `1 299,00 €` whole on the second line, as happens with `1 299,00€`. README.md says that it's kept on one line if it fits there.
+   - Right: `1 299,00 €` whole on the second line, as happens with `1 299,00€` after 16 dots. README.md says that it's kept on one line if it fits there.
    - Got: `Guthaben...............1 299,00 ` and then `€` alone. Likewise `Guthaben...................12,50-`, with 19 dots, leaves its minus sign alone on the next line.
 
 ### For the owner to decide
