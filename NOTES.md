@@ -1,7 +1,7 @@
 # Notes
 
 ## Open questions about the spec
-- **What if a fixed amount off the basket is more than what's left of the unmarked items?** Take a voucher of 5.00 on a pen of 3.00 and a marked gift card of 50.00. It has to come off in full, and can't come off the gift card. Taken as a refusal, `basket_below_zero`, as for any discount that's larger than its goods. It isn't cut down to 3.00.
+None.
 
 ## Rules that always hold
 1. No line is wider than the paper.
@@ -23,6 +23,7 @@
 - No figure passed in is negative. Returned goods are worked out as a sale of their own, with their own basket discounts, and then each amount but the unit price changes sign.
 - Halves of a cent round away from zero. A weighed item is rounded once, and tax once for each group, on what's bought less what's returned, after all discounts.
 - Discounts apply in the order given, an item's before the basket's. A percentage is taken of what's left, which for the basket is what's left of the unmarked items. A fixed amount comes off in full.
+- A fixed amount off the basket that's more than what's left of the unmarked items is refused with `basket_below_zero`. So a voucher of 5.00 on a pen of 3.00 and a marked gift card isn't cut down to 3.00.
 - Each list of basket discounts is added together, and spread over its own goods in proportion to what each group's unmarked items cost after their own discounts. Spare cents go to the largest remainders, and in a tie to the earlier group.
 - An item is unmarked unless the checkout marks it. A marked item keeps its own discounts, prints with no sign of the mark, and counts in the subtotal, the total and its group's row. The mark means the same on a returned item, for the returns' basket discounts.
 - Returned items follow the bought ones and are laid out like them, under "RETURNED", which is bold, at the left edge, and wraps. Their basket discounts follow the others, and refunds follow the payments, as negative amounts.
