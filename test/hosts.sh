@@ -4,12 +4,13 @@
 set -eu
 
 stet build --lib c receipt.stet -o dist/c
-for program in test_receipt checkout; do
+for program in test_receipt test_freeing checkout; do
   cc -O2 -Wall -Wextra -iquote dist/c hosts/c/$program.c \
     dist/c/receipt_rt.c dist/c/receipt_try.c dist/c/libreceipt.a -pthread -o dist/$program
 done
 
 dist/test_receipt
+dist/test_freeing
 dist/checkout 32 > dist/receipt.txt
 diff hosts/c/expected/receipt.txt dist/receipt.txt
 dist/checkout 32 --gift > dist/gift.txt

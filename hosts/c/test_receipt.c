@@ -6,10 +6,8 @@
 #include <stdlib.h>
 #include <string.h>
 #include <wchar.h>
+#include "expect.h"
 #include "sample.h"
-
-#define EXPECT(is_true) \
-  do { if (!(is_true)) { printf("FAILED at line %d: %s\n", __LINE__, #is_true); exit(1); } } while (0)
 
 static void expect_fit(receipt_LineList lines, int columns) {
   for (size_t at = 0; at < lines.size; at++) {
