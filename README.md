@@ -48,10 +48,39 @@ hosts/c/checkout.c is a small caller to start from, and hosts/c/sample.h shows h
 | `receipt_gift_lines(&sale, columns)` | A gift copy of what was bought, without prices |
 
 - **Numbers.** Money is in cents. Weights and percentages are in thousandths, so 8.875% is 8875.
-- **Lines.** Each has UTF-8 `text` with no zero byte after it, the `amounts` that it shows, and a `style`: plain, bold or wide, which is the printer's double width. Print each from the left edge. Free them with `receipt_drop_LineList`, or with their heap.
+- **Lines.** Each has UTF-8 `text` with no zero byte after it, the `amounts` that it shows, and a `style`: plain, bold or wide, which is the printer's double width. Print each from the left edge. How to free them depends on the form of the call, as the next section says.
 - **Refusals.** The first two calls give a `receipt_Problem` for a discount that's larger than the goods, a bad or unknown tax code, or a sum beyond 64 bits. `receipt_lines` also refuses paper that can't hold the widest amount, with any minus sign, and the tax codes beside it, and says how many columns would do.
 - **Bad arguments** stop a call: bad UTF-8, a negative amount or weight, a count under 1, a percentage outside 0 to 100, or a width outside 4 to 1,000 columns. That aborts the program, unless you call the `receipt_try_` form, as checkout.c does.
 - **Gift copies.** A price in a name or the header is hidden by how it looks, so "Gift card 25" stays and "Rioja 0.75 l" loses its size. Where that matters, pass other names and another header when you ask for the gift copy. The sale needn't be the one that the receipt was printed from.
+
+## Freeing lines, and the next sale
+Free each list of lines once, in a way that matches the call that made it. Any other way may abort the program. Below, `lines` is a gift copy, or the `ok` of a receipt. A total or a refusal has nothing to free.
+
+| The call | To free its lines | Before the next sale |
+|-|-|-|
+| `receipt_lines` or `receipt_gift_lines` | `receipt_drop_LineList(&lines)` | Nothing |
+| A `receipt_try_` form with `NULL` for its heap | `receipt_drop_LineList(&lines)` | Nothing |
+| A `receipt_try_` form with `&heap` | `receipt_try_drop_LineList(&heap, &lines)`, with the same heap | Nothing |
+| The same, to free all of the heap's lines at once | `receipt_free_heap(&heap)` | `heap = (receipt_Heap){0}` |
+
+checkout.c takes the last way, which also works after a call has stopped:
+
+```c
+receipt_Heap heap = {0};
+for (;;) {
+  // Ring up a sale with receipt_try_ calls on &heap, and print its lines.
+  receipt_free_heap(&heap);
+  heap = (receipt_Heap){0};
+}
+```
+Zeroing also clears the heap's `limit` and allocator, so set those again if you use them.
+
+**If a call stops,** it gives a status other than `receipt_RETURNED` and no lines, and `receipt_stopped()` says why. A refusal isn't a stop.
+- With a heap, all the lines that earlier calls made on that heap are freed at once. Don't read or drop them. So print the receipt before you ask for its gift copy, or give each its own heap. Then free the heap and zero it, as above.
+- Lines from another heap, or from none, are still good, and still yours to free.
+- With `NULL` for the heap, whatever the stopped call had allocated leaks.
+
+A heap that was freed, or on which a call stopped, makes no more calls until it's zeroed. They give `receipt_HEAP_LOST`, and `receipt_stopped()` is then `NULL` or an earlier stop's reason.
 
 ## Leaving an item out of basket discounts
 To mark a gift card, a deposit or a book at a fixed price, set its `skips_basket_discounts`:
@@ -141,4 +170,4 @@ The printed text of generated sales and exchanges, and of some with 120 items or
 - That a mark doesn't change how an item's lines are laid out.
 - Which group bears a spare cent of a basket discount.
 - That a call with good arguments returns. Sums of widths and the places where a word is cut are checked at run time, as are the arguments from C.
-- Calls from C, on 7 to 80 columns and with 100,000 items bought or returned. test/hosts.sh runs those.
+- Calls from C, on 7 to 80 columns and with 100,000 items bought or returned. So are the ways to free lines, each for 1,000 sales and after a call that stops. test/hosts.sh runs those.

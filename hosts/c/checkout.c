@@ -77,7 +77,11 @@ int main(int argc, char **argv) {
   receipt_Heap heap = {0};
   receipt_Sale sale = is_exchange ? sample_exchange : sample_sale;
   int status = is_gift ? print_gift_copy(&heap, columns) : check_out(&heap, sale, columns);
-  receipt_free_heap(&heap);  // This frees the lines too.
+
+  // This frees the lines too, and leaves the heap ready for another sale, even if a call stopped.
+  receipt_free_heap(&heap);
+  heap = (receipt_Heap){0};
+
   if (fflush(stdout) != 0 || ferror(stdout)) {
     fputs("The receipt couldn't be printed.\n", stderr);
     return 1;

@@ -38,12 +38,16 @@ static Printed print(Way way) {
 }
 
 static void drop(Way way, receipt_LineList lines) {
-  (void)way;
-  receipt_drop_LineList(&lines);
+  if (way == HEAP_KEPT) {
+    EXPECT(receipt_try_drop_LineList(&heap, &lines) == receipt_RETURNED);
+  } else {
+    receipt_drop_LineList(&lines);
+  }
 }
 
 static void renew_heap(void) {
   receipt_free_heap(&heap);
+  heap = (receipt_Heap){0};
 }
 
 static void free_lines(Way way, Printed printed) {
