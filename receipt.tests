@@ -403,3 +403,25 @@ test "a returned item that's marked is given back at what was charged for it" {
     All -20.18 -1.82 -22.00
     """
 }
+
+test "a gift copy hides a price that a hyphen joins to its currency, and all of its cents" {
+  (name, shown) = each(
+    ("25-Euro-Gutschein", "***-Euro-Gutschein"),
+    ("25-€-Gutschein", "***-€-Gutschein"),
+    ("25-dollar gift card", "***-dollar gift card"),
+    ("Card €−25", "Card €−***"),
+    ("Tröja 199:50 kr", "Tröja *** kr"),
+    ("Camiseta 19'99 €", "Camiseta *** €"),
+    ("Scarf £19·99", "Scarf £***"),
+  )
+
+  sale = sale_of([item(name, 25)])
+  expect paper(gift_lines(sale, 32)[1..]) == "1 x {shown}"
+  expect lines(sale, 32)[0].text.starts_with("{name} ")
+}
+
+test "a hyphen, an apostrophe or a colon doesn't make a number a price" {
+  name = each("6-pack of cola", "5-Europa-Karten", "Levi's 501", "Clock 12:30")
+  printed = gift_lines(Sale { ..sale_of([item(name, 25)]), header: ["2027-01-06 14:05 #4711"] }, 32)
+  expect printed[0].text.trim() == "2027-01-06 14:05 #4711" and printed[3].text == "1 x {name}"
+}
