@@ -29,3 +29,9 @@ pub fn Notation.whole(self, cents: Cents) -> Text {
 pub fn Notation.amount(self, cents: Cents) -> Text {
   "{@whole(cents)}{@point}{@digits((cents % 100).zero_pad(2))}"
 }
+
+// What a checkout may write for a hyphen or a minus sign.
+pub const dashes: List<Text> = ["-", "\u{2010}", "\u{2011}", "–", "−", "﹣", "－"]
+
+// Colons, apostrophes and raised dots, which some countries write before the cents.
+pub const joiners: List<Text> = [":", "：", "'", "’", "＇", "·", "‧", "∙", "⋅", "・", "･"]

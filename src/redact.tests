@@ -1,4 +1,4 @@
-import ./notations { Cents, Notation }
+import ./notations { Cents, Notation, dashes, joiners }
 import ./sale { Price }
 
 test hide_prices {
@@ -150,5 +150,58 @@ test "a number is hidden on either side of a currency, however the two are joine
     for gap in ["", " ", "\u{a0}", ",- ", ".– ", ":- "] {
       expect hide_prices("Card {number}{gap}{currency.text}券") == "Card ***{gap}{currency.text}券"
     }
+  }
+}
+
+test "one hyphen or minus sign doesn't part a number from its currency, but two do" (
+  cents: Cents,
+  notation: Notation,
+  currency: Currency,
+) {
+  number = notation.whole(cents)
+  for dash in dashes {
+    expect hide_prices("券 {currency.text}{dash}{number} only")
+      == "券 {currency.text}{dash}*** only"
+    expect hide_prices("Card {number}{dash}{currency.text}券") == "Card ***{dash}{currency.text}券"
+    expect hide_prices("Card {number},{dash} only") == "Card ***,{dash} only"
+
+    apart = "{currency.text}{dash}{dash}{number}{dash}{dash}{currency.text}"
+    expect hide_prices(apart) == apart
+  }
+}
+
+// A number, and the words on each side of it.
+table Figures | before: Str | number: Str | after: Str {
+  count       | ""          | "7"         | ""
+  wide_count  | ""          | "１２"      | ""
+  measure     | ""          | "0.75000"   | " l"
+  date        | ""          | "06.01.27"  | ""
+  cents       | ""          | "19.99"     | ""
+  thousands   | ""          | "1'299.00"  | ""
+  signed      | "£"         | "19"        | ""
+  named       | ""          | "50"        | " kr"
+  dashed      | ""          | "25"        | ",-"
+}
+
+test "numbers that are joined are hidden together if one is a price, and otherwise stay" (
+  first: Figures,
+  middle: List<Figures>,
+  last: Figures,
+) {
+  run = [first] + middle + [last]
+  (before, after) = ("Card {first.before}", "{last.after} only")
+  has_price = first is :signed
+    or last is :named | :dashed
+    or run.any(figures => figures is :cents | :thousands)
+  for joiner in joiners {
+    text = "{before}{run.map(figures => figures.number).join(joiner)}{after}"
+    expect hide_prices(text) == if has_price { "{before}***{after}" } else { text }
+  }
+}
+
+test "a colon, an apostrophe or a raised dot that has no digit on one side stays" {
+  for joiner in joiners {
+    expect hide_prices("Size 7 {joiner}19.99{joiner} 7") == "Size 7 {joiner}***{joiner} 7"
+    expect hide_prices("7{joiner}{joiner}19.99{joiner}x") == "7{joiner}{joiner}***{joiner}x"
   }
 }
