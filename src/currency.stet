@@ -1,6 +1,6 @@
 // Finds a currency at the start or the end of a text: any currency's sign, or a name that's listed.
 import unicode
-import ./numeral { is_currency_sign }
+import ./numeral { is_currency_sign, is_dash }
 
 // These count only in capitals, since some are also words, as in "BBQ rub 200 g".
 const codes: List<Text> = [
@@ -19,9 +19,9 @@ const words: List<Text> = [
 // So do these, which may end in a point. After any other currency, a point ends a sentence.
 const abbreviations: List<Text> = ["kr", "rp", "rs", "грн", "руб"]
 
-// As in "€ off", " EUR" and "US$".
+// As in "€ off", " EUR", "US$" and "-Euro-Gutschein".
 pub fn begins_with_currency(text: Str) -> Bool {
-  chars = narrowed(unicode.trim(text))
+  chars = unicode.trim(plain(text).trim_prefix("-")).char_list()
   if chars.first() is some(c) and is_currency_sign(c) { return true }
   size = word_size(chars)
   is_dollar = size <= 3 and chars.get(size) is some('$') and chars[..size].all(unicode.is_upper)
@@ -30,8 +30,7 @@ pub fn begins_with_currency(text: Str) -> Bool {
 
 // As in "only $", "EUR: ", "Rs. " and "$-", where the number that follows is negative.
 pub fn ends_with_currency(text: Str) -> Bool {
-  narrow = Text.from_chars(narrowed(text))
-  rest = unicode.trim(narrow.trim_suffix("-")).trim_suffix(":")
+  rest = unicode.trim(plain(text).trim_suffix("-")).trim_suffix(":")
   if rest.strip_suffix(".") is some(cut) { return abbreviations.has(unicode.lower(last_word(cut))) }
   (rest.char_list().last() is some(c) and is_currency_sign(c)) or is_name(last_word(rest))
 }
@@ -52,8 +51,10 @@ fn last_word(text: Str) -> Text {
   Text.from_chars(chars.last_items(word_size(chars.reversed())))
 }
 
-// Turns the double-width forms of ASCII, as in ＥＵＲ, into the ordinary ones.
-fn narrowed(text: Str) -> List<Char> {
-  text.char_list()
-    .map(c => if c is '！'..='～' { Char(u8(Int(c) - Int('！') + Int('!'))) } else { c })
+fn plain(text: Str) -> Text { Text.from_chars(text.char_list().map(plain_char)) }
+
+// Turns a dash, or a double-width form as in ＥＵＲ, into the one that ASCII has.
+fn plain_char(c: Char) -> Char {
+  if is_dash(c) { return '-' }
+  if c is '！'..='～' { Char(u8(Int(c) - Int('！') + Int('!'))) } else { c }
 }

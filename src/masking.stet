@@ -31,13 +31,18 @@ pub spec fn is_number_at(chars: [Char], at: Int) -> Bool {
   0 <= at < chars.size and is_number_part(chars[..at], chars[at], chars[at + 1..])
 }
 
-// A number has digits, a point or a comma before a digit, an apostrophe or a space between
-// thousands, and one or two magnitudes between a digit and another digit or a currency's sign.
+// A number has digits, a point or a comma before a digit, a colon, an apostrophe or a raised dot
+// between two digits, a space between thousands, and one or two magnitudes between a digit and
+// another digit or a currency's sign.
 pub spec fn is_number_part(before: [Char], c: Char, after: [Char]) -> Bool {
   if unicode.is_digit(c) { return true }
   if c is '.' | ',' | '．' | '，' | '\u{66b}' { return is_digit_at(after, 0) }
   last = before.size - 1
-  if c is '\'' | '’' | '\u{66c}' | ' ' | '\u{a0}' | '\u{2009}' | '\u{202f}' {
+  if c is ':' | '：' | '\'' | '’' | '＇' | '·' | '‧' | '∙' | '⋅' | '・' | '･' {
+    return is_digit_at(before, last) and is_digit_at(after, 0)
+  }
+
+  if c is '\u{66c}' | ' ' | '\u{a0}' | '\u{2009}' | '\u{202f}' {
     return is_digit_at(before, last)
       and not has_three_digits(before, last - 3)
       and has_three_digits(after, 0)

@@ -10,6 +10,14 @@ fn is_group_gap(c: Char) -> Bool {
   c is '\'' | '’' | '\u{66c}' | ' ' | '\u{a0}' | '\u{2009}' | '\u{202f}'
 }
 
+// A colon, an apostrophe or a raised dot.
+fn is_joiner(c: Char) -> Bool {
+  c is ':' | '：' | '\'' | '’' | '＇' | '·' | '‧' | '∙' | '⋅' | '・' | '･'
+}
+
+// A hyphen or a minus sign.
+pub fn is_dash(c: Char) -> Bool { c is '-' | '\u{2010}' | '\u{2011}' | '–' | '−' | '﹣' | '－' }
+
 // The hundreds, thousands and so on of Chinese, Japanese and Korean.
 fn is_magnitude(c: Char) -> Bool { c is '百' | '千' | '万' | '萬' | '백' | '천' | '만' }
 
@@ -32,6 +40,16 @@ pub fn is_in_number(before: [Char], c: Char, after: [Char]) -> Bool {
 
   if is_group_gap(c) { return is_between_thousands(before, c, after) }
   is_magnitude(c) and is_inside_amount(before, after)
+}
+
+// True if `c` joins two numbers that may be one price, as in 199:50, 19'99 and 19·99.
+pub fn joins_numbers(before: [Char], c: Char, after: [Char]) -> Bool {
+  claim if result { is_number_part(before, c, after) }
+
+  is_joiner(c)
+    and ends_in_digit(before)
+    and begins_with_digit(after)
+    and not is_in_number(before, c, after)
 }
 
 fn begins_with_digit(chars: [Char]) -> Bool { chars.first() is some(c) and unicode.is_digit(c) }

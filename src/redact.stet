@@ -7,7 +7,7 @@ import ./masking {
   chars_of, is_copy, is_number_at, joined_chars, loses_only_numbers, may_add_asterisks, may_drop,
   may_keep, taking_room, visible_around, visible_chars,
 }
-import ./numeral { count_digits, is_in_number, is_mark, takes_room }
+import ./numeral { count_digits, is_dash, is_in_number, is_mark, joins_numbers, takes_room }
 import ./wrap { tidy }
 
 const mask = "***"
@@ -24,6 +24,7 @@ spec fn is_letter(c: Char) -> Bool {
   unicode.char_width(c) > 0
     and not unicode.is_digit(c)
     and c is not '.' | ',' | '．' | '，' | '\u{66b}' | '\u{66c}' | '\'' | '’' | '*'
+    and c is not ':' | '：' | '＇' | '·' | '‧' | '∙' | '⋅' | '・' | '･'
     and c is not ' ' | '\u{a0}' | '\u{2009}' | '\u{202f}'
     and c is not '百' | '千' | '万' | '萬' | '백' | '천' | '만'
 }
@@ -78,15 +79,28 @@ pub fn hide_prices(text: Str) -> Text {
 fn is_price(before: Str, number: Str, after: Str) -> Bool {
   ends_with_currency(before)
     or begins_with_currency(after)
-    or has_cents(number)
+    or joined_numbers(number).any(part => has_cents(part))
     or begins_with_dash_for_cents(after)
+}
+
+// Each is judged by itself, so that the date in 06.01.27·14:05 is still one.
+fn joined_numbers(text: Str) -> List<Text> {
+  chars = text.char_list()
+  var numbers = List<Text>(), start = 0
+  for at, c in chars {
+    if not joins_numbers(chars[..at], c, chars[at + 1..]) { continue }
+    numbers.push(Text.from_chars(chars[start..at]))
+    start = at + 1
+  }
+
+  numbers + [Text.from_chars(chars[start..])]
 }
 
 // As in "25,-", "25.–" and "25:-", but not the range of days in "1.-3. Mai".
 fn begins_with_dash_for_cents(after: Str) -> Bool {
-  [mark, '-' | '–' | '—', ..] = after.char_list() else return false
+  [mark, dash, ..] = after.char_list() else return false
   is_range = mark == '.' and after.char_list().get(2) is some(next) and unicode.is_digit(next)
-  (is_mark(mark) or mark == ':') and not is_range
+  (is_mark(mark) or mark == ':') and (is_dash(dash) or dash == '—') and not is_range
 }
 
 // True if a point or a comma has just two digits after it, as in 12.50, 1.299,00 and 19.99,2.
@@ -124,8 +138,8 @@ fn seen(tokens: [Token]) -> Text {
   Text.from_chars(tokens.flat_map(token => token.text.char_list()).filter(takes_room))
 }
 
-// A number, or the text between two numbers. A character that takes no room is part of the token
-// before it.
+// A number with any that are joined to it, or the text between two such. A character that takes no
+// room is part of the token before it.
 data Token { is_number: Bool, text: Text }
 
 spec fn letters_in(tokens: [Token]) -> [Int] { tokens.flat_map(token => letters(token.text)) }
@@ -210,7 +224,8 @@ fn tokens_of(chars: [Char]) -> List<Token> {
     prove letters_among(chars[..at + 1]) == letters_among(chars[..at]) + letters(utf8_of(Int(c)))
     prove if not is_letter(c) { letters(utf8_of(Int(c))) == [] }
     is_number = if takes_room(c) {
-      is_in_number(visible[..passed], c, visible[passed + 1..])
+      (before, after) = (visible[..passed], visible[passed + 1..])
+      is_in_number(before, c, after) or joins_numbers(before, c, after)
     } else {
       tokens.last()?.is_number else false
     }
