@@ -425,3 +425,21 @@ test "a hyphen, an apostrophe or a colon doesn't make a number a price" {
   printed = gift_lines(Sale { ..sale_of([item(name, 25)]), header: ["2027-01-06 14:05 #4711"] }, 32)
   expect printed[0].text.trim() == "2027-01-06 14:05 #4711" and printed[3].text == "1 x {name}"
 }
+
+// The lines under the last rule.
+fn footer_of(text: Str) -> Text {
+  printed = lines(Sale { ..sale_of([]), footer: [text] }, 32)
+  paper(printed.split_where(is_rule).last() else never)
+}
+
+test "an amount in a footer goes to the next line with its minus sign and its currency" {
+  amount = each("-$5.00", "-US$5.00", "-CHF\u{a0}5.00", "-R$\u{a0}5,00")
+  indent = " ".repeat((32 - amount.char_count()) / 2)
+  expect footer_of("Your loyalty balance is now {amount}")
+    == "  Your loyalty balance is now\n{indent}{amount}"
+}
+
+test "a footer still wraps after a hyphen" {
+  expect footer_of("Please keep this for any after-sales service")
+    == "Please keep this for any after-\n         sales service"
+}
