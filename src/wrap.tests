@@ -1,4 +1,5 @@
-import ./notations { Cents, Notation }
+import sim
+import ./notations { Cents, Notation, dashes, joiners }
 
 fn rows(text: Str, width: RowWidth) -> List<Text> { wrap(text, width).map(row => row.text) }
 
@@ -147,4 +148,123 @@ test "an amount that fits on a row is never split, whatever is around it" (
       expect rows("{left.before}{amount}{right.after}", width).any(row => row.contains(amount))
     }
   }
+}
+
+// In the tests below, ~ stands for a no-break space.
+fn unbroken(text: Str) -> Text { text.replace("~", "\u{a0}") }
+
+// Tries each width from the amount's own to the whole text's, so that a row ends at every place.
+fn expect_kept_whole(before: Str, amount: Str, after: Str) {
+  (text, whole) = (unbroken("{before}{amount}{after}"), unbroken(amount))
+  for width in unicode.display_width(whole)..=unicode.display_width(text) {
+    expect rows(text, width).join("|").contains(whole)
+  }
+}
+
+const leading_currencies: List<Text> = [
+  "$",
+  "US$",
+  "JP¥",
+  "ＵＳ＄",
+  "CHF",
+  "€~",
+  "R$~",
+  "CHF~",
+  "kr\u{202f}",
+  "Rs.~",
+  "руб.\u{2007}",
+]
+
+const trailing_currencies: List<Text> = [
+  "",
+  "€",
+  "円",
+  "万円",
+  "kr",
+  "~€",
+  "~US$",
+  "~CHF",
+  "\u{202f}zł",
+  "~руб.",
+  "~원",
+  "만~원",
+]
+
+const openings: List<Text> = [
+  "", "Your balance is ", "Balance~", "Balance:", "Balance........", "(", "残高", "x5.00,",
+]
+
+// After these, only a minus sign shows where the amount begins.
+const tight_openings: List<Text> = ["balance", "BALANCE", "a-----", "Order4711", "No.~4711~"]
+
+const closings: List<Text> = ["", " today", "~today", "........", "-----a", "引き", ",12.50x", ")."]
+
+test "an amount that fits on a row keeps its currency and a minus sign before it" (
+  cents: Cents,
+  notation: Unspaced,
+) {
+  (number, minus) = (notation.amount(cents), sim.one_of(dashes + ["▲", "-~"]))
+  (before, after) = (sim.one_of(openings + tight_openings), sim.one_of(closings))
+  for currency in leading_currencies {
+    expect_kept_whole(before, "{minus}{currency}{number}", after)
+  }
+
+  for currency in trailing_currencies {
+    expect_kept_whole(before, "{minus}{number}{currency}", after)
+  }
+}
+
+test "an amount that fits on a row keeps its currency and a minus sign anywhere else" (
+  cents: Cents,
+  notation: Unspaced,
+) {
+  (number, minus) = (notation.amount(cents), sim.one_of(dashes))
+  (before, after) = (sim.one_of(openings), sim.one_of(closings))
+  for currency in leading_currencies {
+    expect_kept_whole(before, "{currency}{number}", after)
+    expect_kept_whole(before, "{currency}{minus}{number}", after)
+    expect_kept_whole(before, "{currency}{number}{minus}", after)
+  }
+
+  for currency in trailing_currencies {
+    expect_kept_whole(before, "{number}{currency}", after)
+    expect_kept_whole(before, "{number}{minus}{currency}", after)
+    expect_kept_whole(before, "{number}{currency}{minus}", after)
+  }
+}
+
+test "an amount stays whole however its cents are written, and with a currency that isn't listed" {
+  others: List<Text> = [
+    "25,-~€", "¥5万", "-Fr.~5.00", "-S/~5.00", "-R5.00", "-Mex$5", "-500~Ft", "5~лв.",
+  ]
+  before = each("Your balance is ", "Balance:", "Balance........", "(")
+  for amount in others + joiners.map(joiner => "-199{joiner}50~kr") {
+    expect_kept_whole(before, amount, each("", " today", "........"))
+  }
+
+  expect_kept_whole("balance", "-Ft~500", "")
+}
+
+test "each amount in a list that has no ordinary space keeps its own currency" {
+  (before, after, gap) = each(("€~", "", "~"), ("", "~€", "~"), ("-US$", "", ""), ("", "円", ""))
+  amounts = ["5.00", "10.00", "20.00", "50.00"].map(number => unbroken("{before}{number}{after}"))
+  for width in 10..40 {
+    wrapped = rows(amounts.join(unbroken(gap)), width)
+    expect amounts.all(amount => wrapped.any(row => row.contains(amount)))
+  }
+}
+
+test "text near a number still wraps at an ordinary space and after a hyphen" {
+  expect rows("now -CHF 5.00", 9) == ["now -CHF", "5.00"]
+  expect rows("now 5.00 €", 8) == ["now 5.00", "€"]
+  expect rows("a 6-pack", 6) == ["a 6-", "pack"]
+  expect rows("a SKU-AB1234", 10) == ["a SKU-", "AB1234"]
+  expect rows("a Fair-Euro", 10) == ["a Fair-", "Euro"]
+  expect rows(unbroken("an after-sales~24h"), 15) == ["an after-", unbroken("sales~24h")]
+  expect rows("a 特価品￥５００", 14) == ["a 特価品", "￥５００"]
+}
+
+test "the dash of a date or a range isn't taken for a minus sign" {
+  expect rows("2027-01-06", 8) == ["2027-01-", "06"]
+  expect rows("10.00-20.00", 8) == ["10.00-", "20.00"]
 }
