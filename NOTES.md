@@ -14,6 +14,7 @@ None.
 8. A discount on what's bought never changes what a return is worth, nor the reverse.
 9. No basket discount takes a cent off a marked item, which is one that the checkout leaves out of basket discounts.
 10. A sale with no marked item gets the answers that it got before items could be marked.
+11. An amount in a text stays on one line with the minus and currency signs that are joined to it, if they fit on one.
 
 ## Other rules
 - Each sale says whether its prices include tax.
@@ -33,7 +34,10 @@ None.
 - The bought goods, the returned goods, the payments and the refunds each have to fit in 64 bits, even if another would cancel them. So does what's left to settle. Added tax counts toward each side's 64 bits, so goods that are too large as a sale of their own are too large in an exchange.
 - An item takes one line if its name, quantity and amount fit. Otherwise the name wraps, and the quantity goes under it. The amount joins the last of those lines if it fits there.
 - The shop's name and the total are double-width if they fit on one line that way, and otherwise bold. The tax summary is a table if that fits, and otherwise has a line for each amount.
-- Text wraps at spaces, between a hyphen and a letter, and next to a double-width character, but keeps brackets, punctuation and currency signs with their text. A longer word is cut, though not inside a number that would fit on a line after any indent. A number keeps its minus and currency signs if they fit too.
+- Text wraps at spaces, between a hyphen and a letter, and next to a double-width character, but keeps brackets, punctuation and currency signs with their text. A longer word is cut, though not inside a number that would fit on a line after any indent.
+- An amount in a text may have its minus sign and its currency on either side. The currency is a sign, as in "-US$5.00", or a name in src/currency.stet, and may touch the number or be joined by a no-break space or a dash. ▲ is a minus sign too. An ordinary space ends the amount.
+- Any other word may be a currency, and so stays with a number as far as both fit, if a no-break space joins them, as in "500 Ft", or it stands between a minus sign and the number, as in "-R5.00".
+- A sign between two numbers, with no ordinary space, stays with both if they fit on a line. If they don't, it goes with the later one, unless it's a currency and that number has another after it, as in "5円10円". A dash alone is then a minus sign only as in "4711-5.00", where just the later number has a point or a comma.
 - A line feed in any text begins a new line. Other control characters and marks of text direction print as a space, as does a run of spaces. Soft hyphens and emoji selectors are dropped.
 - A tax code is one visible character, and no two groups share one.
 - A gift copy has the shop, the header, each bought item's quantity and name, and `gift_footer` in place of `footer`. It doesn't check the sale's figures. Counts and weights aren't amounts, and stay.

@@ -1,34 +1,74 @@
 // Says how firmly the characters of a word hold together, so that it's cut where that harms least.
 import unicode
-import ./numeral { is_currency_sign, is_in_number, is_mark }
+import ./numeral { count_digits, is_dash, is_in_number, is_mark, joins_numbers }
+import ./signs { leading_bonds, minus_size, trailing_bonds }
 
-// From the weakest to the strongest. A row may end wherever a word is `loose`.
-pub type Bond = loose | word | joint | minus | currency | number
+// From the weakest to the strongest. A row may end wherever a word is `loose`. What's `doubtful`
+// may or may not belong to an amount. The `later_minus` of "5-" and the `point` of "5 kr." are more
+// often mere punctuation than the `minus` of "-5" is.
+pub type Bond = loose | word | doubtful | joint | later_minus | point | minus | currency | number
 
 // The bond between each character and the next. All of them have to take room.
 pub fn bonds_of(chars: [Char]) -> List<Bond> {
   roles = roles_of(chars)
-  List.filled_by(max(chars.size - 1, 0), at => {
-    bond_in_amount(roles[at], roles[at + 1])
+  var bonds = List<Bond>.filled_by(max(chars.size - 1, 0), at => {
+    bond_in_number(roles[at], roles[at + 1])
       else if is_unbreakable(chars[at], chars[at + 1]) { :word } else { :loose }
   })
+
+  bind_signs(edit bonds, chars, roles.chunks_by(role => role is :text))
+  bonds
+}
+
+// Binds the signs in each run of text to the numbers beside it. If both reach for the same sign,
+// the later number gets it, unless it's a currency and that number has another after it, as in
+// 5円10円. So this works from the end of the word.
+fn bind_signs(edit bonds: [Bond], chars: [Char], runs: [[Role]]) {
+  var start = chars.size, has_later_currency = false
+  for at, run in reverse runs {
+    end = start
+    start -= run.size
+    if run[0] is not :text { continue }
+
+    text = chars[start..end]
+    trailing: List<Bond> = if start > 0 { trailing_bonds(text) } else { [] }
+    leading: List<Bond> = if end < chars.size { leading_bonds(text) } else { [] }
+    for step, bond in trailing { strengthen(edit bonds[start - 1 + step], bond) }
+    for step, bond in leading { strengthen(edit bonds[end - 1 - step], bond) }
+
+    var taken = firm_size(leading)
+    if firm_size(trailing) + taken > text.size {
+      if has_later_currency { taken = minus_size(text.reversed()) }
+      bonds[end - 1 - taken] = :doubtful
+      first = chars[..start].last_items(runs[at - 1].size)
+      second = chars[end..].first_items(runs[at + 1].size)
+      if is_range(first, text, second) { bonds[start] = :doubtful }
+    }
+
+    has_later_currency = start > 0 and trailing_bonds(text[..text.size - taken]).has(:currency)
+  }
+}
+
+fn strengthen(edit bond: Bond, least: Bond) {
+  if Int(bond) < Int(least) { bond = least }
+}
+
+fn firm_size(signs: [Bond]) -> Int { signs.count(bond => bond is not :doubtful) }
+
+// The dash in 2027-01-06 or 10.00-20.00 isn't a minus sign, but the one in 4711-5.00 may be.
+fn is_range(first: [Char], between: [Char], second: [Char]) -> Bool {
+  between is [c] and is_dash(c) and (first.any(is_mark) or not second.any(is_mark))
 }
 
 // A `joint` is a point or a comma that may not belong to the figures beside it, such as the comma
-// of "5.00,6.00" or the first point of "茶.12.50". An `inner_minus` is between a currency and its
-// figures, as in "€-5", where it can't be a mere dash.
-type Role = text | figure | joint | minus | inner_minus | currency
+// of "5.00,6.00" or the first point of "茶.12.50".
+type Role = text | figure | joint
 
-table bond_in_amount(left: Role, right: Role) -> Bond? {
-  :figure                        | :figure              => some(:number)
-  :figure                        | :currency            => some(:currency)
-  :currency                      | :figure              => some(:currency)
-  :minus                         | :figure or :currency => some(:minus)
-  :currency                      | :inner_minus         => some(:currency)
-  :inner_minus                   | :figure              => some(:currency)
-  :joint                         | :figure              => some(:joint)
-  :figure or :currency or :minus | :joint               => some(:joint)
-  _                              | _                    => none
+table bond_in_number(left: Role, right: Role) -> Bond? {
+  :figure | :figure => some(:number)
+  :joint  | :figure => some(:joint)
+  :figure | :joint  => some(:joint)
+  _       | _       => none
 }
 
 fn roles_of(chars: [Char]) -> List<Role> {
@@ -37,7 +77,7 @@ fn roles_of(chars: [Char]) -> List<Role> {
   for at, c in chars {
     is_after_figure = roles.last() is some(:figure)
     role: Role = if not is_in_number(chars[..at], c, chars[at + 1..]) {
-      role_outside_number(roles.last(), c, chars.get(at + 1))
+      if decimals != some(2) and is_before_cents(chars, at) { :figure } else { :text }
     } else if not is_mark(c) or (is_after_figure and decimals != some(2)) {
       :figure
     } else if at > 0 and is_mark(chars[at - 1]) {
@@ -60,12 +100,12 @@ fn roles_of(chars: [Char]) -> List<Role> {
   roles
 }
 
-// A dash after a figure, as in 2027-01-06, isn't a minus sign.
-fn role_outside_number(previous: Role?, c: Char, next: Char?) -> Role {
-  if is_currency_sign(c) { return :currency }
-  if c is not '-' | '−' | '–' | '－' or previous is some(:figure) { return :text }
-  is_before_digit = next is some(following) and unicode.is_digit(following)
-  if previous is some(:currency) and is_before_digit { :inner_minus } else { :minus }
+// The colon of 199:50 is part of an amount, but not that of 4711:19.99.
+fn is_before_cents(chars: [Char], at: Int) -> Bool {
+  end = at + 3
+  joins_numbers(chars[..at], chars[at], chars[at + 1..])
+    and count_digits(chars[at + 1..].first_items(3)) == 2
+    and (end == chars.size or not is_in_number(chars[..end], chars[end], chars[end + 1..]))
 }
 
 fn is_unbreakable(left: Char, right: Char) -> Bool {

@@ -21,18 +21,43 @@ const abbreviations: List<Text> = ["kr", "rp", "rs", "грн", "руб"]
 
 // As in "€ off", " EUR", "US$" and "-Euro-Gutschein".
 pub fn begins_with_currency(text: Str) -> Bool {
-  chars = unicode.trim(plain(text).trim_prefix("-")).char_list()
-  if chars.first() is some(c) and is_currency_sign(c) { return true }
-  size = word_size(chars)
-  is_dollar = size <= 3 and chars.get(size) is some('$') and chars[..size].all(unicode.is_upper)
-  is_dollar or is_name(Text.from_chars(chars[..size]))
+  first_currency_size(unicode.trim(plain(text.char_list()).trim_prefix("-")).char_list()) > 0
 }
 
 // As in "only $", "EUR: ", "Rs. " and "$-", where the number that follows is negative.
 pub fn ends_with_currency(text: Str) -> Bool {
-  rest = unicode.trim(plain(text).trim_suffix("-")).trim_suffix(":")
-  if rest.strip_suffix(".") is some(cut) { return abbreviations.has(unicode.lower(last_word(cut))) }
-  (rest.char_list().last() is some(c) and is_currency_sign(c)) or is_name(last_word(rest))
+  last_currency_size(
+    unicode.trim(plain(text.char_list()).trim_suffix("-")).trim_suffix(":").char_list()
+  ) > 0
+}
+
+// How many characters of a currency these begin with, or 0.
+pub fn first_currency_size(chars: [Char]) -> Int {
+  if chars.first() is some(c) and is_currency_sign(c) { return 1 }
+  country = country_size(chars)
+  if chars.get(country) is some('$' | '＄') { return country + 1 }
+  word = first_word(chars)
+  if is_name(word) { word.char_count() } else { 0 }
+}
+
+// How many characters of a currency these end with, or 0.
+pub fn last_currency_size(chars: [Char]) -> Int {
+  last = chars.last() else return 0
+  rest = chars[..chars.size - 1]
+  if is_currency_sign(last) { return 1 + country_size(rest.last_items(4).reversed()) }
+  if last is '.' | '．' {
+    word = last_word(rest)
+    return if abbreviations.has(unicode.lower(word)) { word.char_count() + 1 } else { 0 }
+  }
+
+  word = last_word(chars)
+  if is_name(word) { word.char_count() } else { 0 }
+}
+
+// Up to three capitals beside a sign name its country, as in US$ and R$.
+fn country_size(chars: [Char]) -> Int {
+  size = chars.find_where(c => not unicode.is_upper(c)) else chars.size
+  if size <= 3 { size } else { 0 }
 }
 
 fn is_name(word: Str) -> Bool {
@@ -41,17 +66,16 @@ fn is_name(word: Str) -> Bool {
 }
 
 // How many letters of one script the characters begin with, so that EUR is a word in "EUR券".
-fn word_size(chars: [Char]) -> Size {
+pub fn word_size(chars: [Char]) -> Size {
   chars.find_where(c => not unicode.is_letter(c) or unicode.script(c) != unicode.script(chars[0]))
     else chars.size
 }
 
-fn last_word(text: Str) -> Text {
-  chars = text.char_list()
-  Text.from_chars(chars.last_items(word_size(chars.reversed())))
-}
+fn first_word(chars: [Char]) -> Text { plain(chars[..word_size(chars)]) }
 
-fn plain(text: Str) -> Text { Text.from_chars(text.char_list().map(plain_char)) }
+fn last_word(chars: [Char]) -> Text { plain(chars.last_items(word_size(chars.reversed()))) }
+
+fn plain(chars: [Char]) -> Text { Text.from_chars(chars.map(plain_char)) }
 
 // Turns a dash, or a double-width form as in ＥＵＲ, into the one that ASCII has.
 fn plain_char(c: Char) -> Char {

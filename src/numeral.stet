@@ -19,7 +19,7 @@ fn is_joiner(c: Char) -> Bool {
 pub fn is_dash(c: Char) -> Bool { c is '-' | '\u{2010}' | '\u{2011}' | '–' | '−' | '﹣' | '－' }
 
 // The hundreds, thousands and so on of Chinese, Japanese and Korean.
-fn is_magnitude(c: Char) -> Bool { c is '百' | '千' | '万' | '萬' | '백' | '천' | '만' }
+pub fn is_magnitude(c: Char) -> Bool { c is '百' | '千' | '万' | '萬' | '백' | '천' | '만' }
 
 pub fn is_currency_sign(c: Char) -> Bool {
   unicode.category(c) is :currency_symbol or c is '円' | '元' | '원'

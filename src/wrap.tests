@@ -228,18 +228,22 @@ test "an amount that fits on a row keeps its currency and a minus sign anywhere 
 
   for currency in trailing_currencies {
     expect_kept_whole(before, "{number}{currency}", after)
-    expect_kept_whole(before, "{number}{minus}{currency}", after)
     expect_kept_whole(before, "{number}{currency}{minus}", after)
+
+    // A magnitude is part of the number, so no minus sign stands before it.
+    if currency is "万円" | "만~원" { continue }
+    expect_kept_whole(before, "{number}{minus}{currency}", after)
   }
 }
 
 test "an amount stays whole however its cents are written, and with a currency that isn't listed" {
   others: List<Text> = [
-    "25,-~€", "¥5万", "-Fr.~5.00", "-S/~5.00", "-R5.00", "-Mex$5", "-500~Ft", "5~лв.",
+    "25,-~€", "¥5万", "-Fr.~5.00", "-S/~5.00", "-R5.00", "-Mex$5", "-500~Ft", "5~лв",
   ]
   before = each("Your balance is ", "Balance:", "Balance........", "(")
+  after = each("", " today", "........")
   for amount in others + joiners.map(joiner => "-199{joiner}50~kr") {
-    expect_kept_whole(before, amount, each("", " today", "........"))
+    expect_kept_whole(before, amount, after)
   }
 
   expect_kept_whole("balance", "-Ft~500", "")
