@@ -443,3 +443,15 @@ test "a footer still wraps after a hyphen" {
   expect footer_of("Please keep this for any after-sales service")
     == "Please keep this for any after-\n         sales service"
 }
+
+test "a gift copy keeps a date after a row of dots, and hides a price there" {
+  sale = Sale {
+    ..sale_of([]),
+    header: ["Date......07.01.2027", "Price......19.99"],
+    gift_footer: ["Return by......06.02.27"],
+  }
+
+  printed = gift_lines(sale, 32).map(line => copy line.text.trim())
+  expect printed[..2] == ["Date......07.01.2027", "Price.....***"]
+  expect printed[5] == "Return by......06.02.27"
+}
