@@ -205,3 +205,75 @@ test "a colon, an apostrophe or a raised dot that has no digit on one side stays
     expect hide_prices("7{joiner}{joiner}19.99{joiner}x") == "7{joiner}{joiner}***{joiner}x"
   }
 }
+
+type Day = Int where 1 <= it <= 31
+type Month = Int where 1 <= it <= 12
+type Year = Int where 2000 <= it <= 2099
+
+const leaders: List<Text> = [" ", "..", "......", " ......", ". . . .", "….", "...\u{200b}."]
+
+test "a date stays after a row of dots, as it does after a space" (
+  day: Day,
+  month: Month,
+  year: Year,
+) {
+  (dd, mm, yy) = (day.zero_pad(2), month.zero_pad(2), (year % 100).zero_pad(2))
+  name = [
+    "January", "Feb", "MARCH", "Apr", "May", "June", "JUL", "Aug", "Sept", "Oct", "Nov", "Dec",
+  ][month - 1]
+  var dates: List<Text> = [
+    "{dd} {name} {year}",
+    "{dd}-{name}-{yy}",
+    "{dd}th {name}",
+    "{dd}{name}{yy}",
+  ]
+  for gap in [".", "/", "-", "–", ". "] {
+    for parts in [
+      [dd, mm, yy],
+      [mm, dd, "{year}"],
+      ["{day}", "{month}", yy],
+      [yy, mm, dd],
+      ["{year}", mm, dd],
+    ] {
+      dates.push(parts.join(gap))
+    }
+  }
+
+  for date in dates {
+    for leader in leaders {
+      for after in ["", ".", " 14:05", "·14:05", ", please"] {
+        text = "Return by{leader}{date}{after}"
+        expect hide_prices(text) == text
+      }
+    }
+  }
+}
+
+test "a price after a row of dots is hidden" (cents: Cents, notation: Notation) {
+  for leader in leaders {
+    shown = hide_prices("Price{leader}{notation.amount(cents)} only")
+    expect not shown.char_list().any(unicode.is_digit)
+  }
+}
+
+test "two digits after a row of dots are hidden unless they begin a date" {
+  rest = each(
+    "",
+    " each",
+    ":05",
+    "/12",
+    "/13/14",
+    "/12/145",
+    "/12-14",
+    "/12/14.99",
+    ".12.14.99",
+    " 12 14",
+    " may be spent",
+    " Marzipan 2027",
+    ". May you enjoy it",
+    "\nMay 2027",
+  )
+
+  expect hide_prices("Card......25{rest}").starts_with("Card.....***")
+  expect hide_prices("Card......32 May") == "Card.....*** May"
+}
