@@ -2,6 +2,7 @@
 // and never by the sale's own amounts, since what it chose to hide would then give those away.
 import unicode
 import ./currency { begins_with_currency, ends_with_currency }
+import ./date { begins_with_date, is_date }
 import ./ink { char_at, ink, is_ink, joined_ink }
 import ./masking {
   chars_of, is_copy, is_number_at, joined_chars, loses_only_numbers, may_add_asterisks, may_drop,
@@ -62,7 +63,7 @@ pub fn hide_prices(text: Str) -> Text {
       and is_price(
         seen(tokens[..at].last_items(1)),
         seen(tokens[at..=at]),
-        seen(tokens[at + 1..].first_items(2)),
+        seen(tokens[at + 1..].first_items(4)),
       )
     proof joined_letters(shown, mask)
     proof joined_letters(shown, token.text)
@@ -75,12 +76,21 @@ pub fn hide_prices(text: Str) -> Text {
 
 // A number is a price if it's next to a currency, or if it has cents or a dash for them. What
 // follows it can't clear it, since "12.99 kg" may be the price of a kilogram, and the M of "19.99
-// M" a size. `after` runs to the end of the next number.
+// M" a size. `after` runs to the end of the second number after it.
 fn is_price(before: Str, number: Str, after: Str) -> Bool {
   ends_with_currency(before)
     or begins_with_currency(after)
-    or joined_numbers(number).any(part => has_cents(part))
+    or joined_numbers(without_dot_before_date(number, after)).any(part => has_cents(part))
     or begins_with_dash_for_cents(after)
+}
+
+// The last of a row of dots reads as a decimal point, but a date has none before it.
+fn without_dot_before_date(number: Str, after: Str) -> Str {
+  if number.strip_prefix(".") is some(rest) and begins_with_date(rest + after) {
+    rest
+  } else {
+    number
+  }
 }
 
 // Each is judged by itself, so that the date in 06.01.27·14:05 is still one.
@@ -107,30 +117,6 @@ fn begins_with_dash_for_cents(after: Str) -> Bool {
 fn has_cents(number: Str) -> Bool {
   groups = number.char_list().split_where(is_mark)
   groups[1..].any(group => count_digits(group) == 2) and not is_date(number)
-}
-
-// The day, the month or the year may come first, as in 6.1.27, 01.31.2027 and 2027.01.06.
-fn is_date(number: Str) -> Bool {
-  [first, second, third] = number.split('.').list() else return false
-  (is_year(third) and (is_month_and_day(second, first) or is_month_and_day(first, second)))
-    or (is_year(first) and is_month_and_day(second, third))
-}
-
-fn is_year(part: Str) -> Bool {
-  part.char_count() is 2 | 4 and part.char_list().all(unicode.is_digit)
-}
-
-fn is_month_and_day(month: Str, day: Str) -> Bool {
-  small_number(month) is some(1..=12) and small_number(day) is some(1..=31)
-}
-
-// The value of one or two digits, in any script.
-fn small_number(digits: Str) -> Int? {
-  match digits.char_list() {
-    [ones] => unicode.digit_value(ones)
-    [tens, ones] => 10 * (try unicode.digit_value(tens)) + (try unicode.digit_value(ones))
-    else => none
-  }
 }
 
 // The tokens' text, without the characters that take no room.
