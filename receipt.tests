@@ -455,3 +455,30 @@ test "a gift copy keeps a date after a row of dots, and hides a price there" {
   expect printed[..2] == ["Date......07.01.2027", "Price.....***"]
   expect printed[5] == "Return by......06.02.27"
 }
+
+fn milk_sale(name: Str, discount: Str, payment: Str) -> Sale {
+  discounts: List<Discount> = [Discount { name: discount, off: :amount(0.10) }]
+  milk = Item { ..item(name, 1.29), quantity: :count(2), discounts }
+  Sale { ..sale_of([milk]), payments: [Payment { name: payment, amount: 5 }] }
+}
+
+test "a name that ends in a line feed prints no blank line" {
+  (read, typed) = (milk_sale("Milk\n", "Coupon\r\n", "Cash\n"), milk_sale("Milk", "Coupon", "Cash"))
+  expect paper(lines(read, 32)[..6]) == """
+    Milk  2 x 1.29            2.58 A
+      Coupon                 -0.10
+    --------------------------------
+    TOTAL      2.48 <wide>
+    Cash                      5.00
+    Change                    2.52
+    """
+
+  expect lines(read, 32) == lines(typed, 32) and gift_lines(read, 32) == gift_lines(typed, 32)
+}
+
+test "a line feed anywhere else begins a new line" {
+  expect paper(lines(sale_of([item("Tea\nbags", 1.29)]), 32)[..2])
+    == "Tea\nbags                      1.29 A"
+  expect paper(gift_lines(sale_of([item("\nTea", 1.29)]), 32)[1..]) == "1 x\nTea"
+  expect footer_of("Bye\n") == "              Bye\n"
+}
