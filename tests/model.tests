@@ -560,3 +560,40 @@ test "a sale is printed on paper of any width that a caller may pass" (columns: 
   printed = lines(sale, columns) catch :too_narrow(_) { return }
   expect all_fit(printed, columns)
 }
+
+table Ending      | text: Str {
+  line_feed       | "\n"
+  carriage_return | "\r"
+  space           | " "
+  tab             | "\t"
+  wide_space      | "\u{3000}"
+}
+
+fn end_names(edit items: [Item], edit basket_discounts: [Discount], ending: Str) {
+  for edit discount in basket_discounts { discount.name.add(ending) }
+  for edit item in items {
+    item.name.add(ending)
+    for edit discount in item.discounts { discount.name.add(ending) }
+  }
+}
+
+test "line feeds, carriage returns and spaces at the end of any name change nothing" (
+  visit: Visit,
+  endings: List<Ending>,
+  columns: Paper,
+) {
+  (sale, ending) = (sale_of(affordable(visit)), endings.map(each => each.text).join(""))
+  var ended = copy sale
+  end_names(edit ended.items, edit ended.basket_discounts, ending)
+  end_names(edit ended.returned_items, edit ended.returned_basket_discounts, ending)
+  for edit payment in ended.payments { payment.name.add(ending) }
+  for edit refund in ended.refunds { refund.name.add(ending) }
+
+  expect gift_lines(ended, columns) == gift_lines(sale, columns)
+  printed = lines(sale, columns) catch refusal {
+    expect lines(ended, columns) fails problem and problem == refusal
+    return
+  }
+
+  expect lines(ended, columns) == printed
+}
