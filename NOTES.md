@@ -38,7 +38,8 @@ None.
 - An amount in a text may have its minus sign and its currency on either side. The currency is a sign, as in "-US$5.00", or a name in src/currency.stet, and may touch the number or be joined by a no-break space or a dash. ▲ is a minus sign too. An ordinary space ends the amount.
 - Any other word may be a currency, and so stays with a number as far as both fit, if a no-break space joins them, as in "500 Ft", or it stands between a minus sign and the number, as in "-R5.00".
 - A sign between two numbers, with no ordinary space, stays with both if they fit on a line. If they don't, it goes with the later one, unless it's a currency and that number has another after it, as in "5円10円". A dash alone is then a minus sign only as in "4711-5.00", where just the later number has a point or a comma.
-- A line feed in any text begins a new line. Other control characters and marks of text direction print as a space, as does a run of spaces. Soft hyphens and emoji selectors are dropped.
+- The name of an item, a discount, a payment or a refund prints without the line feeds at its end, or anything there that prints as a space, such as a carriage return.
+- Any other line feed begins a new line, even at the end of the shop's name, a header or a footer. Other control characters and marks of text direction print as a space, as does a run of spaces. Soft hyphens and emoji selectors are dropped.
 - A tax code is one visible character, and no two groups share one.
 - A gift copy has the shop, the header, each bought item's quantity and name, and `gift_footer` in place of `footer`. It doesn't check the sale's figures. Counts and weights aren't amounts, and stay.
 - On a gift copy, a number in any text prints as *** if it's next to a currency's sign or one of the names in src/currency.stet, has a dash for its cents as in "25,-", or has just two digits after a point or a comma and isn't a date such as 06.01.27, with a day of 1 to 31 and a month of 1 to 12. All of the number is hidden, as in 1'299.00, 1 299,00 and 1万5000円, so "Phone 15 799.00" loses its 15 too. Zero-width characters inside it make no difference, unless they print as a space.

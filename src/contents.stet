@@ -7,7 +7,7 @@ import ./figures {
   saving_figures, summary_figures, tender_figures, total_figures,
 }
 import ./gift { Gift, GiftItem }
-import ./ink { ink, joined_ink }
+import ./ink { ink, joined_ink, trimming_keeps_ink }
 import ./layout { Block, Paper, amounts_of, count_summaries, ink_of }
 import ./pricing { Saving, add_up }
 import ./sale { Item, Money, Payment, Problem, Sale }
@@ -18,6 +18,7 @@ import ./wording {
   heading_words, labeled, payment_words, return_words, row_words, saving_words, summary_words,
   tender_words, total_words, wording,
 }
+import ./wrap { tidy }
 
 pub fn receipt_blocks(sale: Sale, bill: Bill) -> List<Block> fails Problem {
   claim if succeeds { amounts_of(result) == figures(sale, bill) }
@@ -74,7 +75,17 @@ fn gift_label(item: GiftItem) -> Text {
   }
 
   proof joined_ink(quantity, times)
-  quantity + times + item.name
+  quantity + times + trimmed(item.name)
+}
+
+// A name that was read from a file may end in a line feed, which isn't meant as a blank line. It's
+// tidied first, so that whatever prints as a space counts as one.
+fn trimmed(name: Str) -> Text {
+  claim ink(result) == ink(name)
+
+  tidied = tidy(name)
+  proof trimming_keeps_ink(tidied)
+  tidied.trim_end()
 }
 
 type Draft { blocks: List<Block> = [] }
@@ -101,7 +112,7 @@ fn Draft.add_line(edit self, label: Str, role: Role, value: Money, rank: Rank = 
   claim every paper: Paper { @wrote(old self, paper, labeled(label, value.units)) }
   claim amounts_of(@blocks) == amounts_of(old @blocks) + [Amount { role, value }]
 
-  @add(:entry(Entry { label, amount: Amount { role, value }, rank }))
+  @add(:entry(Entry { label: trimmed(label), amount: Amount { role, value }, rank }))
 }
 
 fn Draft.add_heading(edit self, shop: Str, header: [Text]) {
@@ -154,7 +165,7 @@ fn Draft.add_charge(edit self, charge: Charge, trade: Trade) {
   sign: Sign = if trade is :bought { :plus } else { :minus }
   detail = detail_of(item, trade.unit_price_role)
   amount = Amount { role: trade.item_role, value: sign.on(charge.price.before) }
-  @add(:entry(Entry { label: item.name, detail, amount, mark: item.tax_code }))
+  @add(:entry(Entry { label: trimmed(item.name), detail, amount, mark: item.tax_code }))
   @add_savings(charge.price.savings, trade.discount_role, sign, :nested)
 }
 

@@ -30,6 +30,14 @@ proof fn spaces_have_no_ink(text: [u8]) {
   if text.size > 0 { spaces_have_no_ink(text[1..]) }
 }
 
+pub proof fn trimming_keeps_ink(text: Str) {
+  claim ink(text.trim_end()) == ink(text)
+
+  end = text.trim_end().size
+  cut_keeps_ink(text, end)
+  spaces_have_no_ink(text.bytes[end..])
+}
+
 pub proof fn parts_keep_ink(text: [u8]) {
   require is_utf8(text)
   claim ink_of_all(text.parts('\n')) == ink(text)
