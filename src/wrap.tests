@@ -272,3 +272,8 @@ test "the dash of a date or a range isn't taken for a minus sign" {
   expect rows("2027-01-06", 8) == ["2027-01-", "06"]
   expect rows("10.00-20.00", 8) == ["10.00-", "20.00"]
 }
+
+test "a minus sign stays with its currency even if an ordinary space comes before the number" {
+  (before, currency) = (each("Now ", "Now:", "Now....", "("), each("-$", "-R$", "-CHF", "-Rs."))
+  expect_kept_whole(before, currency, " 5,00")
+}
