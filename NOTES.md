@@ -35,7 +35,7 @@ None.
 - An item takes one line if its name, quantity and amount fit. Otherwise the name wraps, and the quantity goes under it. The amount joins the last of those lines if it fits there.
 - The shop's name and the total are double-width if they fit on one line that way, and otherwise bold. The tax summary is a table if that fits, and otherwise has a line for each amount.
 - Text wraps at spaces, between a hyphen and a letter, and next to a double-width character, but keeps brackets, punctuation and currency signs with their text. A longer word is cut, though not inside a number that would fit on a line after any indent.
-- An amount in a text may have its minus sign and its currency on either side. The currency is a sign, as in "-US$5.00", or a name in src/currency.stet, and may touch the number or be joined by a no-break space or a dash. ▲ is a minus sign too. An ordinary space ends the amount.
+- An amount in a text may have its minus sign and its currency on either side. The currency is a sign, as in "-US$5.00", or a name in src/currency.stet, and may touch the number or be joined by a no-break space or a dash. ▲ is a minus sign too. Text still wraps at an ordinary space, but not inside the "-R$" of "-R$ 5,00".
 - Any other word may be a currency, and so stays with a number as far as both fit, if a no-break space joins them, as in "500 Ft", or it stands between a minus sign and the number, as in "-R5.00".
 - A sign between two numbers, with no ordinary space, stays with both if they fit on a line. If they don't, it goes with the later one, unless it's a currency and that number has another after it, as in "5円10円". A dash alone is then a minus sign only as in "4711-5.00", where just the later number has a point or a comma.
 - The name of an item, a discount, a payment or a refund prints without the line feeds at its end, or anything there that prints as a space, such as a carriage return.

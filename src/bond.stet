@@ -16,7 +16,11 @@ pub fn bonds_of(chars: [Char]) -> List<Bond> {
       else if is_unbreakable(chars[at], chars[at + 1]) { :word } else { :loose }
   })
 
-  bind_signs(edit bonds, chars, roles.chunks_by(role => role is :text))
+  if roles.has(:figure) {
+    bind_signs(edit bonds, chars, roles.chunks_by(role => role is :text))
+  }
+
+  if chars.any(is_dash) { bind_last_minus(edit bonds, chars) }
   bonds
 }
 
@@ -46,6 +50,16 @@ fn bind_signs(edit bonds: [Bond], chars: [Char], runs: [[Role]]) {
     }
 
     has_later_currency = start > 0 and trailing_bonds(text[..text.size - taken]).has(:currency)
+  }
+}
+
+// A word that ends as -R$ does, and not as Fair-Euro, may have its number in the next word.
+fn bind_last_minus(edit bonds: [Bond], chars: [Char]) {
+  signs = leading_bonds(chars)
+  start = chars.size - signs.size
+  is_hyphen = chars[..start].last() is some(c) and unicode.is_letter(c)
+  if signs is [:currency, .., :minus] and not is_hyphen {
+    for edit bond in bonds[start..] { strengthen(edit bond, :doubtful) }
   }
 }
 
