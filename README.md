@@ -51,7 +51,8 @@ hosts/c/checkout.c is a small caller to start from, and hosts/c/sample.h shows h
 - **Lines.** Each has UTF-8 `text` with no zero byte after it, the `amounts` that it shows, and a `style`: plain, bold or wide, which is the printer's double width. Print each from the left edge. How to free them depends on the form of the call, as the next section says.
 - **Refusals.** The first two calls give a `receipt_Problem` for a discount that's larger than the goods, a bad or unknown tax code, or a sum beyond 64 bits. `receipt_lines` also refuses paper that can't hold the widest amount, with any minus sign, and the tax codes beside it, and says how many columns would do.
 - **Bad arguments** stop a call: bad UTF-8, a negative amount or weight, a count under 1, a percentage outside 0 to 100, or a width outside 4 to 1,000 columns. That aborts the program, unless you call the `receipt_try_` form, as checkout.c does.
-- **Gift copies.** A price in a name or the header is hidden by how it looks, so "Gift card 25" stays and "Rioja 0.75 l" loses its size. Where that matters, pass other names and another header when you ask for the gift copy. The sale needn't be the one that the receipt was printed from.
+- **Names.** Line feeds, carriage returns and spaces at the end of the name of an item, a discount, a payment or a refund are left out. Any other line feed begins a new line.
+- **Gift copies.** A price in a name or the header is hidden by how it looks, which doesn't catch every spelling. So "Gift card 25" and "25 - Euro" stay, and "Rioja 0.75 l" loses its size. "What's only tested" gives the limits. Where they matter, pass other names and another header when you ask for the gift copy. The sale needn't be the one that the receipt was printed from.
 
 ## Freeing lines, and the next sale
 Free each list of lines once, in a way that matches the call that made it. Any other way may abort the program. Below, `lines` is a gift copy, or the `ok` of a receipt. A total or a refusal has nothing to free.
@@ -158,12 +159,14 @@ For refusals by `receipt_total` and `receipt_lines`:
 For every gift copy:
 - The library prints no amount of its own on it. It stays the same whatever the prices, discounts, marks, taxes, payments, returns and refunds are.
 - It has the shop, the header, every bought item with its quantity, and the gift footer, in order.
-- Hiding prices adds only asterisks, and removes only digits and the signs within a number, as in 1'299.00 and 1万5000 (src/masking.stet). So "Levi's" and "万年筆" lose nothing. Which numbers it hides isn't proved, so a price in a name could stay, or a date could go. Nor is it proved to keep characters of no width, such as an accent that's written apart from its letter.
+- Hiding prices adds only asterisks, and removes only digits and the signs within a number, as in 1'299.00, 199:50 and 1万5000 (src/masking.stet). So "Levi's" and "万年筆" lose nothing. Which numbers it hides isn't proved, so a price in a name could stay, or a date could go. Nor is it proved to keep characters of no width, such as an accent that's written apart from its letter.
 
 ## What's only tested
 The printed text of generated sales and exchanges, and of some with 120 items or more, is compared with a plain model in tests/model.tests.
-- **Hiding a price that's written into a name** or another text on a gift copy, and that other numbers stay. It goes by how the number looks, and hides any that has two decimals or a dash for them, or is next to a currency's sign or a name that src/currency.stet lists, as in "T-shirt 19.99 M", "Gift card 25,-" and "Gift card $25". So it also hides the measure in "Rioja 0.75 l". Any other number stays, as in "Gift card 25", "Gift card 25.0", "99p" and "19⁹⁹". So does a price in words, or one that reads as part of a date, such as 3.19.99.
-- **Keeping an amount whole that's written into a text,** such as a footer. It's kept on one line if it fits there, but text wraps at any ordinary space, so write "1 299,00 €" with no-break spaces.
+- **Hiding a price that's written into a name** or another text on a gift copy, and that other numbers stay. It goes by how the number looks, and hides any that has two decimals or a dash for them, or is next to a currency's sign or a name that src/currency.stet lists, as in "T-shirt 19.99 M", "Gift card 25,-" and "Gift card $25". One hyphen or minus sign may stand between the two, as in "25-Euro-Gutschein". Digits that a colon, an apostrophe or a raised dot joins to a hidden number go with it, as in "199:50 kr". So it also hides the measure in "Rioja 0.75 l". Any other number stays, as in "Gift card 25", "Gift card 25.0", "99p", "19⁹⁹", "25 - Euro", "25 (€)", "EUR : 25" and "199:50" with no currency. So does a price in words, or one that reads as part of a date, such as 3.19.99.
+- **Keeping a date on a gift copy,** even after a row of dots, as in "Return by......06.02.27", "......06/02/27" and "......06 Feb". Any other two digits after a dot are hidden, such as the day of "......15 février", and so is a date's number that's next to a currency.
+- **Keeping an amount whole that's written into a text,** such as a footer. It's kept on one line with its minus sign and its currency, as in "-US$5.00" and "12,50-", if they fit there. But text wraps at any ordinary space, so write "1 299,00 €" with no-break spaces. NOTES.md says which number gets a sign that stands between two.
+- That line feeds and spaces at the end of a name change nothing.
 - Spaces, alignment and styles, where lines break, and the choice between one line and a stack, or a table and a stack.
 - That zero prints as 0.00, with no minus sign.
 - That bought or returned goods beyond 64 bits are refused, even if the others would cancel them.
