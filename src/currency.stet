@@ -26,9 +26,9 @@ pub fn begins_with_currency(text: Str) -> Bool {
 
 // As in "only $", "EUR: ", "Rs. " and "$-", where the number that follows is negative.
 pub fn ends_with_currency(text: Str) -> Bool {
-  last_currency_size(
-    unicode.trim(plain(text.char_list()).trim_suffix("-")).trim_suffix(":").char_list()
-  ) > 0
+  narrow = plain(text.char_list())
+  rest = unicode.trim(narrow.trim_suffix("-")).trim_suffix(":")
+  last_currency_size(rest.char_list()) > 0
 }
 
 // How many characters of a currency these begin with, or 0.
