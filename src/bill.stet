@@ -200,6 +200,8 @@ fn balance_groups(
 
     // Each row lies between its two sides, so the rows so far do.
     invariant above_zero(rows.map(row => row.taxed)) <= gross_of(bought[..at])
+
+    // The same for the returns. The proof can do without it, but it's half of the reason.
     invariant below_zero(rows.map(row => row.taxed)) <= gross_of(returned[..at])
 
     prove returned[at].group == group

@@ -69,10 +69,7 @@ fn gift_label(item: GiftItem) -> Text {
 
   quantity = item.quantity.label()
   times = if item.quantity is :count(_) { " x " } else { " " }
-  prove ink(" x ") == ink("x") by {
-    joined_ink(" ", "x ")
-    joined_ink("x", " ")
-  }
+  prove ink(" x ") == ink("x") by { joined_ink("x", " ") }
 
   proof joined_ink(quantity, times)
   quantity + times + trimmed(item.name)
