@@ -1,8 +1,5 @@
 # Notes
 
-## Open questions about the spec
-- **Which dates should stay after a row of dots on a gift copy?** Two digits there look like cents, and "Card......25" has to stay hidden, so a date has to be recognized. Taken as a day, a month and a year in figures, or a day and an English month. "......15 février" and "......12月31日" still lose their first number.
-
 ## Rules that always hold
 1. No line is wider than the paper.
 2. An amount is never cut, split or parted from its minus sign. If the paper can't hold one, nothing is printed.
@@ -13,9 +10,7 @@
 7. Returning all of a sale's items, with its basket discounts, gives back exactly what was charged: the same total, and the same net, tax and gross in every group, with the opposite sign.
 8. A discount on what's bought never changes what a return is worth, nor the reverse.
 9. No basket discount takes a cent off a marked item, which is one that the checkout leaves out of basket discounts.
-10. A sale with no marked item gets the answers that it got before items could be marked.
-11. An amount in a text stays on one line with the minus and currency signs that are joined to it, if they fit on one.
-12. Apart from dates, no change to hiding makes a gift copy show a number that it hid before.
+10. An amount in a text stays on one line with the minus and currency signs that are joined to it, if they fit on one.
 
 ## Other rules
 - Each sale says whether its prices include tax.
@@ -46,5 +41,5 @@
 - On a gift copy, a number in any text prints as *** if it's next to a currency's sign or one of the names in src/currency.stet, has a dash for its cents as in "25,-", or has just two digits after a point or a comma and isn't a date such as 06.01.27, with a day of 1 to 31 and a month of 1 to 12. All of the number is hidden, as in 1'299.00, 1 299,00 and 1万5000円, so "Phone 15 799.00" loses its 15 too. Zero-width characters inside it make no difference, unless they print as a space.
 - A number is also next to a currency if just one hyphen or minus sign stands between them, on either side, as in "25-Euro-Gutschein" and "€−25". An en dash counts as one, and a space may stand on the currency's side of it, as in "EUR -25" and "25- €".
 - When a number is hidden, so are the numbers that a colon, an apostrophe or a raised dot joins to it, along with that sign, as in "199:50 kr", "19'99 €" and "£19·99". The sign needs a digit on each side.
-- A date stays after a row of dots, with all of the dots. There it may also be written as 06/02/27, 06-02-27, "06. 02. 2027" or "06 Feb", with an English month that has its capital. Before any other number, the last dot reads as a decimal point, so "Card......25" prints as "Card.....***", and a time there is hidden too.
+- A date stays after a row of dots, with all of the dots. There it may also be written as 06/02/27, 06-02-27, "06. 02. 2027" or "06 Feb", with an English month that has its capital, so "......15 février" and "......12月31日" lose their first number. Before any other number, the last dot reads as a decimal point, so "Card......25" prints as "Card.....***", and a time there is hidden too.
 - Hiding goes by a number's look alone, since hiding just the sale's amounts would give them away. So "Gift card 25" and the date-like 3.19.99 stay, as do "0.750 l" and "75 cl". "Rioja 0.75 l" prints as "Rioja *** l", and a time written as 14.05 or a phone number such as 01.23.45.67.89 is hidden too, even in the header.
