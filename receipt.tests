@@ -221,6 +221,30 @@ test "an exchange has one subtotal, and the returns' basket discounts follow the
     """
 }
 
+test "a fixed discount on the returns comes off in full, so the checkout has to share it out" {
+  mug = item("Mug", 10)
+  expect total(Sale { ..sale_of([mug, item("Jug", 10)]), basket_discounts: [coupon(5)] }) == 15
+  expect total(return_of(Sale { ..sale_of([mug]), basket_discounts: [coupon(5)] })) == -5
+  expect total(return_of(Sale { ..sale_of([mug]), basket_discounts: [coupon(2.50)] })) == -7.50
+}
+
+test "goods that come back one by one are each rounded anew" {
+  cup = item("Cup", 9.95)
+  expect total(ten_percent_off([cup, cup, cup])) == 26.86
+  expect total(return_of(ten_percent_off([cup]))) == -8.95
+}
+
+test "a problem with the purchases is named before one with the returns, and spares a gift copy" {
+  sale = Sale {
+    ..sale_of([item("Tea", 2), item("Mug", 5, 'Z')]),
+    returned_items: [Item { ..item("Jug", 1), discounts: [coupon(1.01)] }],
+  }
+
+  expect total(sale) fails :unknown_tax_code(1)
+  expect lines(sale, 32) fails :unknown_tax_code(1)
+  expect paper(gift_lines(sale, 32)[1..]) == "1 x Tea\n1 x Mug"
+}
+
 test "halves of a cent round away from zero, in a returned weight and in its added tax" {
   onions = Item { ..item("Onions", 0.49), quantity: :kilograms(0.5) }
   var sale = Sale { ..return_of(sale_of([onions])), taxation: :added }
@@ -427,16 +451,41 @@ test "a hyphen, an apostrophe or a colon doesn't make a number a price" {
 }
 
 // The lines under the last rule.
-fn footer_of(text: Str) -> Text {
-  printed = lines(Sale { ..sale_of([]), footer: [text] }, 32)
+fn footer_of(text: Str, columns: Columns = 32) -> Text {
+  printed = lines(Sale { ..sale_of([]), footer: [text] }, columns)
   paper(printed.split_where(is_rule).last() else never)
 }
+
+// The same lines, without the spaces that center them.
+fn footer_rows(text: Str, columns: Columns) -> List<Text> {
+  footer_of(text, columns).lines().map(row => copy row.trim())
+}
+
+// How a gift copy lists one piece that has this name.
+fn gift_entry(name: Str) -> Text { paper(gift_lines(sale_of([item(name, 25)]), 32)[1..]) }
 
 test "an amount in a footer goes to the next line with its minus sign and its currency" {
   amount = each("-$5.00", "-US$5.00", "-CHF\u{a0}5.00", "-R$\u{a0}5,00")
   indent = " ".repeat((32 - amount.char_count()) / 2)
   expect footer_of("Your loyalty balance is now {amount}")
     == "  Your loyalty balance is now\n{indent}{amount}"
+}
+
+test "an em dash for the cents shows a price, but doesn't stay with it as a hyphen does" {
+  expect gift_entry("Card 25,— only") == "1 x Card ***,— only"
+  expect footer_rows("Saldo....2500,-", 14) == ["Saldo....", "2500,-"]
+  expect footer_rows("Saldo....2500,—", 14) == ["Saldo....2500,", "—"]
+}
+
+test "a figure space holds an amount together, but doesn't group thousands as a thin one does" {
+  expect footer_rows("Price 1\u{2007}299,00\u{2007}€", 12) == ["Price", "1\u{2007}299,00\u{2007}€"]
+  expect gift_entry("TV 1\u{2007}299,00 €") == "1 x TV 1\u{2007}*** €"
+  expect gift_entry("TV 1\u{2009}299,00 €") == "1 x TV *** €"
+}
+
+test "a currency between two numbers goes with the later one if they don't fit on a line" {
+  expect footer_rows("5.00\u{a0}€\u{a0}4711", 11) == ["5.00\u{a0}€\u{a0}4711"]
+  expect footer_rows("5.00\u{a0}€\u{a0}4711", 8) == ["5.00\u{a0}", "€\u{a0}4711"]
 }
 
 test "a footer still wraps after a hyphen" {
@@ -454,6 +503,17 @@ test "a gift copy keeps a date after a row of dots, and hides a price there" {
   printed = gift_lines(sale, 32).map(line => copy line.text.trim())
   expect printed[..2] == ["Date......07.01.2027", "Price.....***"]
   expect printed[5] == "Return by......06.02.27"
+}
+
+test "a gift copy hides a day before a month that isn't English, and a number beside 元" {
+  sale = Sale { ..sale_of([]), header: ["Date......15 février", "2027/01/07 元町店"] }
+  expect gift_lines(sale, 32)[..2].map(line => copy line.text.trim())
+    == ["Date.....*** février", "2027/01/*** 元町店"]
+}
+
+test "a gift copy keeps a price in a currency that isn't listed" {
+  name = each("25 pounds", "25ドル")
+  expect gift_entry(name) == "1 x {name}"
 }
 
 fn milk_sale(name: Str, discount: Str, payment: Str) -> Sale {
@@ -481,4 +541,11 @@ test "a line feed anywhere else begins a new line" {
     == "Tea\nbags                      1.29 A"
   expect paper(gift_lines(sale_of([item("\nTea", 1.29)]), 32)[1..]) == "1 x\nTea"
   expect footer_of("Bye\n") == "              Bye\n"
+}
+
+test "a line feed at the end of the shop's name makes it two lines, which aren't double-width" {
+  heading = lines(Sale { ..sale_of([]), shop: "Shop\n" }, 32).split_where(is_rule)[0]
+  expect paper(heading) == "              Shop <bold>\n <bold>"
+  expect paper(lines(Sale { ..sale_of([]), shop: "Shop" }, 32).split_where(is_rule)[0])
+    == "      Shop <wide>"
 }
