@@ -6,7 +6,7 @@ import ./date { begins_with_date, is_date }
 import ./ink { char_at, ink, is_ink, joined_ink }
 import ./masking {
   chars_of, is_copy, is_number_at, joined_chars, loses_only_numbers, may_add_asterisks, may_drop,
-  may_keep, taking_room, visible_around, visible_chars,
+  may_keep, taking_room, tidied_char, tidied_chars, visible_around, visible_chars,
 }
 import ./numeral { count_digits, is_dash, is_in_number, is_mark, joins_numbers, takes_room }
 import ./wrap { tidy }
@@ -249,4 +249,52 @@ fn Token.push(edit self, c: Char) {
   claim @visible() == (old self).visible() + taking_room([c])
 
   @text.push_char(c)
+}
+
+// So `is_masked` needn't ask for both.
+pub proof fn numbers_rule_covers_letters(shown: Str, text: Str) {
+  require loses_only_numbers(shown, text)
+  claim letters(shown) == letters(text)
+
+  codes_are_valid(shown)
+  codes_are_valid(text)
+  printed = taking_room(tidied_chars(text))
+  copy_keeps_letters(visible_chars(shown), printed, printed.size)
+  prove letters(shown) == letters_among(visible_chars(shown)) by {
+    printing_keeps_letters(utf8_chars(shown))
+  }
+
+  prove letters(text) == letters_among(printed) by { printing_keeps_letters(utf8_chars(text)) }
+}
+
+proof fn copy_keeps_letters(shown: [Char], printed: [Char], count: Int) {
+  require 0 <= count <= printed.size and is_copy(shown, printed, count)
+  claim letters_among(shown) == letters_among(printed[..count])
+  decreases shown.size + count
+
+  if count > 0 and is_number_at(printed, count - 1) and is_copy(shown, printed, count - 1) {
+    prove not is_letter(printed[count - 1]) by { unfold is_number_at(printed, count - 1) }
+    copy_keeps_letters(shown, printed, count - 1)
+  } else if shown.last() is some(last) {
+    rest = shown[..shown.size - 1]
+    is_added = last == '*' and is_copy(rest, printed, count)
+    copy_keeps_letters(rest, printed, if is_added { count } else { count - 1 })
+  }
+}
+
+proof fn printing_keeps_letters(codes: [Int]) {
+  spec kept = codes.filter(code => is_ink(code)).filter(code => is_letter(char_at(code)))
+
+  require every code in codes { Int(char_at(code)) == code }
+
+  claim kept == letters_among(taking_room(codes.map(code => char_at(code))))
+  claim kept == letters_among(taking_room(codes.flat_map(code => tidied_char(char_at(code)))))
+
+  if codes.size > 0 { printing_keeps_letters(codes[..codes.size - 1]) }
+}
+
+proof fn codes_are_valid(text: Str) {
+  claim every code in utf8_chars(text) { Int(char_at(code)) == code }
+
+  prove text.char_list().map(c => Int(c)) == utf8_chars(text)
 }
