@@ -1,5 +1,6 @@
 // The part of a sale that a gift copy may show. It has no field that could hold money.
-import ./redact { hide_prices, is_masked }
+import ./masking { loses_only_numbers }
+import ./redact { hide_prices }
 import ./sale { Quantity, Sale }
 
 pub data GiftItem { name: Text, quantity: Quantity }
@@ -10,17 +11,17 @@ pub data Gift { shop: Text, header: List<Text>, items: List<GiftItem>, footer: L
 
 // True if the gift has each of the sale's items and texts, with no more than numbers hidden.
 pub spec fn Gift.is_for(self, sale: Sale) -> Bool {
-  is_masked(@shop, sale.shop)
-    and are_masked(@header, sale.header)
-    and are_masked(@footer, sale.gift_footer)
+  loses_only_numbers(@shop, sale.shop)
+    and all_lose_only_numbers(@header, sale.header)
+    and all_lose_only_numbers(@footer, sale.gift_footer)
     and @items.size == sale.items.size
     and every at, item in sale.items {
-      @items[at].quantity == item.quantity and is_masked(@items[at].name, item.name)
+      @items[at].quantity == item.quantity and loses_only_numbers(@items[at].name, item.name)
     }
 }
 
-spec fn are_masked(shown: [Text], texts: [Text]) -> Bool {
-  shown.size == texts.size and every at, text in texts { is_masked(shown[at], text) }
+spec fn all_lose_only_numbers(shown: [Text], texts: [Text]) -> Bool {
+  shown.size == texts.size and every at, text in texts { loses_only_numbers(shown[at], text) }
 }
 
 pub fn Gift.of(sale: Sale) -> Gift {

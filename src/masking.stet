@@ -78,7 +78,7 @@ pub spec fn tidied_chars(text: [u8]) -> [Char] {
   utf8_chars(text).flat_map(code => tidied_char(char_at(code)))
 }
 
-pub spec fn tidied_char(c: Char) -> [Char] {
+spec fn tidied_char(c: Char) -> [Char] {
   if c is '\u{ad}' | '\u{fe0f}' { return [] }
   if c == '\u{3000}' or (c != '\n' and c.is_unsafe_to_print()) { [' '] } else { [c] }
 }

@@ -3,52 +3,21 @@
 import unicode
 import ./currency { begins_with_currency, ends_with_currency }
 import ./date { begins_with_date, is_date }
-import ./ink { char_at, ink, is_ink, joined_ink }
 import ./masking {
   chars_of, is_copy, is_number_at, joined_chars, loses_only_numbers, may_add_asterisks, may_drop,
-  may_keep, taking_room, tidied_char, tidied_chars, visible_around, visible_chars,
+  may_keep, taking_room, visible_around, visible_chars,
 }
 import ./numeral { count_digits, is_dash, is_in_number, is_mark, joins_numbers, takes_room }
 import ./wrap { tidy }
 
 const mask = "***"
 
-// True if `shown` is `text` but for its numbers, which it may have masked.
-pub spec fn is_masked(shown: [u8], text: [u8]) -> Bool {
-  letters(shown) == letters(text) and loses_only_numbers(shown, text)
-}
-
-spec fn letters(text: [u8]) -> [Int] { ink(text).filter(code => is_letter(char_at(code))) }
-
-// Any character that's seen, and can't be part of a number or of the mask.
-spec fn is_letter(c: Char) -> Bool {
-  unicode.char_width(c) > 0
-    and not unicode.is_digit(c)
-    and c is not '.' | ',' | '．' | '，' | '\u{66b}' | '\u{66c}' | '\'' | '’' | '*'
-    and c is not ':' | '：' | '＇' | '·' | '‧' | '∙' | '⋅' | '・' | '･'
-    and c is not ' ' | '\u{a0}' | '\u{2009}' | '\u{202f}'
-    and c is not '百' | '千' | '万' | '萬' | '백' | '천' | '만'
-}
-
-proof fn joined_letters(a: [u8], b: [u8]) {
-  require is_utf8(a)
-  claim letters(a + b) == letters(a) + letters(b)
-}
-
 pub fn hide_prices(text: Str) -> Text {
-  claim is_masked(result, text)
+  claim loses_only_numbers(result, text)
 
   // It's tidied first, so that it's judged as it will be printed.
   tidied = tidy(text)
   tokens = tokens_of(tidied.char_list())
-  prove tidied.char_list().map(c => Int(c)) == utf8_chars(tidied)
-  prove letters_in(tokens) == letters(tidied)
-  prove letters(mask) == [] by {
-    joined_letters("*", "**")
-    joined_letters("*", "*")
-    prove letters("*") == []
-  }
-
   spec printed = visible_chars(tidied)
   prove tidied.char_list() == chars_of(tidied)
   prove visible_chars("") == []
@@ -56,7 +25,6 @@ pub fn hide_prices(text: Str) -> Text {
   prove visible_in(tokens) == printed
   var shown = ""
   for at, token in tokens {
-    invariant letters(shown) == letters_in(tokens[..at])
     invariant is_copy(visible_chars(shown), printed, visible_in(tokens[..at]).size)
 
     is_hidden = token.is_number
@@ -65,8 +33,6 @@ pub fn hide_prices(text: Str) -> Text {
         seen(tokens[at..=at]),
         seen(tokens[at + 1..].first_items(4)),
       )
-    proof joined_letters(shown, mask)
-    proof joined_letters(shown, token.text)
     proof may_show_or_hide(shown, tokens, at)
     shown.add(if is_hidden { mask } else { token.text })
   }
@@ -128,16 +94,6 @@ fn seen(tokens: [Token]) -> Text {
 // room is part of the token before it.
 data Token { is_number: Bool, text: Text }
 
-spec fn letters_in(tokens: [Token]) -> [Int] { tokens.flat_map(token => letters(token.text)) }
-
-spec fn letters_among(chars: [Char]) -> [Int] {
-  chars.map(c => Int(c)).filter(code => is_ink(code)).filter(code => is_letter(char_at(code)))
-}
-
-spec fn numbers_have_no_letters(tokens: [Token]) -> Bool {
-  every token in tokens { not token.is_number or letters(token.text) == [] }
-}
-
 spec fn Token.visible(self) -> [Char] { visible_chars(@text) }
 
 spec fn visible_in(tokens: [Token]) -> [Char] { tokens.flat_map(token => token.visible()) }
@@ -194,21 +150,17 @@ proof fn may_show_or_hide(shown: Str, tokens: [Token], at: Int) {
 }
 
 fn tokens_of(chars: [Char]) -> List<Token> {
-  claim letters_in(result) == letters_among(chars) and numbers_have_no_letters(result)
   claim visible_in(result) == taking_room(chars) and numbers_are_real(result, taking_room(chars))
 
   visible = chars.filter(takes_room)
   prove visible == taking_room(chars)
   var tokens = List<Token>(), passed = 0
   for at, c in chars {
-    invariant letters_in(tokens) == letters_among(chars[..at]) and numbers_have_no_letters(tokens)
     invariant passed == taking_room(chars[..at]).size
     invariant number_flags(tokens).size == passed
     invariant visible_in(tokens) == taking_room(chars[..at])
     invariant numbers_are_real(tokens, taking_room(chars))
 
-    prove letters_among(chars[..at + 1]) == letters_among(chars[..at]) + letters(utf8_of(Int(c)))
-    prove if not is_letter(c) { letters(utf8_of(Int(c))) == [] }
     is_number = if takes_room(c) {
       (before, after) = (visible[..passed], visible[passed + 1..])
       is_in_number(before, c, after) or joins_numbers(before, c, after)
@@ -226,12 +178,6 @@ fn tokens_of(chars: [Char]) -> List<Token> {
 }
 
 fn add_character(edit tokens: List<Token>, c: Char, is_number: Bool) {
-  claim letters_in(tokens) == letters_in(old tokens) + letters(utf8_of(Int(c)))
-  claim if numbers_have_no_letters(old tokens)
-      and (not is_number or letters(utf8_of(Int(c))) == []) {
-    numbers_have_no_letters(tokens)
-  }
-
   claim visible_in(tokens) == visible_in(old tokens) + taking_room([c])
   claim number_flags(tokens) == number_flags(old tokens) + taking_room([c]).map(_ => is_number)
 
@@ -245,56 +191,7 @@ fn add_character(edit tokens: List<Token>, c: Char, is_number: Bool) {
 
 fn Token.push(edit self, c: Char) {
   claim @is_number == old @is_number
-    and letters(@text) == letters(old @text) + letters(utf8_of(Int(c)))
   claim @visible() == (old self).visible() + taking_room([c])
 
   @text.push_char(c)
-}
-
-// So `is_masked` needn't ask for both.
-pub proof fn numbers_rule_covers_letters(shown: Str, text: Str) {
-  require loses_only_numbers(shown, text)
-  claim letters(shown) == letters(text)
-
-  codes_are_valid(shown)
-  codes_are_valid(text)
-  printed = taking_room(tidied_chars(text))
-  copy_keeps_letters(visible_chars(shown), printed, printed.size)
-  prove letters(shown) == letters_among(visible_chars(shown)) by {
-    printing_keeps_letters(utf8_chars(shown))
-  }
-
-  prove letters(text) == letters_among(printed) by { printing_keeps_letters(utf8_chars(text)) }
-}
-
-proof fn copy_keeps_letters(shown: [Char], printed: [Char], count: Int) {
-  require 0 <= count <= printed.size and is_copy(shown, printed, count)
-  claim letters_among(shown) == letters_among(printed[..count])
-  decreases shown.size + count
-
-  if count > 0 and is_number_at(printed, count - 1) and is_copy(shown, printed, count - 1) {
-    prove not is_letter(printed[count - 1]) by { unfold is_number_at(printed, count - 1) }
-    copy_keeps_letters(shown, printed, count - 1)
-  } else if shown.last() is some(last) {
-    rest = shown[..shown.size - 1]
-    is_added = last == '*' and is_copy(rest, printed, count)
-    copy_keeps_letters(rest, printed, if is_added { count } else { count - 1 })
-  }
-}
-
-proof fn printing_keeps_letters(codes: [Int]) {
-  spec kept = codes.filter(code => is_ink(code)).filter(code => is_letter(char_at(code)))
-
-  require every code in codes { Int(char_at(code)) == code }
-
-  claim kept == letters_among(taking_room(codes.map(code => char_at(code))))
-  claim kept == letters_among(taking_room(codes.flat_map(code => tidied_char(char_at(code)))))
-
-  if codes.size > 0 { printing_keeps_letters(codes[..codes.size - 1]) }
-}
-
-proof fn codes_are_valid(text: Str) {
-  claim every code in utf8_chars(text) { Int(char_at(code)) == code }
-
-  prove text.char_list().map(c => Int(c)) == utf8_chars(text)
 }
