@@ -1,3 +1,4 @@
+import unicode
 import ./notations { Cents, Notation, dashes, joiners }
 import ./sale { Price }
 
