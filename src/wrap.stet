@@ -1,10 +1,11 @@
 // Breaks text into rows of a given width.
 import unicode
-import ./bond { Bond, bonds_of }
+import ./bond { Bond }
 import ./ink { cut_keeps_ink, ink, ink_of_all, parts_keep_ink, words_keep_ink }
 import ./masking { chars_of, tidied_chars }
 import ./numeral { takes_room }
 import ./span { Span, ink_in }
+import ./word { bonds_of }
 
 // Any one character fits in two columns.
 pub type RowWidth = Int where it >= 2
