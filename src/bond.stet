@@ -5,6 +5,6 @@
 // often mere punctuation than the `minus` of "-5" is.
 pub type Bond = loose | word | doubtful | joint | later_minus | point | minus | currency | number
 
-pub fn strengthen(edit bond: Bond, least: Bond) {
-  if Int(bond) < Int(least) { bond = least }
+pub fn stronger(a: Bond, b: Bond) -> Bond {
+  if Int(a) < Int(b) { b } else { a }
 }

@@ -1,69 +1,19 @@
 // Says how firmly the characters of a word hold together, so that it's cut where that harms least.
 import unicode
-import ./bond { Bond, strengthen }
+import ./bond { Bond }
 import ./numeral { count_digits, is_dash, is_in_number, is_mark, joins_numbers }
-import ./signs { leading_bonds, minus_size, trailing_bonds }
+import ./stretch { Stretch, bind_signs }
 
 // The bond between each character and the next. All of them have to take room.
 pub fn bonds_of(chars: [Char]) -> List<Bond> {
   kinds = kinds_of(chars)
   var bonds = List<Bond>.filled_by(max(chars.size - 1, 0), at => {
-    bond_in_number(kinds[at], kinds[at + 1])
-      else if is_unbreakable(chars[at], chars[at + 1]) { :word } else { :loose }
+    bond_in_number(kinds[at], kinds[at + 1]) else bond_in_text(chars[at], chars[at + 1])
   })
 
-  if kinds.has(:figure) {
-    bind_signs(edit bonds, chars, kinds.chunks_by(kind => kind is :text))
-  }
-
-  if chars.any(is_dash) { bind_last_minus(edit bonds, chars) }
+  may_have_signs = chars.size > 1 and (kinds.has(:figure) or chars.any(is_dash))
+  if may_have_signs { bind_signs(edit bonds, chars, stretches_of(chars, kinds)) }
   bonds
-}
-
-// Binds the signs in each run of text to the numbers beside it. If both reach for the same sign,
-// the later number gets it, unless it's a currency and that number has another after it, as in
-// 5円10円. So this works from the end of the word.
-fn bind_signs(edit bonds: [Bond], chars: [Char], runs: [[Kind]]) {
-  var start = chars.size, has_later_currency = false
-  for at, run in reverse runs {
-    end = start
-    start -= run.size
-    if run[0] is not :text { continue }
-
-    text = chars[start..end]
-    trailing: List<Bond> = if start > 0 { trailing_bonds(text) } else { [] }
-    leading: List<Bond> = if end < chars.size { leading_bonds(text) } else { [] }
-    for step, bond in trailing { strengthen(edit bonds[start - 1 + step], bond) }
-    for step, bond in leading { strengthen(edit bonds[end - 1 - step], bond) }
-
-    var taken = firm_size(leading)
-    if firm_size(trailing) + taken > text.size {
-      if has_later_currency { taken = minus_size(text.reversed()) }
-      bonds[end - 1 - taken] = :doubtful
-      first = chars[..start].last_items(runs[at - 1].size)
-      second = chars[end..].first_items(runs[at + 1].size)
-      if is_range(first, text, second) { bonds[start] = :doubtful }
-    }
-
-    has_later_currency = start > 0 and trailing_bonds(text[..text.size - taken]).has(:currency)
-  }
-}
-
-// A word that ends as -R$ does, and not as Fair-Euro, may have its number in the next word.
-fn bind_last_minus(edit bonds: [Bond], chars: [Char]) {
-  signs = leading_bonds(chars)
-  start = chars.size - signs.size
-  is_hyphen = chars[..start].last() is some(c) and unicode.is_letter(c)
-  if signs is [:currency, .., :minus] and not is_hyphen {
-    for edit bond in bonds[start..] { strengthen(edit bond, :doubtful) }
-  }
-}
-
-fn firm_size(signs: [Bond]) -> Int { signs.count(bond => bond is not :doubtful) }
-
-// The dash in 2027-01-06 or 10.00-20.00 isn't a minus sign, but the one in 4711-5.00 may be.
-fn is_range(first: [Char], between: [Char], second: [Char]) -> Bool {
-  between is [c] and is_dash(c) and (first.any(is_mark) or not second.any(is_mark))
 }
 
 // What a character is to the numbers of its word. A `joint` is a point or a comma that may not
@@ -114,10 +64,27 @@ fn is_before_cents(chars: [Char], at: Int) -> Bool {
     and (end == chars.size or not is_in_number(chars[..end], chars[end], chars[end + 1..]))
 }
 
-fn is_unbreakable(left: Char, right: Char) -> Bool {
-  if cannot_end_row(left) or cannot_begin_row(right) { return true }
-  if left == '-' and unicode.is_letter(right) { return false }
-  unicode.char_width(left) < 2 and unicode.char_width(right) < 2
+fn stretches_of(chars: [Char], kinds: [Kind]) -> List<Stretch> {
+  runs = kinds.chunks_by(kind => kind is :text)
+  var stretches = List<Stretch>(), start = 0
+  for at, run in runs {
+    end = start + run.size
+    if run[0] is :text {
+      earlier = chars[..start].last_items(runs[..at].last()?.size else 0)
+      later = chars[end..].first_items(runs.get(at + 1)?.size else 0)
+      stretches.push(Stretch { start, earlier, text: chars[start..end], later })
+    }
+
+    start = end
+  }
+
+  stretches
+}
+
+fn bond_in_text(left: Char, right: Char) -> Bond {
+  if cannot_end_row(left) or cannot_begin_row(right) { return :word }
+  if left == '-' and unicode.is_letter(right) { return :loose }
+  if unicode.char_width(left) < 2 and unicode.char_width(right) < 2 { :word } else { :loose }
 }
 
 fn cannot_end_row(c: Char) -> Bool {
@@ -129,5 +96,6 @@ fn cannot_end_row(c: Char) -> Bool {
 fn cannot_begin_row(c: Char) -> Bool {
   unicode.category(c) is :close_punctuation | :final_punctuation | :other_punctuation
       | :modifier_letter
-    or "ぁぃぅぇぉっゃゅょゎァィゥェォッャュョヮ".contains("{c}")
+    or c is 'ぁ' | 'ぃ' | 'ぅ' | 'ぇ' | 'ぉ' | 'っ' | 'ゃ' | 'ゅ' | 'ょ' | 'ゎ'
+    or c is 'ァ' | 'ィ' | 'ゥ' | 'ェ' | 'ォ' | 'ッ' | 'ャ' | 'ュ' | 'ョ' | 'ヮ'
 }

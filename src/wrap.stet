@@ -162,7 +162,7 @@ data Letter { start: Int, first: Char }
 fn letters_of(word: Str) -> List<Letter> {
   var letters = List<Letter>(), start = 0
   for grapheme in unicode.graphemes(word) {
-    if grapheme.char_list().first_where(takes_room) is some(first) {
+    if grapheme.chars.first_where(takes_room) is some(first) {
       letters.push(Letter { start, first })
     }
 
