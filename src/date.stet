@@ -18,12 +18,15 @@ pub fn begins_with_date(text: Str) -> Bool {
   runs = text.char_list().chunks_by(unicode.is_digit).map(run => Text.from_chars(run))
   if runs is [day, words, ..] and is_day(day) and begins_with_month(words) { return true }
 
-  [first, gap, second, next_gap, third, ..] = runs else return false
+  [first, divider, second, next_divider, third, ..] = runs else return false
   has_fraction = runs.size > 6 and runs[5].char_list() is [c] and is_mark(c)
-  is_gap(gap) and next_gap == gap and are_date_parts(first, second, third) and not has_fraction
+  is_date_divider(divider)
+    and next_divider == divider
+    and are_date_parts(first, second, third)
+    and not has_fraction
 }
 
-fn is_gap(text: Str) -> Bool {
+fn is_date_divider(text: Str) -> Bool {
   text is "." | ". " | "/" or (text.char_list() is [c] and is_dash(c))
 }
 

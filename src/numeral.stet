@@ -1,22 +1,69 @@
-// Finds the numbers in a text that the checkout wrote, such as 12.50, 1'299.00 and 1万5000.
+// Says how a number may be written in a text, such as 12.50, 1'299.00, 25,- and 1万5000. Hiding and
+// wrapping both go by this, and the two tables show where they differ.
 import unicode
 import ./masking { is_number_part }
 
 // A point or a comma.
 pub fn is_mark(c: Char) -> Bool { c is '.' | ',' | '．' | '，' | '\u{66b}' }
 
-// An apostrophe or a space that may stand between thousands.
-fn is_group_gap(c: Char) -> Bool {
-  c is '\'' | '’' | '\u{66c}' | ' ' | '\u{a0}' | '\u{2009}' | '\u{202f}'
+// What else may stand inside an amount, and what it can do there:
+// - group the thousands of one number, as in 1'299.00
+// - join two numbers that may be one price, as in 19'99, wherever it doesn't group thousands
+// - hold a minus sign or a currency to its number when a text is wrapped.
+pub table Separator | groups_thousands: Bool | joins_numbers: Bool | holds_signs: Bool {
+  space             | true                   | false               | false
+  no_break_space    | true                   | false               | true
+  thin_space        | true                   | false               | true
+  figure_space      | false                  | false               | true
+  arabic_thousands  | true                   | false               | false
+  apostrophe        | true                   | true                | false
+  wide_apostrophe   | false                  | true                | false
+  colon             | false                  | true                | false
+  raised_dot        | false                  | true                | false
+  other             | false                  | false               | false
 }
 
-// A colon, an apostrophe or a raised dot.
-fn is_joiner(c: Char) -> Bool {
-  c is ':' | '：' | '\'' | '’' | '＇' | '·' | '‧' | '∙' | '⋅' | '・' | '･'
+pub fn Separator.of(c: Char) -> Separator {
+  match c {
+    ' ' => :space
+    '\u{a0}' | '\u{202f}' => :no_break_space
+    '\u{2009}' => :thin_space
+    '\u{2007}' => :figure_space
+    '\u{66c}' => :arabic_thousands
+    '\'' | '’' => :apostrophe
+    '＇' => :wide_apostrophe
+    ':' | '：' => :colon
+    '·' | '‧' | '∙' | '⋅' | '・' | '･' => :raised_dot
+    else => :other
+  }
 }
 
-// A hyphen or a minus sign.
+// A dash may stand for the cents, after a point, a comma or an ASCII colon. It may then show that
+// the number is a price, which a gift copy hides, and may stay with it when a text is wrapped.
+pub table CentsDash | shows_price: Bool | stays_with_number: Bool {
+  dash              | true              | true   // 25,-  25.–  25:-
+  em_dash           | true              | false  // 25,—
+  dash_in_range     | false             | true   // 1.-3. Mai
+  absent            | false             | false
+}
+
+// `after` is what follows a number.
+pub fn CentsDash.of(after: [Char]) -> CentsDash {
+  [mark, dash, ..] = after else return :absent
+  if not is_mark(mark) and mark != ':' { return :absent }
+  is_range = mark == '.' and begins_with_digit(after[2..])
+  if is_dash(dash) {
+    return if is_range { :dash_in_range } else { :dash }
+  }
+
+  if dash == '—' and not is_range { :em_dash } else { :absent }
+}
+
+// A hyphen or a minus sign, which an em dash never is.
 pub fn is_dash(c: Char) -> Bool { c is '-' | '\u{2010}' | '\u{2011}' | '–' | '−' | '﹣' | '－' }
+
+// Japanese also writes a triangle for a minus sign, but never for a hyphen.
+pub fn is_minus_sign(c: Char) -> Bool { is_dash(c) or c is '▲' | '△' }
 
 // The hundreds, thousands and so on of Chinese, Japanese and Korean.
 pub fn is_magnitude(c: Char) -> Bool { c is '百' | '千' | '万' | '萬' | '백' | '천' | '만' }
@@ -38,7 +85,7 @@ pub fn is_in_number(before: [Char], c: Char, after: [Char]) -> Bool {
     return begins_with_digit(after) and (ends_in_digit(before) or is_first_point(before, c))
   }
 
-  if is_group_gap(c) { return is_between_thousands(before, c, after) }
+  if Separator.of(c).groups_thousands { return is_between_thousands(before, c, after) }
   is_magnitude(c) and is_inside_amount(before, after)
 }
 
@@ -46,7 +93,7 @@ pub fn is_in_number(before: [Char], c: Char, after: [Char]) -> Bool {
 pub fn joins_numbers(before: [Char], c: Char, after: [Char]) -> Bool {
   claim if result { is_number_part(before, c, after) }
 
-  is_joiner(c)
+  Separator.of(c).joins_numbers
     and ends_in_digit(before)
     and begins_with_digit(after)
     and not is_in_number(before, c, after)

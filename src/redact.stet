@@ -42,7 +42,7 @@ fn is_price_at(tokens: [Token], at: Int) -> Bool {
 
 // The tokens' text, without the characters that take no room.
 fn seen(tokens: [Token]) -> Text {
-  Text.from_chars(tokens.flat_map(token => token.text.char_list()).filter(takes_room))
+  Text.from_chars(tokens.flat_map(token => token.text.chars.filter(takes_room)))
 }
 
 fn tokens_of(chars: [Char]) -> List<Token> {

@@ -3,7 +3,7 @@
 import unicode
 import ./bond { Bond }
 import ./currency { first_currency_size, last_currency_size, word_size }
-import ./numeral { is_dash, is_magnitude, is_mark }
+import ./numeral { CentsDash, Separator, is_magnitude, is_minus_sign }
 
 // As in -5, -US$5, CHF -5 and €-5.
 pub fn leading_bonds(before: [Char]) -> List<Bond> {
@@ -14,7 +14,7 @@ pub fn leading_bonds(before: [Char]) -> List<Bond> {
   var bonds = List<Bond>()
   if currency > 0 { bonds.grow_to(link + currency, :currency) }
   bonds.grow_by(minus_size(outward[bonds.size..]), :minus)
-  is_spaced = currency == 0 and ends_in_gap(outward[..link])
+  is_spaced = currency == 0 and ends_in_no_break_space(outward[..link])
   word = leading_word_size(outward[link + currency..], is_spaced)
   if word > 0 { bonds.grow_to(link + currency + word, :doubtful) }
   bonds
@@ -33,7 +33,7 @@ pub fn trailing_bonds(after: [Char]) -> List<Bond> {
   bonds.grow_by(minus_size(after[bonds.size..]), :later_minus)
 
   // A word that isn't listed may be a currency if a no-break space joins it, as in 500 Ft.
-  word = if ends_in_gap(after[..link]) { word_size(after[link..]) } else { 0 }
+  word = if ends_in_no_break_space(after[..link]) { word_size(after[link..]) } else { 0 }
   if word > 0 { bonds.grow_to(link + word, :doubtful) }
   bonds
 }
@@ -55,7 +55,7 @@ fn leading_word_size(outward: [Char], is_spaced: Bool) -> Int {
 
 // The magnitudes that end a number, or the mark before a dash for its cents.
 fn ending_size(after: [Char]) -> Int {
-  if after is [mark, dash, ..] and (is_mark(mark) or mark == ':') and is_dash(dash) { return 1 }
+  if CentsDash.of(after).stays_with_number { return 1 }
   after.first_items(2).find_where(c => not is_magnitude(c)) else min(after.size, 2)
 }
 
@@ -63,18 +63,19 @@ fn ending_size(after: [Char]) -> Int {
 // of that.
 fn link_size(outward: [Char]) -> Int {
   minus = minus_size(outward)
-  minus + gap_size(outward[minus..])
+  minus + no_break_space_size(outward[minus..])
 }
 
-// A minus sign, with any no-break space between it and the amount. Japanese uses a triangle.
+// A minus sign, with any no-break space between it and the amount.
 pub fn minus_size(outward: [Char]) -> Int {
-  gap = gap_size(outward)
-  if outward.get(gap) is some(c) and (is_dash(c) or c is '▲' | '△') { gap + 1 } else { 0 }
+  space = no_break_space_size(outward)
+  if outward.get(space) is some(c) and is_minus_sign(c) { space + 1 } else { 0 }
 }
 
-fn gap_size(chars: [Char]) -> Int { Int(chars.first() is some(c) and is_gap(c)) }
+fn no_break_space_size(chars: [Char]) -> Int {
+  Int(chars.first() is some(c) and Separator.of(c).holds_signs)
+}
 
-fn ends_in_gap(chars: [Char]) -> Bool { chars.last() is some(c) and is_gap(c) }
-
-// The spaces that a text may have in an amount, and doesn't wrap at.
-fn is_gap(c: Char) -> Bool { c is '\u{a0}' | '\u{2007}' | '\u{2009}' | '\u{202f}' }
+fn ends_in_no_break_space(chars: [Char]) -> Bool {
+  chars.last() is some(c) and Separator.of(c).holds_signs
+}

@@ -1,8 +1,7 @@
 // Says whether a number that's written into a text looks like a price.
-import unicode
 import ./currency { begins_with_currency, ends_with_currency }
 import ./date { begins_with_date, is_date }
-import ./numeral { count_digits, is_dash, is_mark, joins_numbers }
+import ./numeral { CentsDash, count_digits, is_mark, joins_numbers }
 
 // A number is a price if it's next to a currency, or if it has cents or a dash for them. What
 // follows it can't clear it, since "12.99 kg" may be the price of a kilogram, and the M of "19.99
@@ -11,7 +10,7 @@ pub fn is_price(before: Str, number: Str, after: Str) -> Bool {
   ends_with_currency(before)
     or begins_with_currency(after)
     or joined_numbers(without_dot_before_date(number, after)).any(part => has_cents(part))
-    or begins_with_dash_for_cents(after)
+    or CentsDash.of(after.char_list()).shows_price
 }
 
 // The last of a row of dots reads as a decimal point, but a date has none before it.
@@ -34,13 +33,6 @@ fn joined_numbers(text: Str) -> List<Text> {
   }
 
   numbers + [Text.from_chars(chars[start..])]
-}
-
-// As in "25,-", "25.–" and "25:-", but not the range of days in "1.-3. Mai".
-fn begins_with_dash_for_cents(after: Str) -> Bool {
-  [mark, dash, ..] = after.char_list() else return false
-  is_range = mark == '.' and after.char_list().get(2) is some(next) and unicode.is_digit(next)
-  (is_mark(mark) or mark == ':') and (is_dash(dash) or dash == '—') and not is_range
 }
 
 // True if a point or a comma has just two digits after it, as in 12.50, 1.299,00 and 19.99,2.
