@@ -176,16 +176,16 @@ pub proof fn basket_discounts_ignore_marked_items(a: Sale, b: Sale) {
   require differ_only_in_marked_items(a.returned_items, b.returned_items)
 
   claim if Bill.of(a) returns first and Bill.of(b) returns second {
-    first.bought.basket.savings == second.bought.basket.savings
-      and first.returned.basket.savings == second.returned.basket.savings
+    first.bought.discountable.savings == second.bought.discountable.savings
+      and first.returned.discountable.savings == second.returned.discountable.savings
   }
 
   if Bill.of(a) returns first and Bill.of(b) returns second {
     baskets_save_the_same(
-      first.bought.basket, second.bought.basket, a.items, b.items, a.basket_discounts,
+      first.bought.discountable, second.bought.discountable, a.items, b.items, a.basket_discounts,
     )
     baskets_save_the_same(
-      first.returned.basket, second.returned.basket, a.returned_items, b.returned_items,
+      first.returned.discountable, second.returned.discountable, a.returned_items, b.returned_items,
       a.returned_basket_discounts,
     )
   }

@@ -1,7 +1,9 @@
 // Works out all of a sale's figures, with no thought for how they're printed.
 import unicode
 import ./sale { Item, Money, Problem, Sale, TaxGroup, Taxation }
-import ./side { GroupTotal, Side, goods_have_problem, has_code, has_distinct_codes, worth_of }
+import ./side {
+  GroupTotal, Side, after_all_discounts, goods_have_problem, has_code, has_distinct_codes,
+}
 import ./tax { Taxed, above_zero, add_up_taxed, below_zero, can_add_up, tax_difference }
 
 pub type Bill {
@@ -22,8 +24,8 @@ pub type Bill {
 
 // What's bought less what's returned, after all discounts and before any added tax.
 pub spec fn discounted_total(sale: Sale) -> Int {
-  worth_of(sale.items, sale.basket_discounts)
-    - worth_of(sale.returned_items, sale.returned_basket_discounts)
+  after_all_discounts(sale.items, sale.basket_discounts)
+    - after_all_discounts(sale.returned_items, sale.returned_basket_discounts)
 }
 
 pub spec fn is_in_use(group: TaxGroup, sale: Sale) -> Bool {

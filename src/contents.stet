@@ -187,7 +187,7 @@ fn Draft.add_totals(edit self, bill: Bill) {
   claim amounts_of(@blocks) == amounts_of(old @blocks) + total_figures(bill)
 
   @add(:rule)
-  (bought, returned) = (bill.bought.basket, bill.returned.basket)
+  (bought, returned) = (bill.bought.discountable, bill.returned.discountable)
   if not bought.savings.is_empty() or not returned.savings.is_empty() or bill.taxation is :added {
     @add_line("Subtotal", :subtotal, bill.subtotal())
   }

@@ -39,13 +39,14 @@ pub spec fn saving_figures(savings: [Saving], role: Role, sign: Sign) -> [Amount
 }
 
 pub spec fn has_subtotal(bill: Bill) -> Bool {
-  bill.bought.basket.savings.size + bill.returned.basket.savings.size > 0 or bill.taxation is :added
+  bill.bought.discountable.savings.size + bill.returned.discountable.savings.size > 0
+    or bill.taxation is :added
 }
 
 pub spec fn total_figures(bill: Bill) -> [Amount] {
   only_if(has_subtotal(bill), :subtotal, bill.subtotal())
-    + saving_figures(bill.bought.basket.savings, :basket_discount, :plus)
-    + saving_figures(bill.returned.basket.savings, :returned_basket_discount, :minus)
+    + saving_figures(bill.bought.discountable.savings, :basket_discount, :plus)
+    + saving_figures(bill.returned.discountable.savings, :returned_basket_discount, :minus)
     + only_if(bill.taxation is :added, :added_tax, bill.total.tax)
     + [Amount { role: :total, value: bill.total.gross }]
 }

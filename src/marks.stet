@@ -1,22 +1,25 @@
 // The rules about items that are left out of basket discounts. Only claims use this.
 import ./pricing { Reduced }
 import ./sale { Discount, Item, TaxGroup }
-import ./side { Side, basket_of, discountable_goods_of, goods_of, price_of, subtotal_of }
+import ./side {
+  Side, after_own_discounts, discountable_group_subtotal_of, discountable_subtotal_of,
+  group_subtotal_of, subtotal_of,
+}
 import ./tax { is_fair_share }
 
-spec fn marked_price_of(item: Item) -> Int {
-  if item.skips_basket_discounts { price_of(item) } else { 0 }
+spec fn marked_part_of(item: Item) -> Int {
+  if item.skips_basket_discounts { after_own_discounts(item) } else { 0 }
 }
 
-spec fn marked_goods_of(items: [Item], code: Char) -> Int {
-  items.sum(item => if item.tax_code == code { marked_price_of(item) } else { 0 })
+spec fn marked_group_subtotal_of(items: [Item], code: Char) -> Int {
+  items.sum(item => if item.tax_code == code { marked_part_of(item) } else { 0 })
 }
 
 // True if the side is charged at least what its marked items cost, in total and in every group.
 pub spec fn covers_marked_items(side: Side, items: [Item]) -> Bool {
-  side.total.charged(side.taxation) >= items.sum(item => marked_price_of(item))
+  side.total.charged(side.taxation) >= items.sum(item => marked_part_of(item))
     and every each in side.groups {
-      each.taxed.charged(side.taxation) >= marked_goods_of(items, each.group.code)
+      each.taxed.charged(side.taxation) >= marked_group_subtotal_of(items, each.group.code)
     }
 }
 
@@ -32,11 +35,11 @@ pub spec fn has_no_mark(items: [Item]) -> Bool {
 
 // True if the discounts are taken of the whole subtotal, and spread over all of each group's goods.
 pub spec fn discounts_every_item(side: Side, items: [Item], discounts: [Discount]) -> Bool {
-  side.basket.comes_from(subtotal_of(items), discounts) and every each in side.groups {
-    goods = goods_of(items, each.group.code)
+  side.discountable.comes_from(subtotal_of(items), discounts) and every each in side.groups {
+    goods = group_subtotal_of(items, each.group.code)
     share = goods - each.taxed.charged(side.taxation)
     0 <= share <= goods
-      and is_fair_share(share, side.basket.saved().units, goods, subtotal_of(items))
+      and is_fair_share(share, side.discountable.saved().units, goods, subtotal_of(items))
   }
 }
 
@@ -49,9 +52,11 @@ pub proof fn side_covers_marked_items(
   require side.is_for(items, discounts, groups, side.taxation)
   claim covers_marked_items(side, items)
 
-  prove subtotal_of(items) == basket_of(items) + items.sum(item => marked_price_of(item))
+  prove subtotal_of(items)
+    == discountable_subtotal_of(items) + items.sum(item => marked_part_of(item))
   prove every code: Char {
-    goods_of(items, code) == discountable_goods_of(items, code) + marked_goods_of(items, code)
+    group_subtotal_of(items, code)
+      == discountable_group_subtotal_of(items, code) + marked_group_subtotal_of(items, code)
   }
 }
 
@@ -63,8 +68,9 @@ pub proof fn baskets_save_the_same(
   discounts: [Discount],
 ) {
   require differ_only_in_marked_items(a, b)
-  require first.comes_from(basket_of(a), discounts) and second.comes_from(basket_of(b), discounts)
+  require first.comes_from(discountable_subtotal_of(a), discounts)
+    and second.comes_from(discountable_subtotal_of(b), discounts)
   claim first.savings == second.savings
 
-  prove basket_of(a) == basket_of(b)
+  prove discountable_subtotal_of(a) == discountable_subtotal_of(b)
 }

@@ -30,7 +30,7 @@ pub spec fn nearest(numerator: Int, denominator: Int) -> Int {
 }
 
 // An item's price in cents before any discount, however large that is.
-pub spec fn cost_of(item: Item) -> Int {
+pub spec fn before_discounts(item: Item) -> Int {
   match item.quantity {
     :count(count) => item.unit_price.units * count
     :kilograms(weight) | :pounds(weight) => nearest(item.unit_price.units * weight.units, 1000)
@@ -40,10 +40,10 @@ pub spec fn cost_of(item: Item) -> Int {
 // The item's price before any discount.
 pub fn full_price(item: Item) -> Price fails Problem {
   claim if succeeds {
-    is_full_price(result, item) and result.units == cost_of(item)
+    is_full_price(result, item) and result.units == before_discounts(item)
   }
 
-  claim if cost_of(item) > Int.max_value() { fails :too_large } else { succeeds }
+  claim if before_discounts(item) > Int.max_value() { fails :too_large } else { succeeds }
 
   price = match item.quantity {
     :count(count) => item.unit_price.mul_div(count, 1, :half_up)

@@ -1,5 +1,5 @@
 // Works out one side of a sale, the bought goods or the returned ones, as a sale of its own.
-import ./pricing { Reduced, add_up, cost_of, full_price, left_after, reduce }
+import ./pricing { Reduced, add_up, before_discounts, full_price, left_after, reduce }
 import ./sale { Discount, Item, Price, Problem, TaxGroup, Taxation }
 import ./tax { Taxed, above_zero, add_up_taxed, apply_tax, below_zero, is_fair_share, spread }
 
@@ -18,54 +18,62 @@ pub type Side {
   // What all the items cost after their own discounts.
   pub readonly subtotal: Price,
   // The part of the subtotal that basket discounts apply to, before and after them.
-  pub readonly basket: Reduced,
+  pub readonly discountable: Reduced,
   pub readonly taxation: Taxation,
   pub readonly groups: List<GroupTotal>,
   pub readonly total: Taxed,
 }
   claim @subtotal.units == @charges.sum(charge => charge.price.after.units)
-  claim @total.charged(@taxation) == @subtotal.units - @basket.saved().units
+  claim @total.charged(@taxation) == @subtotal.units - @discountable.saved().units
   claim @total.net.units == @groups.sum(each => each.taxed.net.units)
   claim @total.tax.units == @groups.sum(each => each.taxed.tax.units)
   claim @total.gross.units == @groups.sum(each => each.taxed.gross.units)
 
-// What an item costs after its own discounts, in cents.
-pub spec fn price_of(item: Item) -> Int { left_after(cost_of(item), item.discounts) }
-
-pub spec fn subtotal_of(items: [Item]) -> Int { items.sum(item => price_of(item)) }
-
-spec fn discountable_price_of(item: Item) -> Int {
-  if item.skips_basket_discounts { 0 } else { price_of(item) }
+// These are all in cents.
+pub spec fn after_own_discounts(item: Item) -> Int {
+  left_after(before_discounts(item), item.discounts)
 }
 
-// The part of the subtotal that basket discounts apply to.
-pub spec fn basket_of(items: [Item]) -> Int { items.sum(item => discountable_price_of(item)) }
+// A subtotal is after the items' own discounts, and before the basket's.
+pub spec fn subtotal_of(items: [Item]) -> Int { items.sum(item => after_own_discounts(item)) }
+
+spec fn discountable_part_of(item: Item) -> Int {
+  if item.skips_basket_discounts { 0 } else { after_own_discounts(item) }
+}
+
+// What basket discounts apply to is called discountable. It's all but the marked items.
+pub spec fn discountable_subtotal_of(items: [Item]) -> Int {
+  items.sum(item => discountable_part_of(item))
+}
 
 // What the goods cost after all discounts, and before any added tax.
-pub spec fn worth_of(items: [Item], discounts: [Discount]) -> Int {
-  subtotal_of(items) - basket_of(items) + left_after(basket_of(items), discounts)
+pub spec fn after_all_discounts(items: [Item], discounts: [Discount]) -> Int {
+  subtotal_of(items)
+    - discountable_subtotal_of(items)
+    + left_after(discountable_subtotal_of(items), discounts)
 }
 
-pub spec fn goods_of(items: [Item], code: Char) -> Int {
-  items.sum(item => if item.tax_code == code { price_of(item) } else { 0 })
+pub spec fn group_subtotal_of(items: [Item], code: Char) -> Int {
+  items.sum(item => if item.tax_code == code { after_own_discounts(item) } else { 0 })
 }
 
-pub spec fn discountable_goods_of(items: [Item], code: Char) -> Int {
-  items.sum(item => if item.tax_code == code { discountable_price_of(item) } else { 0 })
+pub spec fn discountable_group_subtotal_of(items: [Item], code: Char) -> Int {
+  items.sum(item => if item.tax_code == code { discountable_part_of(item) } else { 0 })
 }
 
 spec fn are_charges_of(charges: [Charge], items: [Item]) -> Bool {
   charges.size == items.size and every at, charge in charges {
-    charge.item == items[at] and charge.price.comes_from(cost_of(items[at]), items[at].discounts)
+    charge.item == items[at]
+      and charge.price.comes_from(before_discounts(items[at]), items[at].discounts)
   }
 }
 
 // True if a group is taxed at its own rate, on its own goods less a fair share of the discount.
 spec fn is_total_of(total: GroupTotal, items: [Item], discount: Int, taxation: Taxation) -> Bool {
-  discountable = discountable_goods_of(items, total.group.code)
-  share = goods_of(items, total.group.code) - total.taxed.charged(taxation)
+  discountable = discountable_group_subtotal_of(items, total.group.code)
+  share = group_subtotal_of(items, total.group.code) - total.taxed.charged(taxation)
   0 <= share <= discountable
-    and is_fair_share(share, discount, discountable, basket_of(items))
+    and is_fair_share(share, discount, discountable, discountable_subtotal_of(items))
     and total.taxed.is_sold_at(total.group.rate, taxation)
 }
 
@@ -77,10 +85,10 @@ pub spec fn Side.is_for(
   groups: [TaxGroup],
   taxation: Taxation,
 ) -> Bool {
-  discount = subtotal_of(items) - worth_of(items, discounts)
+  discount = subtotal_of(items) - after_all_discounts(items, discounts)
   are_charges_of(@charges, items)
     and @subtotal.units == subtotal_of(items)
-    and @basket.comes_from(basket_of(items), discounts)
+    and @discountable.comes_from(discountable_subtotal_of(items), discounts)
     and @taxation == taxation
     and @groups.map(each => each.group) == groups
     and every each in @groups { is_total_of(each, items, discount, taxation) }
@@ -92,9 +100,9 @@ pub spec fn has_code(groups: [TaxGroup], code: Char) -> Bool {
 
 // Added tax may double a total, so one that's over half of the largest amount counts as too large.
 spec fn is_too_large(items: [Item], discounts: [Discount], taxation: Taxation) -> Bool {
-  (any item in items { cost_of(item) > Int.max_value() })
+  (any item in items { before_discounts(item) > Int.max_value() })
     or subtotal_of(items) > Int.max_value()
-    or (taxation is :added and 2 * worth_of(items, discounts) > Int.max_value())
+    or (taxation is :added and 2 * after_all_discounts(items, discounts) > Int.max_value())
 }
 
 // True if `problem` would be a true thing to say of a sale of just these goods.
@@ -107,8 +115,8 @@ pub spec fn goods_have_problem(
 ) -> Bool {
   match problem {
     :too_large => is_too_large(items, discounts, taxation)
-    :item_below_zero(at) => at < items.size and price_of(items[at]) < 0
-    :basket_below_zero => left_after(basket_of(items), discounts) < 0
+    :item_below_zero(at) => at < items.size and after_own_discounts(items[at]) < 0
+    :basket_below_zero => left_after(discountable_subtotal_of(items), discounts) < 0
     :unknown_tax_code(at) => at < items.size and not has_code(groups, items[at].tax_code)
     else => false
   }
@@ -145,19 +153,20 @@ pub fn Side.of(
   prove charges.sum(charge => charge.price.after.units) == subtotal_of(items)
   subtotal = add_up(charges.map(charge => charge.price.after))
   prove subtotal.units == subtotal_of(items)
-  discountable = add_up(charges.map(charge => charge.discountable()))
-  basket = reduce(discountable, discounts) else fail :basket_below_zero
-  groups = total_groups(charges, basket, tax_groups, taxation)
-  prove basket.before.units - basket.after.units == subtotal_of(items) - worth_of(items, discounts)
+  before = add_up(charges.map(charge => charge.discountable()))
+  discountable = reduce(before, discounts) else fail :basket_below_zero
+  groups = total_groups(charges, discountable, tax_groups, taxation)
+  prove discountable.before.units - discountable.after.units
+    == subtotal_of(items) - after_all_discounts(items, discounts)
 
   prove below_zero(groups.map(each => each.taxed)) == 0
   prove above_zero(groups.map(each => each.taxed)) == groups.sum(each => each.taxed.gross.units)
   prove if taxation is :included {
-    groups.sum(each => each.taxed.gross.units) == worth_of(items, discounts)
+    groups.sum(each => each.taxed.gross.units) == after_all_discounts(items, discounts)
   }
 
   total = add_up_taxed(groups.map(each => each.taxed))
-  Side { charges, subtotal, basket, taxation, groups, total }
+  Side { charges, subtotal, discountable, taxation, groups, total }
 }
 
 pub spec fn has_distinct_codes(groups: [TaxGroup]) -> Bool {
@@ -169,21 +178,22 @@ pub spec fn has_distinct_codes(groups: [TaxGroup]) -> Bool {
 // All of the basket's discounts are spread as one, so that their rounding can't pile up in a group.
 fn total_groups(
   charges: [Charge],
-  basket: Reduced,
+  discountable: Reduced,
   groups: [TaxGroup],
   taxation: Taxation,
 ) -> List<GroupTotal> fails Problem {
   spec items = charges.map(charge => charge.item)
-  spec discount = basket.before.units - basket.after.units
+  spec discount = discountable.before.units - discountable.after.units
   spec subtotal = charges.sum(charge => charge.price.after.units)
-  spec worth = subtotal - discount
+  spec discounted = subtotal - discount
 
-  proved require basket.before.units == basket_of(items) and subtotal <= Int.max_value()
+  proved require discountable.before.units == discountable_subtotal_of(items)
+    and subtotal <= Int.max_value()
   proved require are_charges_of(charges, items) and has_distinct_codes(groups)
 
   claim if succeeds {
-    worth == result.sum(each => each.taxed.charged(taxation))
-      and result.sum(each => each.taxed.gross.units) <= 2 * worth
+    discounted == result.sum(each => each.taxed.charged(taxation))
+      and result.sum(each => each.taxed.gross.units) <= 2 * discounted
   }
 
   claim if succeeds {
@@ -197,19 +207,19 @@ fn total_groups(
 
   claim if fails problem {
     is_unknown_code(problem, items, groups)
-      or (problem is :too_large and taxation is :added and 2 * worth > Int.max_value())
+      or (problem is :too_large and taxation is :added and 2 * discounted > Int.max_value())
   }
 
-  goods = goods_by_group(charges, groups)
-  shares = spread(basket.saved(), goods.map(each => each.discountable))
+  subtotals = group_subtotals(charges, groups)
+  shares = spread(discountable.saved(), subtotals.map(each => each.discountable))
   var totals = List<GroupTotal>()
   for at, group in groups {
     invariant totals.sum(each => each.taxed.charged(taxation))
-      == goods[..at].sum(each => each.cost.units) - shares[..at].sum(share => share.units)
+      == subtotals[..at].sum(each => each.all.units) - shares[..at].sum(share => share.units)
     invariant totals.sum(each => each.taxed.gross.units)
       <= 2 * totals.sum(each => each.taxed.charged(taxation))
 
-    taxed = apply_tax(goods[at].cost - shares[at], group.rate, taxation)
+    taxed = apply_tax(subtotals[at].all - shares[at], group.rate, taxation)
     totals.push(GroupTotal { group, taxed })
   }
 
@@ -222,25 +232,25 @@ spec fn is_unknown_code(problem: Problem, items: [Item], groups: [TaxGroup]) -> 
 
 // What a group's items cost after their own discounts, and how much of that the basket's discounts
 // apply to.
-data Goods { cost: Price = 0, discountable: Price = 0 }
+data GroupSubtotal { all: Price = 0, discountable: Price = 0 }
 
-spec fn are_goods_of(goods: [Goods], items: [Item], groups: [TaxGroup]) -> Bool {
-  goods.size == groups.size and every at, group in groups {
-    goods[at].cost.units == goods_of(items, group.code)
-      and goods[at].discountable.units == discountable_goods_of(items, group.code)
-      and goods[at].discountable <= goods[at].cost
+spec fn are_subtotals_of(subtotals: [GroupSubtotal], items: [Item], groups: [TaxGroup]) -> Bool {
+  subtotals.size == groups.size and every at, group in groups {
+    subtotals[at].all.units == group_subtotal_of(items, group.code)
+      and subtotals[at].discountable.units == discountable_group_subtotal_of(items, group.code)
+      and subtotals[at].discountable <= subtotals[at].all
   }
 }
 
-fn goods_by_group(charges: [Charge], groups: [TaxGroup]) -> List<Goods> fails Problem {
+fn group_subtotals(charges: [Charge], groups: [TaxGroup]) -> List<GroupSubtotal> fails Problem {
   spec items = charges.map(charge => charge.item)
 
   proved require are_charges_of(charges, items) and has_distinct_codes(groups)
   proved require charges.sum(charge => charge.price.after.units) <= Int.max_value()
   claim if succeeds {
-    are_goods_of(result, items, groups)
-      and result.sum(each => each.cost.units) == charges.sum(charge => charge.price.after.units)
-      and result.sum(each => each.discountable.units) == basket_of(items)
+    are_subtotals_of(result, items, groups)
+      and result.sum(each => each.all.units) == charges.sum(charge => charge.price.after.units)
+      and result.sum(each => each.discountable.units) == discountable_subtotal_of(items)
   }
 
   claim if succeeds {
@@ -249,22 +259,23 @@ fn goods_by_group(charges: [Charge], groups: [TaxGroup]) -> List<Goods> fails Pr
 
   claim if fails problem { is_unknown_code(problem, items, groups) }
 
-  var goods = List.filled(groups.size, Goods {})
+  var subtotals = List.filled(groups.size, GroupSubtotal {})
   for at, charge in charges {
-    invariant goods.sum(each => each.cost.units)
+    invariant subtotals.sum(each => each.all.units)
       == charges[..at].sum(each => each.price.after.units)
-    invariant goods.sum(each => each.discountable.units) == basket_of(items[..at])
+    invariant subtotals.sum(each => each.discountable.units)
+      == discountable_subtotal_of(items[..at])
 
     // Each item counts toward its own group, and no other.
-    invariant are_goods_of(goods, items[..at], groups)
+    invariant are_subtotals_of(subtotals, items[..at], groups)
 
     position =
       groups.find_where(group => group.code == charge.item.tax_code) else fail :unknown_tax_code(at)
-    goods[position] = Goods {
-      cost: add_up([goods[position].cost, charge.price.after]),
-      discountable: add_up([goods[position].discountable, charge.discountable()]),
+    subtotals[position] = GroupSubtotal {
+      all: add_up([subtotals[position].all, charge.price.after]),
+      discountable: add_up([subtotals[position].discountable, charge.discountable()]),
     }
   }
 
-  goods
+  subtotals
 }

@@ -137,8 +137,8 @@ proof fn totals_add_up(bill: Bill) {
       or sum_of(printed, role) == 0
   }
 
-  savings_add_up(bill.bought.basket.savings, :basket_discount, :plus)
-  savings_add_up(bill.returned.basket.savings, :returned_basket_discount, :minus)
+  savings_add_up(bill.bought.discountable.savings, :basket_discount, :plus)
+  savings_add_up(bill.returned.discountable.savings, :returned_basket_discount, :minus)
 }
 
 proof fn payments_add_up(sale: Sale, total: Money) {

@@ -70,8 +70,8 @@ pub spec fn saving_words(savings: [Saving], sign: Sign) -> [Int] {
 pub spec fn total_words(bill: Bill, paper: Paper) -> [Int] {
   paper.rule()
     + only_if(has_subtotal(bill), "Subtotal", bill.subtotal().units)
-    + saving_words(bill.bought.basket.savings, :plus)
-    + saving_words(bill.returned.basket.savings, :minus)
+    + saving_words(bill.bought.discountable.savings, :plus)
+    + saving_words(bill.returned.discountable.savings, :minus)
     + only_if(bill.taxation is :added, "Tax", bill.total.tax.units)
     + labeled("TOTAL", bill.total.gross.units)
 }
