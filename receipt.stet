@@ -1,14 +1,15 @@
 // Lays out a sale on narrow fixed-width paper, for a checkout program in C.
 import ./src/amount { sum_of }
-import ./src/bill { Bill, discounted_total, groups_in_use, has_problem }
+import ./src/bill { Bill, discounted_total, has_problem, taxes_in_use }
 import ./src/contents { gift_blocks, receipt_blocks }
 import ./src/entry { all_fit }
 import ./src/figures { can_settle, figures }
 import ./src/gift { Gift }
+import ./src/goods { Goods }
 import ./src/layout { Paper, lay_out }
 import ./src/marks {
   baskets_save_the_same, covers_marked_items, differ_only_in_marked_items, discounts_every_item,
-  has_no_mark, side_covers_marked_items,
+  has_no_mark, side_covers_marked_items, unmarked_side_discounts_every_item,
 }
 import ./src/page { Columns, Line, amounts_on, ink_on, is_printable }
 import ./src/returns {
@@ -160,11 +161,8 @@ pub proof fn marked_items_are_charged_in_full(sale: Sale) {
   }
 
   if Bill.of(sale) returns bill {
-    used = groups_in_use(sale)
-    side_covers_marked_items(bill.bought, sale.items, sale.basket_discounts, used)
-    side_covers_marked_items(
-      bill.returned, sale.returned_items, sale.returned_basket_discounts, used,
-    )
+    side_covers_marked_items(bill.bought, Goods.bought(sale), taxes_in_use(sale))
+    side_covers_marked_items(bill.returned, Goods.returned(sale), taxes_in_use(sale))
   }
 }
 
@@ -181,13 +179,8 @@ pub proof fn basket_discounts_ignore_marked_items(a: Sale, b: Sale) {
   }
 
   if Bill.of(a) returns first and Bill.of(b) returns second {
-    baskets_save_the_same(
-      first.bought.discountable, second.bought.discountable, a.items, b.items, a.basket_discounts,
-    )
-    baskets_save_the_same(
-      first.returned.discountable, second.returned.discountable, a.returned_items, b.returned_items,
-      a.returned_basket_discounts,
-    )
+    baskets_save_the_same(first.bought, second.bought, Goods.bought(a), Goods.bought(b))
+    baskets_save_the_same(first.returned, second.returned, Goods.returned(a), Goods.returned(b))
   }
 }
 
@@ -196,7 +189,12 @@ pub proof fn unmarked_sales_discount_every_item(sale: Sale) {
   require has_no_mark(sale.items) and has_no_mark(sale.returned_items)
 
   claim if Bill.of(sale) returns bill {
-    discounts_every_item(bill.bought, sale.items, sale.basket_discounts)
-      and discounts_every_item(bill.returned, sale.returned_items, sale.returned_basket_discounts)
+    discounts_every_item(bill.bought, Goods.bought(sale))
+      and discounts_every_item(bill.returned, Goods.returned(sale))
+  }
+
+  if Bill.of(sale) returns bill {
+    unmarked_side_discounts_every_item(bill.bought, Goods.bought(sale), taxes_in_use(sale))
+    unmarked_side_discounts_every_item(bill.returned, Goods.returned(sale), taxes_in_use(sale))
   }
 }

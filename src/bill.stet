@@ -1,9 +1,8 @@
 // Works out all of a sale's figures, with no thought for how they're printed.
 import unicode
+import ./goods { Goods, Taxes, has_code }
 import ./sale { Item, Money, Problem, Sale, TaxGroup, Taxation }
-import ./side {
-  GroupTotal, Side, after_all_discounts, goods_have_problem, has_code, has_distinct_codes,
-}
+import ./side { GroupTotal, Side, has_distinct_codes }
 import ./tax { Taxed, above_zero, add_up_taxed, below_zero, can_add_up, tax_difference }
 
 pub type Bill {
@@ -24,8 +23,7 @@ pub type Bill {
 
 // What's bought less what's returned, after all discounts and before any added tax.
 pub spec fn discounted_total(sale: Sale) -> Int {
-  after_all_discounts(sale.items, sale.basket_discounts)
-    - after_all_discounts(sale.returned_items, sale.returned_basket_discounts)
+  Goods.bought(sale).after_all_discounts() - Goods.returned(sale).after_all_discounts()
 }
 
 pub spec fn is_in_use(group: TaxGroup, sale: Sale) -> Bool {
@@ -36,6 +34,10 @@ pub spec fn is_in_use(group: TaxGroup, sale: Sale) -> Bool {
 // The groups that get a row in the tax summary.
 pub spec fn groups_in_use(sale: Sale) -> [TaxGroup] {
   sale.tax_groups.filter(group => is_in_use(group, sale))
+}
+
+pub spec fn taxes_in_use(sale: Sale) -> Taxes {
+  Taxes { groups: groups_in_use(sale), taxation: sale.taxation }
 }
 
 // True if each group is taxed at its own rate, on what's bought in it less what's returned.
@@ -55,9 +57,8 @@ pub spec fn are_balances_of(
 
 // True if each of the bill's figures is the one that the sale calls for.
 pub spec fn Bill.is_for(self, sale: Sale) -> Bool {
-  used = groups_in_use(sale)
-  @bought.is_for(sale.items, sale.basket_discounts, used, sale.taxation)
-    and @returned.is_for(sale.returned_items, sale.returned_basket_discounts, used, sale.taxation)
+  @bought.is_for(Goods.bought(sale), taxes_in_use(sale))
+    and @returned.is_for(Goods.returned(sale), taxes_in_use(sale))
     and @taxation == sale.taxation
     and are_balances_of(@groups, @bought.groups, @returned.groups, sale.taxation)
 }
@@ -80,17 +81,22 @@ pub spec fn has_problem(sale: Sale, problem: Problem) -> Bool {
   }
 }
 
+spec fn all_taxes(sale: Sale) -> Taxes {
+  Taxes { groups: sale.tax_groups, taxation: sale.taxation }
+}
+
 spec fn purchases_have(sale: Sale, problem: Problem) -> Bool {
-  goods_have_problem(sale.items, sale.basket_discounts, sale.tax_groups, sale.taxation, problem)
+  Goods.bought(sale).have_problem(all_taxes(sale), problem)
 }
 
 spec fn returns_have(sale: Sale, problem: Problem) -> Bool {
-  discounts = sale.returned_basket_discounts
-  goods_have_problem(sale.returned_items, discounts, sale.tax_groups, sale.taxation, problem)
+  Goods.returned(sale).have_problem(all_taxes(sale), problem)
 }
 
 pub fn Bill.of(sale: Sale) -> Bill fails Problem {
-  spec in_use = groups_in_use(sale)
+  spec bought_goods = Goods.bought(sale)
+  spec returned_goods = Goods.returned(sale)
+  spec in_use = taxes_in_use(sale)
 
   claim if succeeds { result.is_for(sale) }
   claim if fails problem { has_problem(sale, problem) }
@@ -100,37 +106,24 @@ pub fn Bill.of(sale: Sale) -> Bill fails Problem {
 
   // Each side is worked out by itself, and putting them together is never refused.
   claim if succeeds {
-    has_distinct_codes(in_use)
-      and identical(
-        result.bought,
-        Side.of(sale.items, sale.basket_discounts, in_use, sale.taxation),
-      )
-      and identical(
-        result.returned,
-        Side.of(sale.returned_items, sale.returned_basket_discounts, in_use, sale.taxation),
-      )
+    has_distinct_codes(in_use.groups)
+      and identical(result.bought, Side.of(bought_goods, in_use))
+      and identical(result.returned, Side.of(returned_goods, in_use))
   }
 
   claim if fails problem and problem is not :bad_tax_code(_) {
-    has_distinct_codes(in_use)
-      and (Side.of(sale.items, sale.basket_discounts, in_use, sale.taxation) fails _
-        or Side.of(
-          sale.returned_items, sale.returned_basket_discounts, in_use, sale.taxation,
-        ) fails _)
+    has_distinct_codes(in_use.groups)
+      and (Side.of(bought_goods, in_use) fails _ or Side.of(returned_goods, in_use) fails _)
   }
 
   check_tax_codes(sale.tax_groups)
   used = sale.tax_groups.filter(
     group => is_used(group, sale.items) or is_used(group, sale.returned_items)
   )
-  prove used == in_use
-  bought = Side.of(sale.items, sale.basket_discounts, used, sale.taxation)
-  returned = Side.of(
-    sale.returned_items, sale.returned_basket_discounts, used, sale.taxation,
-  ) catch problem {
-    fail about_returns(problem)
-  }
-
+  prove used == in_use.groups
+  taxes = Taxes { groups: used, taxation: sale.taxation }
+  bought = Side.of(Goods.bought(sale), taxes)
+  returned = Side.of(Goods.returned(sale), taxes) catch problem { fail about_returns(problem) }
   groups = balance_groups(bought.groups, returned.groups, sale.taxation)
 
   // Both sides fit in 64 bits, so their difference does.

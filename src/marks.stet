@@ -1,10 +1,10 @@
 // The rules about items that are left out of basket discounts. Only claims use this.
-import ./pricing { Reduced }
-import ./sale { Discount, Item, TaxGroup }
-import ./side {
-  Side, after_own_discounts, discountable_group_subtotal_of, discountable_subtotal_of,
+import ./goods {
+  Goods, Taxes, after_own_discounts, discountable_group_subtotal_of, discountable_subtotal_of,
   group_subtotal_of, subtotal_of,
 }
+import ./sale { Item }
+import ./side { Side }
 import ./tax { is_fair_share }
 
 spec fn marked_part_of(item: Item) -> Int {
@@ -34,22 +34,20 @@ pub spec fn has_no_mark(items: [Item]) -> Bool {
 }
 
 // True if the discounts are taken of the whole subtotal, and spread over all of each group's goods.
-pub spec fn discounts_every_item(side: Side, items: [Item], discounts: [Discount]) -> Bool {
-  side.discountable.comes_from(subtotal_of(items), discounts) and every each in side.groups {
-    goods = group_subtotal_of(items, each.group.code)
-    share = goods - each.taxed.charged(side.taxation)
-    0 <= share <= goods
-      and is_fair_share(share, side.discountable.saved().units, goods, subtotal_of(items))
+pub spec fn discounts_every_item(side: Side, goods: Goods) -> Bool {
+  subtotal = subtotal_of(goods.items)
+  side.discountable.comes_from(subtotal, goods.basket_discounts) and every each in side.groups {
+    part = group_subtotal_of(goods.items, each.group.code)
+    share = part - each.taxed.charged(side.taxation)
+    0 <= share <= part and is_fair_share(share, side.discountable.saved().units, part, subtotal)
   }
 }
 
-pub proof fn side_covers_marked_items(
-  side: Side,
-  items: [Item],
-  discounts: [Discount],
-  groups: [TaxGroup],
-) {
-  require side.is_for(items, discounts, groups, side.taxation)
+pub proof fn side_covers_marked_items(side: Side, goods: Goods, taxes: Taxes) {
+  spec items = goods.items
+
+  require side.is_for(goods, taxes)
+
   claim covers_marked_items(side, items)
 
   prove subtotal_of(items)
@@ -60,17 +58,21 @@ pub proof fn side_covers_marked_items(
   }
 }
 
-pub proof fn baskets_save_the_same(
-  first: Reduced,
-  second: Reduced,
-  a: [Item],
-  b: [Item],
-  discounts: [Discount],
-) {
-  require differ_only_in_marked_items(a, b)
-  require first.comes_from(discountable_subtotal_of(a), discounts)
-    and second.comes_from(discountable_subtotal_of(b), discounts)
-  claim first.savings == second.savings
+pub proof fn baskets_save_the_same(first: Side, second: Side, a: Goods, b: Goods) {
+  require differ_only_in_marked_items(a.items, b.items) and a.basket_discounts == b.basket_discounts
+  require first.discountable.comes_from(discountable_subtotal_of(a.items), a.basket_discounts)
+  require second.discountable.comes_from(discountable_subtotal_of(b.items), b.basket_discounts)
+  claim first.discountable.savings == second.discountable.savings
 
-  prove discountable_subtotal_of(a) == discountable_subtotal_of(b)
+  prove discountable_subtotal_of(a.items) == discountable_subtotal_of(b.items)
+}
+
+pub proof fn unmarked_side_discounts_every_item(side: Side, goods: Goods, taxes: Taxes) {
+  require side.is_for(goods, taxes) and has_no_mark(goods.items)
+  claim discounts_every_item(side, goods)
+
+  prove discountable_subtotal_of(goods.items) == subtotal_of(goods.items)
+  prove every code: Char {
+    discountable_group_subtotal_of(goods.items, code) == group_subtotal_of(goods.items, code)
+  }
 }

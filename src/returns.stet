@@ -1,5 +1,6 @@
 // Compares the bills of two sales, for the rules about returns. Only claims use this.
-import ./bill { Bill, are_balances_of, groups_in_use, is_in_use }
+import ./bill { Bill, are_balances_of, groups_in_use, is_in_use, taxes_in_use }
+import ./goods { Goods }
 import ./sale { Item, Sale, Taxation }
 import ./side { GroupTotal, Side }
 import ./tax { Taxed }
@@ -54,17 +55,8 @@ pub proof fn return_has_the_opposite_bill(back: Sale, sale: Sale, bill: Bill) {
     filter_same(sale.tax_groups, group => is_in_use(group, sale), group => is_in_use(group, back))
   }
 
-  prove Side.of(back.items, back.basket_discounts, groups_in_use(back), back.taxation) succeeds
-  prove identical(
-    Side.of(
-      back.returned_items,
-      back.returned_basket_discounts,
-      groups_in_use(back),
-      back.taxation,
-    ),
-    bill.bought,
-  )
-
+  prove Side.of(Goods.bought(back), taxes_in_use(back)) succeeds
+  prove identical(Side.of(Goods.returned(back), taxes_in_use(back)), bill.bought)
   prove every each in bill.returned.groups { each.taxed.charged(sale.taxation) == 0 }
 
   swapped_sides_are_opposite(Bill.of(back), bill, sale.taxation)

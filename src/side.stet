@@ -1,6 +1,10 @@
 // Works out one side of a sale, the bought goods or the returned ones, as a sale of its own.
-import ./pricing { Reduced, add_up, before_discounts, full_price, left_after, reduce }
-import ./sale { Discount, Item, Price, Problem, TaxGroup, Taxation }
+import ./goods {
+  Goods, Taxes, discountable_group_subtotal_of, discountable_subtotal_of, group_subtotal_of,
+  has_code, subtotal_of,
+}
+import ./pricing { Reduced, add_up, before_discounts, full_price, reduce }
+import ./sale { Item, Price, Problem, TaxGroup, Taxation }
 import ./tax { Taxed, above_zero, add_up_taxed, apply_tax, below_zero, is_fair_share, spread }
 
 pub data Charge { item: Item, price: Reduced }
@@ -29,38 +33,6 @@ pub type Side {
   claim @total.tax.units == @groups.sum(each => each.taxed.tax.units)
   claim @total.gross.units == @groups.sum(each => each.taxed.gross.units)
 
-// These are all in cents.
-pub spec fn after_own_discounts(item: Item) -> Int {
-  left_after(before_discounts(item), item.discounts)
-}
-
-// A subtotal is after the items' own discounts, and before the basket's.
-pub spec fn subtotal_of(items: [Item]) -> Int { items.sum(item => after_own_discounts(item)) }
-
-spec fn discountable_part_of(item: Item) -> Int {
-  if item.skips_basket_discounts { 0 } else { after_own_discounts(item) }
-}
-
-// What basket discounts apply to is called discountable. It's all but the marked items.
-pub spec fn discountable_subtotal_of(items: [Item]) -> Int {
-  items.sum(item => discountable_part_of(item))
-}
-
-// What the goods cost after all discounts, and before any added tax.
-pub spec fn after_all_discounts(items: [Item], discounts: [Discount]) -> Int {
-  subtotal_of(items)
-    - discountable_subtotal_of(items)
-    + left_after(discountable_subtotal_of(items), discounts)
-}
-
-pub spec fn group_subtotal_of(items: [Item], code: Char) -> Int {
-  items.sum(item => if item.tax_code == code { after_own_discounts(item) } else { 0 })
-}
-
-pub spec fn discountable_group_subtotal_of(items: [Item], code: Char) -> Int {
-  items.sum(item => if item.tax_code == code { discountable_part_of(item) } else { 0 })
-}
-
 spec fn are_charges_of(charges: [Charge], items: [Item]) -> Bool {
   charges.size == items.size and every at, charge in charges {
     charge.item == items[at]
@@ -78,69 +50,28 @@ spec fn is_total_of(total: GroupTotal, items: [Item], discount: Int, taxation: T
 }
 
 // True if each of the side's figures is the one that its items and basket discounts call for.
-pub spec fn Side.is_for(
-  self,
-  items: [Item],
-  discounts: [Discount],
-  groups: [TaxGroup],
-  taxation: Taxation,
-) -> Bool {
-  discount = subtotal_of(items) - after_all_discounts(items, discounts)
+pub spec fn Side.is_for(self, goods: Goods, taxes: Taxes) -> Bool {
+  items = goods.items
+  discount = subtotal_of(items) - goods.after_all_discounts()
   are_charges_of(@charges, items)
     and @subtotal.units == subtotal_of(items)
-    and @discountable.comes_from(discountable_subtotal_of(items), discounts)
-    and @taxation == taxation
-    and @groups.map(each => each.group) == groups
-    and every each in @groups { is_total_of(each, items, discount, taxation) }
+    and @discountable.comes_from(discountable_subtotal_of(items), goods.basket_discounts)
+    and @taxation == taxes.taxation
+    and @groups.map(each => each.group) == taxes.groups
+    and every each in @groups { is_total_of(each, items, discount, taxes.taxation) }
 }
 
-pub spec fn has_code(groups: [TaxGroup], code: Char) -> Bool {
-  any group in groups { group.code == code }
-}
-
-// Added tax may double a total, so one that's over half of the largest amount counts as too large.
-spec fn is_too_large(items: [Item], discounts: [Discount], taxation: Taxation) -> Bool {
-  (any item in items { before_discounts(item) > Int.max_value() })
-    or subtotal_of(items) > Int.max_value()
-    or (taxation is :added and 2 * after_all_discounts(items, discounts) > Int.max_value())
-}
-
-// True if `problem` would be a true thing to say of a sale of just these goods.
-pub spec fn goods_have_problem(
-  items: [Item],
-  discounts: [Discount],
-  groups: [TaxGroup],
-  taxation: Taxation,
-  problem: Problem,
-) -> Bool {
-  match problem {
-    :too_large => is_too_large(items, discounts, taxation)
-    :item_below_zero(at) => at < items.size and after_own_discounts(items[at]) < 0
-    :basket_below_zero => left_after(discountable_subtotal_of(items), discounts) < 0
-    :unknown_tax_code(at) => at < items.size and not has_code(groups, items[at].tax_code)
-    else => false
-  }
-}
-
-pub fn Side.of(
-  items: [Item],
-  discounts: [Discount],
-  tax_groups: [TaxGroup],
-  taxation: Taxation,
-) -> Side fails Problem {
-  proved require has_distinct_codes(tax_groups)
-  claim if succeeds { result.is_for(items, discounts, tax_groups, taxation) }
-  claim if fails problem {
-    goods_have_problem(items, discounts, tax_groups, taxation, problem)
-  }
-
+pub fn Side.of(goods: Goods, taxes: Taxes) -> Side fails Problem {
+  proved require has_distinct_codes(taxes.groups)
+  claim if succeeds { result.is_for(goods, taxes) }
+  claim if fails problem { goods.have_problem(taxes, problem) }
   claim if succeeds {
     every problem: Problem {
-      problem is :too_large
-        or not goods_have_problem(items, discounts, tax_groups, taxation, problem)
+      problem is :too_large or not goods.have_problem(taxes, problem)
     }
   }
 
+  items = goods.items
   var charges = List<Charge>()
   for at, item in items {
     invariant are_charges_of(charges, items[..at])
@@ -154,19 +85,19 @@ pub fn Side.of(
   subtotal = add_up(charges.map(charge => charge.price.after))
   prove subtotal.units == subtotal_of(items)
   before = add_up(charges.map(charge => charge.discountable()))
-  discountable = reduce(before, discounts) else fail :basket_below_zero
-  groups = total_groups(charges, discountable, tax_groups, taxation)
+  discountable = reduce(before, goods.basket_discounts) else fail :basket_below_zero
+  groups = total_groups(charges, discountable, taxes.groups, taxes.taxation)
   prove discountable.before.units - discountable.after.units
-    == subtotal_of(items) - after_all_discounts(items, discounts)
+    == subtotal_of(items) - goods.after_all_discounts()
 
   prove below_zero(groups.map(each => each.taxed)) == 0
   prove above_zero(groups.map(each => each.taxed)) == groups.sum(each => each.taxed.gross.units)
-  prove if taxation is :included {
-    groups.sum(each => each.taxed.gross.units) == after_all_discounts(items, discounts)
+  prove if taxes.taxation is :included {
+    groups.sum(each => each.taxed.gross.units) == goods.after_all_discounts()
   }
 
   total = add_up_taxed(groups.map(each => each.taxed))
-  Side { charges, subtotal, discountable, taxation, groups, total }
+  Side { charges, subtotal, discountable, taxation: taxes.taxation, groups, total }
 }
 
 pub spec fn has_distinct_codes(groups: [TaxGroup]) -> Bool {
