@@ -13,6 +13,13 @@ pub fn sale_of(items: [Item]) -> Sale {
   Sale { items, tax_groups: [TaxGroup { code: 'A', rate: 7 }, TaxGroup { code: 'B', rate: 19 }] }
 }
 
+pub fn ten_percent_off(items: [Item]) -> Sale {
+  var sale = sale_of(items)
+  sale.tax_groups.push(TaxGroup { code: 'C', rate: 0 })
+  sale.basket_discounts.push(Discount { name: "10% off", off: :percent(10) })
+  sale
+}
+
 pub fn groceries() -> Sale {
   member = Discount { name: "Member 10%", off: :percent(10) }
   items = [
