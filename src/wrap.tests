@@ -3,6 +3,19 @@ import ./notations { Cents, Notation, dashes, joiners }
 
 fn rows(text: Str, width: RowWidth) -> List<Text> { wrap(text, width).map(row => row.text) }
 
+// In this file, ~ stands for a no-break space.
+fn unbroken(text: Str) -> Text { text.replace("~", "\u{a0}") }
+
+// Tries each width from the amount's own to the whole text's, so that a row ends at every place.
+fn expect_kept_whole(before: Str, amount: Str, after: Str) {
+  (text, whole) = (unbroken("{before}{amount}{after}"), unbroken(amount))
+  for width in unicode.display_width(whole)..=unicode.display_width(text) {
+    expect rows(text, width).join("|").contains(whole)
+  }
+}
+
+// ---- Words ----
+
 test "text wraps at spaces, and a row may be exactly full" {
   expect rows("Organic free range eggs", 12) == ["Organic free", "range eggs"]
   expect rows("Organic free range eggs", 11) == ["Organic", "free range", "eggs"]
@@ -41,30 +54,6 @@ test "a long word is cut, but not inside a number or an accented letter" {
   expect rows("1234567", 4) == ["1234", "567"]
 }
 
-test "an amount in a text stays whole after a row of dots, in a list, and with its signs" {
-  expect rows("Tip.......12.50", 11) == ["Tip.......", "12.50"]
-  expect rows("5.00,6.00,7.00", 7) == ["5.00,", "6.00,", "7.00"]
-  expect rows("Rabatt:-12.50", 8) == ["Rabatt:", "-12.50"]
-  expect rows("Gutschein€25.00", 10) == ["Gutschein", "€25.00"]
-  expect rows("Gutschein1'299.00", 11) == ["Gutschein", "1'299.00"]
-  expect rows("本日割引－２．５０", 10) == ["本日割引", "－２．５０"]
-  expect rows("商品券５００円", 12) == ["商品券", "５００円"]
-}
-
-test "an amount that's wider than a row is parted from its signs before its figures are cut" {
-  expect rows("-$12.50", 6) == ["-", "$12.50"]
-  expect rows("-$12.50", 5) == ["-$", "12.50"]
-}
-
-test "a dash before an amount isn't taken for a second minus sign" {
-  expect rows("a---€-10,00", 7) == ["a---", "€-10,00"]
-}
-
-test "a number stays whole with magnitudes or a zero-width space in it" {
-  expect rows("商品券1万5000円", 12) == ["商品券", "1万5000円"]
-  expect rows("Rabatt12\u{200b}.50", 9) == ["Rabatt", "12\u{200b}.50"]
-}
-
 test "a name can't send the printer a command" {
   expect rows("a\u{1b}p\u{0}b\u{202e}c", 9) == ["a p b c"]
 }
@@ -72,6 +61,8 @@ test "a name can't send the printer a command" {
 test "characters whose width printers disagree on are left out" {
   expect rows("tea\u{ad}pot \u{2764}\u{fe0f}", 9) == ["teapot \u{2764}"]
 }
+
+// ---- Generated text ----
 
 table Piece | text: Str {
   word      | "tea"
@@ -111,100 +102,111 @@ test "no letter of any text is lost, and each row fits" (text: Text, width: Narr
   expect_whole_and_fitting(text, width)
 }
 
-table Neighbor | before: Str | after: Str {
-  word         | "Rabatt"    | "off"
-  wide         | "割引"      | "引き"
-  dots         | "........"  | "........"
-  dashes       | "a-----"    | "-----a"
-  list         | "x5.00,"    | ",12.50x"
-  spaced       | "a "        | " a"
+// ---- Amounts in a text ----
+
+test "an amount in a text stays whole after a row of dots, in a list, and with its signs" {
+  expect rows("Tip.......12.50", 11) == ["Tip.......", "12.50"]
+  expect rows("5.00,6.00,7.00", 7) == ["5.00,", "6.00,", "7.00"]
+  expect rows("Rabatt:-12.50", 8) == ["Rabatt:", "-12.50"]
+  expect rows("Gutschein€25.00", 10) == ["Gutschein", "€25.00"]
+  expect rows("Gutschein1'299.00", 11) == ["Gutschein", "1'299.00"]
+  expect rows("本日割引－２．５０", 10) == ["本日割引", "－２．５０"]
+  expect rows("商品券５００円", 12) == ["商品券", "５００円"]
 }
 
-table Signs       | before: Str | after: Str {
-  bare            | ""          | ""
-  minus           | "-"         | ""
-  wide_minus      | "－"        | ""
-  dollars         | "$"         | ""
-  euros           | ""          | "€"
-  yen             | ""          | "円"
-  minus_dollars   | "-$"        | ""
-  euros_and_minus | "€-"        | ""
+test "a number stays whole with magnitudes or a zero-width space in it" {
+  expect rows("商品券1万5000円", 12) == ["商品券", "1万5000円"]
+  expect rows("Rabatt12\u{200b}.50", 9) == ["Rabatt", "12\u{200b}.50"]
 }
+
+test "an amount stays whole however its cents are written, and with a currency that isn't listed" {
+  others: List<Text> = [
+    "25,-~€", "¥5万", "-Fr.~5.00", "-S/~5.00", "-R5.00", "-Mex$5", "-500~Ft", "5~лв",
+  ]
+  before = each("Your balance is ", "Balance:", "Balance........", "(")
+  after = each("", " today", "........")
+  for amount in others + joiners.map(joiner => "-199{joiner}50~kr") {
+    expect_kept_whole(before, amount, after)
+  }
+
+  expect_kept_whole("balance", "-Ft~500", "")
+}
+
+test "each amount in a list that has no ordinary space keeps its own currency" {
+  (before, after, gap) = each(("€~", "", "~"), ("", "~€", "~"), ("-US$", "", ""), ("", "円", ""))
+  amounts = ["5.00", "10.00", "20.00", "50.00"].map(number => unbroken("{before}{number}{after}"))
+  for width in 10..40 {
+    wrapped = rows(amounts.join(unbroken(gap)), width)
+    expect amounts.all(amount => wrapped.any(row => row.contains(amount)))
+  }
+}
+
+test "a minus sign stays with its currency even if an ordinary space comes before the number" {
+  (before, currency) = (each("Now ", "Now:", "Now....", "("), each("-$", "-R$", "-CHF", "-Rs."))
+  expect_kept_whole(before, currency, " 5,00")
+}
+
+test "an amount that's wider than a row is parted from its signs before its figures are cut" {
+  expect rows("-$12.50", 6) == ["-", "$12.50"]
+  expect rows("-$12.50", 5) == ["-$", "12.50"]
+}
+
+test "a dash before an amount isn't taken for a second minus sign" {
+  expect rows("a---€-10,00", 7) == ["a---", "€-10,00"]
+}
+
+test "the dash of a date or a range isn't taken for a minus sign" {
+  expect rows("2027-01-06", 8) == ["2027-01-", "06"]
+  expect rows("10.00-20.00", 8) == ["10.00-", "20.00"]
+}
+
+test "text near a number still wraps at an ordinary space and after a hyphen" {
+  expect rows("now -CHF 5.00", 9) == ["now -CHF", "5.00"]
+  expect rows("now 5.00 €", 8) == ["now 5.00", "€"]
+  expect rows("a 6-pack", 6) == ["a 6-", "pack"]
+  expect rows("a SKU-AB1234", 10) == ["a SKU-", "AB1234"]
+  expect rows("a Fair-Euro", 10) == ["a Fair-", "Euro"]
+  expect rows(unbroken("an after-sales~24h"), 15) == ["an after-", unbroken("sales~24h")]
+  expect rows("a 特価品￥５００", 14) == ["a 特価品", "￥５００"]
+}
+
+// ---- Generated amounts ----
 
 // Text wraps at any ordinary space, so thousands that are set apart by one are left out.
 type Unspaced = Notation where it is not :spaced
-type Slack = Int where 0 <= it <= 12
 
-test "an amount that fits on a row is never split, whatever is around it" (
-  cents: Cents,
-  notation: Unspaced,
-  signs: Signs,
-  slack: Slack,
-) {
-  amount = "{signs.before}{notation.amount(cents)}{signs.after}"
-  width = unicode.display_width(amount) + slack
-  for left in Neighbor.all {
-    for right in Neighbor.all {
-      expect rows("{left.before}{amount}{right.after}", width).any(row => row.contains(amount))
-    }
-  }
-}
+const leading_signs: List<Text> = ["$", "€"]
 
-// In the tests below, ~ stands for a no-break space.
-fn unbroken(text: Str) -> Text { text.replace("~", "\u{a0}") }
+const leading_currencies: List<Text> = leading_signs
+  + ["US$", "JP¥", "ＵＳ＄", "CHF", "€~", "R$~", "CHF~", "kr\u{202f}", "Rs.~", "руб.\u{2007}"]
 
-// Tries each width from the amount's own to the whole text's, so that a row ends at every place.
-fn expect_kept_whole(before: Str, amount: Str, after: Str) {
-  (text, whole) = (unbroken("{before}{amount}{after}"), unbroken(amount))
-  for width in unicode.display_width(whole)..=unicode.display_width(text) {
-    expect rows(text, width).join("|").contains(whole)
-  }
-}
+const trailing_signs: List<Text> = ["", "€", "円"]
 
-const leading_currencies: List<Text> = [
-  "$",
-  "US$",
-  "JP¥",
-  "ＵＳ＄",
-  "CHF",
-  "€~",
-  "R$~",
-  "CHF~",
-  "kr\u{202f}",
-  "Rs.~",
-  "руб.\u{2007}",
-]
+const trailing_currencies: List<Text> =
+  trailing_signs + ["万円", "kr", "~€", "~US$", "~CHF", "\u{202f}zł", "~руб.", "~원", "만~원"]
 
-const trailing_currencies: List<Text> = [
-  "",
-  "€",
-  "円",
-  "万円",
-  "kr",
-  "~€",
-  "~US$",
-  "~CHF",
-  "\u{202f}zł",
-  "~руб.",
-  "~원",
-  "만~원",
-]
-
+// Any amount stays whole between these.
 const openings: List<Text> = [
-  "", "Your balance is ", "Balance~", "Balance:", "Balance........", "(", "残高", "x5.00,",
+  "", "a ", "Your balance is ", "Balance~", "Balance:", "........", "Balance........", "(", "残高",
+  "割引", "x5.00,",
 ]
 
-// After these, only a minus sign shows where the amount begins.
-const tight_openings: List<Text> = ["balance", "BALANCE", "a-----", "Order4711", "No.~4711~"]
+const closings: List<Text> = [
+  "", " a", " today", "~today", "........", "-----a", "引き", ",12.50x", ").",
+]
 
-const closings: List<Text> = ["", " today", "~today", "........", "-----a", "引き", ",12.50x", ")."]
+// A word would run into a currency's letters, and a number into the figures, unless a minus sign
+// shows where the amount begins.
+const word_openings: List<Text> = ["balance", "BALANCE", "Rabatt", "a-----"]
+const word_closings: List<Text> = ["off"]
+const number_openings: List<Text> = ["Order4711", "No.~4711~"]
 
 test "an amount that fits on a row keeps its currency and a minus sign before it" (
   cents: Cents,
   notation: Unspaced,
 ) {
   (number, minus) = (notation.amount(cents), sim.one_of(dashes + ["▲", "-~"]))
-  (before, after) = (sim.one_of(openings + tight_openings), sim.one_of(closings))
+  (before, after) = (sim.one_of(openings + word_openings + number_openings), sim.one_of(closings))
   for currency in leading_currencies {
     expect_kept_whole(before, "{minus}{currency}{number}", after)
   }
@@ -236,44 +238,20 @@ test "an amount that fits on a row keeps its currency and a minus sign anywhere 
   }
 }
 
-test "an amount stays whole however its cents are written, and with a currency that isn't listed" {
-  others: List<Text> = [
-    "25,-~€", "¥5万", "-Fr.~5.00", "-S/~5.00", "-R5.00", "-Mex$5", "-500~Ft", "5~лв",
-  ]
-  before = each("Your balance is ", "Balance:", "Balance........", "(")
-  after = each("", " today", "........")
-  for amount in others + joiners.map(joiner => "-199{joiner}50~kr") {
-    expect_kept_whole(before, amount, after)
+test "an amount that fits on a row stays whole even against a word, if its currency is just a sign" (
+  cents: Cents,
+  notation: Unspaced,
+) {
+  number = notation.amount(cents)
+  for before in openings + word_openings {
+    after = sim.one_of(closings + word_closings)
+    for minus in ["", "-", "－"] {
+      for sign in leading_signs {
+        expect_kept_whole(before, "{minus}{sign}{number}", after)
+        expect_kept_whole(before, "{sign}{minus}{number}", after)
+      }
+
+      for sign in trailing_signs { expect_kept_whole(before, "{minus}{number}{sign}", after) }
+    }
   }
-
-  expect_kept_whole("balance", "-Ft~500", "")
-}
-
-test "each amount in a list that has no ordinary space keeps its own currency" {
-  (before, after, gap) = each(("€~", "", "~"), ("", "~€", "~"), ("-US$", "", ""), ("", "円", ""))
-  amounts = ["5.00", "10.00", "20.00", "50.00"].map(number => unbroken("{before}{number}{after}"))
-  for width in 10..40 {
-    wrapped = rows(amounts.join(unbroken(gap)), width)
-    expect amounts.all(amount => wrapped.any(row => row.contains(amount)))
-  }
-}
-
-test "text near a number still wraps at an ordinary space and after a hyphen" {
-  expect rows("now -CHF 5.00", 9) == ["now -CHF", "5.00"]
-  expect rows("now 5.00 €", 8) == ["now 5.00", "€"]
-  expect rows("a 6-pack", 6) == ["a 6-", "pack"]
-  expect rows("a SKU-AB1234", 10) == ["a SKU-", "AB1234"]
-  expect rows("a Fair-Euro", 10) == ["a Fair-", "Euro"]
-  expect rows(unbroken("an after-sales~24h"), 15) == ["an after-", unbroken("sales~24h")]
-  expect rows("a 特価品￥５００", 14) == ["a 特価品", "￥５００"]
-}
-
-test "the dash of a date or a range isn't taken for a minus sign" {
-  expect rows("2027-01-06", 8) == ["2027-01-", "06"]
-  expect rows("10.00-20.00", 8) == ["10.00-", "20.00"]
-}
-
-test "a minus sign stays with its currency even if an ordinary space comes before the number" {
-  (before, currency) = (each("Now ", "Now:", "Now....", "("), each("-$", "-R$", "-CHF", "-Rs."))
-  expect_kept_whole(before, currency, " 5,00")
 }
