@@ -2,6 +2,8 @@ import unicode
 import ./notations { Cents, Notation, dashes, joiners }
 import ./sale { Price }
 
+// ---- Examples ----
+
 test hide_prices {
   "Gift card 25.00"         => "Gift card ***"
   "Was 1,299.00, now 9,99." => "Was ***, now ***."
@@ -17,45 +19,6 @@ test hide_prices {
   "Rioja 2019 0.75 l"       => "Rioja 2019 *** l"
   "Cola 1.50L"              => "Cola ***L"
   "Milk 3.25% fat"          => "Milk ***% fat"
-}
-
-test "a price is hidden among other points, commas and characters that take no room" {
-  expect hide_prices("T-shirt.....19.99") == "T-shirt....***"
-  expect hide_prices("Café.19.99") == "Café***"
-  expect hide_prices("Tee 19.99,2 for 35") == "Tee *** for 35"
-  expect hide_prices("Sofa 1.299.00") == "Sofa ***"
-  expect hide_prices("Card 25.\u{200b}00 or 25\u{2060}.0\u{301}0") == "Card *** or ***"
-  expect hide_prices("$\u{200b}25 or 25 E\u{200d}UR") == "$\u{200b}*** or *** E\u{200d}UR"
-}
-
-test "all of a price is hidden, however its thousands and its cents are marked" {
-  expect hide_prices("TV 1 299,00 €") == "TV *** €"
-  expect hide_prices("TV 1'299.00") == "TV ***"
-  expect hide_prices("TV $1\u{a0}299") == "TV $***"
-  expect hide_prices("Tee ١٩٫٩٩") == "Tee ***"
-  expect hide_prices("商品券1万円、1万5000円") == "商品券***円、***円"
-  expect hide_prices("상품권 5만원") == "상품권 ***원"
-}
-
-test "a price after a point isn't taken for a date that no calendar has" {
-  expect hide_prices("Tee size 1.45.99") == "Tee size ***"
-  expect hide_prices("Shoe 42.19.99") == "Shoe ***"
-}
-
-test "an apostrophe, a magnitude or a number that's only next to a price stays" {
-  expect hide_prices("Levi's 19.99's 9.99千葉") == "Levi's ***'s ***千葉"
-  expect hide_prices("Tea 19.99 100 g, size 10 19.99") == "Tea *** 100 g, size 10 ***"
-}
-
-test "a price without cents is hidden by its currency, or by a dash in place of the cents" {
-  expect hide_prices("Gutschein 25,- €") == "Gutschein ***,- €"
-  expect hide_prices("Gutschein Fr. 25.–") == "Gutschein Fr. ***.–"
-  expect hide_prices("Card 500 SEK, 500 kr or 100 zł") == "Card *** SEK, *** kr or *** zł"
-  expect hide_prices("Card Rs. 500") == "Card Rs. ***"
-  expect hide_prices("Card 25 US$") == "Card *** US$"
-  expect hide_prices("Card EUR: 25") == "Card EUR: ***"
-  expect hide_prices("Refund $-25") == "Refund $-***"
-  expect hide_prices("Card ２５ＥＵＲ") == "Card ***ＥＵＲ"
 }
 
 test "numbers that aren't prices stay" {
@@ -83,11 +46,36 @@ test "numbers that aren't prices stay" {
   expect hide_prices(text) == text
 }
 
+// ---- A number with cents ----
+
+const neighbors: List<Text> = ["", " ", ".", ",", "-", "%", "\n", "\u{200b}", "M", "kg", "é", "茶"]
+
+test "a price is hidden among other points, commas and characters that take no room" {
+  expect hide_prices("T-shirt.....19.99") == "T-shirt....***"
+  expect hide_prices("Café.19.99") == "Café***"
+  expect hide_prices("Tee 19.99,2 for 35") == "Tee *** for 35"
+  expect hide_prices("Sofa 1.299.00") == "Sofa ***"
+  expect hide_prices("Card 25.\u{200b}00 or 25\u{2060}.0\u{301}0") == "Card *** or ***"
+  expect hide_prices("$\u{200b}25 or 25 E\u{200d}UR") == "$\u{200b}*** or *** E\u{200d}UR"
+}
+
+test "all of a price is hidden, however its thousands and its cents are marked" {
+  expect hide_prices("TV 1 299,00 €") == "TV *** €"
+  expect hide_prices("TV 1'299.00") == "TV ***"
+  expect hide_prices("TV $1\u{a0}299") == "TV $***"
+  expect hide_prices("Tee ١٩٫٩٩") == "Tee ***"
+  expect hide_prices("商品券1万円、1万5000円") == "商品券***円、***円"
+  expect hide_prices("상품권 5만원") == "상품권 ***원"
+}
+
+test "an apostrophe, a magnitude or a number that's only next to a price stays" {
+  expect hide_prices("Levi's 19.99's 9.99千葉") == "Levi's ***'s ***千葉"
+  expect hide_prices("Tea 19.99 100 g, size 10 19.99") == "Tea *** 100 g, size 10 ***"
+}
+
 test "any amount is hidden when it's written as a receipt writes it" (price: Price) {
   expect hide_prices("Card {price} only") == "Card *** only"
 }
-
-const neighbors: List<Text> = ["", " ", ".", ",", "-", "%", "\n", "\u{200b}", "M", "kg", "é", "茶"]
 
 test "a price is hidden whatever stands on each side of it" {
   pairs = neighbors.flat_map(first => neighbors.map(second => first + second))
@@ -108,19 +96,7 @@ test "no figure of a price is left, in any notation" (cents: Cents) {
   }
 }
 
-// A date has a day, a month and a year, in one of the three orders that are in use.
-test "two digits after a point stay only as part of a date" {
-  third = each("27", "99")
-  for first in 0..100 {
-    for second in 0..100 {
-      text = "{first}.{second.zero_pad(2)}.{third}"
-      day_first = 1 <= first <= 31 and 1 <= second <= 12
-      month_first = 1 <= first <= 12 and 1 <= second <= 31
-      year_first = first >= 10 and 1 <= second <= 12 and third == "27"
-      expect hide_prices(text) == if day_first or month_first or year_first { text } else { "***" }
-    }
-  }
-}
+// ---- A number beside a currency ----
 
 table Currency     | text: Str {
   sign             | "£"
@@ -135,6 +111,17 @@ table Currency     | text: Str {
   abbreviated      | "Rs."
   accented         | "Kč"
   cyrillic         | "руб"
+}
+
+test "a price without cents is hidden by its currency, or by a dash in place of the cents" {
+  expect hide_prices("Gutschein 25,- €") == "Gutschein ***,- €"
+  expect hide_prices("Gutschein Fr. 25.–") == "Gutschein Fr. ***.–"
+  expect hide_prices("Card 500 SEK, 500 kr or 100 zł") == "Card *** SEK, *** kr or *** zł"
+  expect hide_prices("Card Rs. 500") == "Card Rs. ***"
+  expect hide_prices("Card 25 US$") == "Card *** US$"
+  expect hide_prices("Card EUR: 25") == "Card EUR: ***"
+  expect hide_prices("Refund $-25") == "Refund $-***"
+  expect hide_prices("Card ２５ＥＵＲ") == "Card ***ＥＵＲ"
 }
 
 test "a number is hidden on either side of a currency, however the two are joined" (
@@ -170,6 +157,8 @@ test "one hyphen or minus sign doesn't part a number from its currency, but two 
     expect hide_prices(apart) == apart
   }
 }
+
+// ---- Numbers that are joined ----
 
 // A number, and the words on each side of it.
 table Figures | before: Str | number: Str | after: Str {
@@ -207,11 +196,32 @@ test "a colon, an apostrophe or a raised dot that has no digit on one side stays
   }
 }
 
+// ---- Dates, and rows of dots ----
+
 type Day = Int where 1 <= it <= 31
 type Month = Int where 1 <= it <= 12
 type Year = Int where 2000 <= it <= 2099
 
 const leaders: List<Text> = [" ", "..", "......", " ......", ". . . .", "….", "...\u{200b}."]
+
+test "a price after a point isn't taken for a date that no calendar has" {
+  expect hide_prices("Tee size 1.45.99") == "Tee size ***"
+  expect hide_prices("Shoe 42.19.99") == "Shoe ***"
+}
+
+// A date has a day, a month and a year, in one of the three orders that are in use.
+test "two digits after a point stay only as part of a date" {
+  third = each("27", "99")
+  for first in 0..100 {
+    for second in 0..100 {
+      text = "{first}.{second.zero_pad(2)}.{third}"
+      day_first = 1 <= first <= 31 and 1 <= second <= 12
+      month_first = 1 <= first <= 12 and 1 <= second <= 31
+      year_first = first >= 10 and 1 <= second <= 12 and third == "27"
+      expect hide_prices(text) == if day_first or month_first or year_first { text } else { "***" }
+    }
+  }
+}
 
 test "a date stays after a row of dots, as it does after a space" (
   day: Day,

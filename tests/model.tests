@@ -8,8 +8,12 @@ import ../src/sale {
   Thousandths,
 }
 
+// ---- What's generated, and the sale that's made of it ----
+
 type Cents = Int where 0 <= it <= 20_000
-type Paper = Int where 4 <= it <= 50
+
+// The columns of real rolls, and of narrower paper.
+type RollWidth = Int where 4 <= it <= 50
 
 table Name | text: Str {
   blank    | ""
@@ -34,9 +38,10 @@ table Group | code: Char | rate: Int | title: Str {
 }
 
 type Few = Int where 1 <= it <= 30
-type Milli = Int where 0 <= it <= 100_000
-type Measure = pieces(Few) | grams(Cents) | thousandths_of_a_pound(Cents)
-type Off = cents(Cents) | thousandths_of_a_percent(Milli)
+type WeightUnits = Int where 0 <= it <= 20_000
+type RateUnits = Int where 0 <= it <= 100_000
+type Measure = pieces(Few) | grams(WeightUnits) | thousandths_of_a_pound(WeightUnits)
+type Off = cents(Cents) | thousandths_of_a_percent(RateUnits)
 data Offer { name: Name, off: Off }
 type Offers = List<Offer> where it.size <= 3
 
@@ -121,6 +126,8 @@ fn sale_of(visit: Visit) -> Sale {
     refunds: visit.refunded.map(payment_of),
   }
 }
+
+// ---- The model ----
 
 fn rounded(numerator: Int, denominator: Int) -> Int {
   numerator.sign() * ((2 * numerator.abs() + denominator) / (2 * denominator))
@@ -233,12 +240,12 @@ const rule = "---\n"
 const heading = "{shop}\n12 Mill Lane\nTill 3\n06.01.27 14:05\n{rule}"
 
 // What a basket's items cost in each group, after their own offers.
-data Goods { marked: List<Int>, unmarked: List<Int> }
+data Subtotals { marked: List<Int>, unmarked: List<Int> }
 
-fn Goods.subtotal(self) -> Int { @marked.sum() + @unmarked.sum() }
+fn Subtotals.sum(self) -> Int { @marked.sum() + @unmarked.sum() }
 
 // Prints the items with their own offers.
-fn Sheet.write_goods(edit self, basket: Basket, sign: Int) -> Goods fails Problem {
+fn Sheet.write_goods(edit self, basket: Basket, sign: Int) -> Subtotals fails Problem {
   var marked = List.filled(Group.all.size, 0), unmarked = List.filled(Group.all.size, 0)
   for at, purchase in basket.purchases {
     @write_purchase(purchase, sign)
@@ -256,11 +263,11 @@ fn Sheet.write_goods(edit self, basket: Basket, sign: Int) -> Goods fails Proble
     fail if sign > 0 { Problem.basket_below_zero } else { Problem.returned_basket_below_zero }
   }
 
-  Goods { marked, unmarked }
+  Subtotals { marked, unmarked }
 }
 
 // Prints a basket's offers, and returns what's left of each group's goods.
-fn Sheet.spread_offers(edit self, goods: Goods, offers: [Offer], sign: Int) -> List<Int> {
+fn Sheet.spread_offers(edit self, goods: Subtotals, offers: [Offer], sign: Int) -> List<Int> {
   left = @take_offers(goods.unmarked.sum(), offers, sign) else never
   shares = shares_of(goods.unmarked.sum() - left, goods.unmarked)
   List.filled_by(shares.size, at => goods.marked[at] + goods.unmarked[at] - shares[at])
@@ -277,7 +284,7 @@ fn model(visit: Visit) -> Expected fails Problem {
   sheet.text.add(rule)
   is_added = visit.taxation is :added
   if is_added or visit.bought.offers.size + visit.returned.offers.size > 0 {
-    sheet.write("Subtotal", bought.subtotal() - returned.subtotal())
+    sheet.write("Subtotal", bought.sum() - returned.sum())
   }
 
   charged = sheet.spread_offers(bought, visit.bought.offers, 1)
@@ -326,6 +333,17 @@ fn Expected.text(self, edge: Int) -> Text {
   @sheet.text + rule + rows.join("") + rule + "Thank you!\nYou have 1250 points\nCome again\n"
 }
 
+fn gift_model(visit: Visit) -> Text {
+  goods = visit.bought.purchases.map(purchase => {
+    times = if purchase.measure is :pieces(_) { " x" } else { "" }
+    "{purchase.measure.shown()}{times} {purchase.name.shown().replace("19.99", "***")}\n"
+  })
+
+  "{heading}GIFT RECEIPT\n{goods.join("")}{rule}Exchange within 30 days\nKeep this copy\nEnjoy!\n"
+}
+
+// ---- Comparing the paper with the model ----
+
 // The paper's text, with a rule that runs right across it written as the model writes one.
 fn text_of(printed: [Line], columns: Int) -> Text {
   printed
@@ -345,7 +363,7 @@ const endless = 200
 
 // The words that have two decimals. A weight or a rate that was cut on very narrow paper could look
 // like one, so lines that claim no amount are only read on wider paper.
-fn amounts_read(printed: [Line], columns: Paper) -> List<Int> {
+fn amounts_read(printed: [Line], columns: RollWidth) -> List<Int> {
   var amounts = List<Int>()
   for line in printed {
     if columns < 8 and line.amounts.is_empty() { continue }
@@ -366,7 +384,7 @@ fn all_fit(printed: [Line], columns: Columns) -> Bool {
 }
 
 // Amounts end in one column, and only the shop's name, RETURNED and the total stand out.
-fn expect_aligned_and_styled(printed: [Line], expected: Expected, columns: Paper, edge: Int) {
+fn expect_aligned_and_styled(printed: [Line], expected: Expected, columns: RollWidth, edge: Int) {
   for line in printed {
     last = line.amounts.last() else continue
 
@@ -408,7 +426,7 @@ fn expect_one_line_if_it_fits(printed: [Line], visit: Visit, edge: Int) {
   }
 }
 
-fn expect_the_models_receipt(visit: Visit, columns: Paper) {
+fn expect_the_models_receipt(visit: Visit, columns: RollWidth) {
   sale = sale_of(visit)
   expected = model(visit) catch refusal {
     expect lines(sale, columns) fails problem and problem == refusal
@@ -436,27 +454,14 @@ fn expect_the_models_receipt(visit: Visit, columns: Paper) {
   expect all_fit(printed, columns)
 }
 
-test "a sale is printed or refused as the model says" (visit: Visit, columns: Paper) {
-  expect_the_models_receipt(visit, columns)
-  expect_the_models_receipt(Visit { ..visit, bought: visit.bought.trimmed() }, columns)
-  expect_the_models_receipt(affordable(visit), columns)
-}
+fn expect_the_models_gift_copy(visit: Visit, columns: RollWidth) {
+  sale = sale_of(visit)
+  expected = gift_model(visit)
+  expect words_by_line(text_of(gift_lines(sale, endless), endless)) == words_by_line(expected)
 
-test "a sale without returns is printed or refused as the model says" (
-  visit: Visit,
-  columns: Paper,
-) {
-  expect_the_models_receipt(visit.without_returns(), columns)
-  expect_the_models_receipt(affordable(visit.without_returns()), columns)
-}
-
-test "a sale with no marked item is printed or refused as the model says" (
-  visit: Visit,
-  columns: Paper,
-) {
-  plain = Visit { ..visit, bought: visit.bought.unmarked(), returned: visit.returned.unmarked() }
-  expect_the_models_receipt(plain, columns)
-  expect_the_models_receipt(affordable(plain), columns)
+  printed = gift_lines(sale, columns)
+  expect ink(text_of(printed, columns)) == ink(expected)
+  expect amounts_read(printed, columns) == [] and all_fit(printed, columns)
 }
 
 // The amounts of the tax summary, which end in the total.
@@ -466,12 +471,7 @@ fn summary_of(visit: Visit) -> List<Int> {
   amounts[start..].map(amount => amount.value.units)
 }
 
-test "returning all of a sale gives back what was charged" (visit: Visit, columns: Paper) {
-  sold = affordable(visit.without_returns())
-  undone = Visit { ..visit, bought: Basket {}, returned: sold.bought }
-  expect summary_of(undone) == summary_of(sold).map(cents => -cents)
-  expect_the_models_receipt(undone, columns)
-}
+// ---- Sales that are long, or have odd names ----
 
 // Generated lists are short, so this one has many of everything.
 fn long_visit(taxation: Taxation, payments: Size) -> Visit {
@@ -492,6 +492,54 @@ fn long_visit(taxation: Taxation, payments: Size) -> Visit {
   affordable(Visit { bought, returned, taxation, paid, refunded: paid[..payments / 2] })
 }
 
+table Ending      | text: Str {
+  line_feed       | "\n"
+  carriage_return | "\r"
+  space           | " "
+  tab             | "\t"
+  wide_space      | "\u{3000}"
+}
+
+fn end_names(edit items: [Item], edit basket_discounts: [Discount], ending: Str) {
+  for edit discount in basket_discounts { discount.name.add(ending) }
+  for edit item in items {
+    item.name.add(ending)
+    for edit discount in item.discounts { discount.name.add(ending) }
+  }
+}
+
+// ---- Tests ----
+
+test "a sale is printed or refused as the model says" (visit: Visit, columns: RollWidth) {
+  expect_the_models_receipt(visit, columns)
+  expect_the_models_receipt(Visit { ..visit, bought: visit.bought.trimmed() }, columns)
+  expect_the_models_receipt(affordable(visit), columns)
+}
+
+test "a sale without returns is printed or refused as the model says" (
+  visit: Visit,
+  columns: RollWidth,
+) {
+  expect_the_models_receipt(visit.without_returns(), columns)
+  expect_the_models_receipt(affordable(visit.without_returns()), columns)
+}
+
+test "a sale with no marked item is printed or refused as the model says" (
+  visit: Visit,
+  columns: RollWidth,
+) {
+  plain = Visit { ..visit, bought: visit.bought.unmarked(), returned: visit.returned.unmarked() }
+  expect_the_models_receipt(plain, columns)
+  expect_the_models_receipt(affordable(plain), columns)
+}
+
+test "returning all of a sale gives back what was charged" (visit: Visit, columns: RollWidth) {
+  sold = affordable(visit.without_returns())
+  undone = Visit { ..visit, bought: Basket {}, returned: sold.bought }
+  expect summary_of(undone) == summary_of(sold).map(cents => -cents)
+  expect_the_models_receipt(undone, columns)
+}
+
 test "a long sale is printed as the model says" {
   visit = long_visit(each(Taxation.all), each(2, 3, 20))
   expect_the_models_receipt(visit.without_returns(), each(12, 42))
@@ -510,26 +558,7 @@ test "a long exchange with marked items is printed as the model says" {
   expect_the_models_receipt(affordable(visit), 42)
 }
 
-fn gift_model(visit: Visit) -> Text {
-  goods = visit.bought.purchases.map(purchase => {
-    times = if purchase.measure is :pieces(_) { " x" } else { "" }
-    "{purchase.measure.shown()}{times} {purchase.name.shown().replace("19.99", "***")}\n"
-  })
-
-  "{heading}GIFT RECEIPT\n{goods.join("")}{rule}Exchange within 30 days\nKeep this copy\nEnjoy!\n"
-}
-
-fn expect_the_models_gift_copy(visit: Visit, columns: Paper) {
-  sale = sale_of(visit)
-  expected = gift_model(visit)
-  expect words_by_line(text_of(gift_lines(sale, endless), endless)) == words_by_line(expected)
-
-  printed = gift_lines(sale, columns)
-  expect ink(text_of(printed, columns)) == ink(expected)
-  expect amounts_read(printed, columns) == [] and all_fit(printed, columns)
-}
-
-test "a gift copy lists every item, and shows no amount" (visit: Visit, columns: Paper) {
+test "a gift copy lists every item, and shows no amount" (visit: Visit, columns: RollWidth) {
   expect_the_models_gift_copy(visit, columns)
 }
 
@@ -538,7 +567,7 @@ test "the gift copy of a long sale lists every item" {
 }
 
 // Generated sales have the largest numbers and the oddest text that the types allow.
-test "any sale is printed or refused, and never stops the call" (sale: Sale, columns: Paper) {
+test "any sale is printed or refused, and never stops the call" (sale: Sale, columns: RollWidth) {
   expect all_fit(gift_lines(sale, columns), columns)
   tax_groups = sale.tax_groups.first_items(1).map(group => TaxGroup { ..group, code: 'A' })
   items = sale.items.map(item => Item { ..item, tax_code: 'A' })
@@ -561,26 +590,10 @@ test "a sale is printed on paper of any width that a caller may pass" (columns: 
   expect all_fit(printed, columns)
 }
 
-table Ending      | text: Str {
-  line_feed       | "\n"
-  carriage_return | "\r"
-  space           | " "
-  tab             | "\t"
-  wide_space      | "\u{3000}"
-}
-
-fn end_names(edit items: [Item], edit basket_discounts: [Discount], ending: Str) {
-  for edit discount in basket_discounts { discount.name.add(ending) }
-  for edit item in items {
-    item.name.add(ending)
-    for edit discount in item.discounts { discount.name.add(ending) }
-  }
-}
-
 test "line feeds, carriage returns and spaces at the end of any name change nothing" (
   visit: Visit,
   endings: List<Ending>,
-  columns: Paper,
+  columns: RollWidth,
 ) {
   (sale, ending) = (sale_of(affordable(visit)), endings.map(each => each.text).join(""))
   var ended = copy sale
