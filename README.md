@@ -1,5 +1,5 @@
 # receipt
-A library for a checkout program in C, which lays out a sale on narrow fixed-width paper. You pass in items, weights, discounts, tax groups and payments, any returns and refunds, and the paper's width. You get back styled lines, and keep the printer and the payment handling.
+This library lays out a sale on narrow fixed-width paper, for a checkout program in C. You pass in items, weights, discounts, tax groups and payments, any returns and refunds, and the paper's width. It works out the total and the tax summary, and gives back styled lines for a receipt, or for a gift copy without prices. Your program keeps the printer and the payment handling.
 
 ```text
      C o r n e r   S h o p
@@ -30,17 +30,74 @@ All       26.91   3.72   30.63
            Thank you!
 ```
 
-## Build it and try it
+## Print a receipt from C
+Save this program as first.c, in the library's top folder.
+
+```c
+#include <stdio.h>
+#include "receipt.h"
+
+#define TEXT(literal) {.data = literal, .size = sizeof literal - 1}
+#define COUNT(n) {.kind = receipt_Quantity_count, .count = n}
+
+int main(void) {
+  receipt_Item items[] = {
+    {.name = TEXT("Milk"), .quantity = COUNT(1), .unit_price = 129, .tax_code = 'A'},
+    {.name = TEXT("Eggs"), .quantity = COUNT(2), .unit_price = 310, .tax_code = 'A'},
+  };
+  receipt_TaxGroup food = {.code = 'A', .rate = 7000};
+  receipt_Payment cash = {.name = TEXT("Cash"), .amount = 1000};
+  receipt_Sale sale = {
+    .items = {.data = items, .size = 2},
+    .tax_groups = {.data = &food, .size = 1},
+    .taxation = receipt_Taxation_included,
+    .payments = {.data = &cash, .size = 1},
+  };
+
+  receipt_LineListOrProblem lines = receipt_lines(&sale, 32);
+  if (lines.kind == receipt_LineListOrProblem_failed) return 1;
+
+  for (size_t at = 0; at < lines.ok.size; at++) {
+    receipt_Line line = lines.ok.data[at];
+    printf("%.*s", (int)line.text.size, line.text.data);
+    puts(line.style == receipt_Style_wide ? " (double width)" : "");
+  }
+  receipt_drop_LineList(&lines.ok);
+  return 0;
+}
+```
+Then build the library, compile the program with it, and run it.
+
 ```sh
 stet release receipt.stet --lib c -o dist/c
+cc -O2 -iquote dist/c first.c dist/c/receipt_rt.c dist/c/libreceipt.a -pthread -o dist/first
+dist/first
+```
+It prints these lines. A real checkout would switch the printer to double width for the total.
+
+```text
+Milk                      1.29 A
+Eggs  2 x 3.10            6.20 A
+--------------------------------
+TOTAL      7.49 (double width)
+Cash                     10.00
+Change                    2.51
+--------------------------------
+Rate      Net     Tax    Gross
+A 7%     7.00    0.49     7.49
+All      7.00    0.49     7.49
+```
+hosts/c/checkout.c is a fuller caller to start from, and hosts/c/sample.h shows how to fill in weights, discounts and returns. dist/c/receipt.h describes each type.
+
+```sh
 cc -O2 -iquote dist/c hosts/c/checkout.c dist/c/receipt_rt.c dist/c/receipt_try.c \
   dist/c/libreceipt.a -pthread -o dist/checkout
-dist/checkout 32              # the receipt above, on 32 columns
+dist/checkout 32              # the receipt at the top of this page, on 32 columns
 dist/checkout 48 --gift       # its gift copy, on 48
 dist/checkout 32 --exchange   # a sale in which shoes are returned
 ```
-hosts/c/checkout.c is a small caller to start from, and hosts/c/sample.h shows how to fill in a sale. dist/c/receipt.h describes each type.
 
+## The calls
 | Call | Gives |
 |-|-|
 | `receipt_total(&sale)` | What the customer has to pay, for use before you take payment. It's negative if the shop has to pay |
