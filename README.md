@@ -104,12 +104,13 @@ dist/checkout 32 --exchange   # a sale in which shoes are returned
 | `receipt_lines(&sale, columns)` | The receipt |
 | `receipt_gift_lines(&sale, columns)` | A gift copy of what was bought, without prices |
 
-- **Numbers.** Money is in cents. Weights and percentages are in thousandths, so 8.875% is 8875.
+- **Numbers.** Money is in cents, and prints as 1234.50, with no currency sign and never as -0.00. Weights and percentages are in thousandths, so 8.875% is 8875.
+- **Tax.** A sale's `taxation` says whether its prices include tax, or it's added to them. A tax code is one visible character, and no two groups may share one.
 - **Lines.** Each has UTF-8 `text` with no zero byte after it, the `amounts` that it shows, and a `style`: plain, bold or wide, which is the printer's double width. Print each from the left edge. How to free them depends on the form of the call, as the next section says.
 - **Refusals.** The first two calls give a `receipt_Problem` for a discount that's larger than the goods, a bad or unknown tax code, or a sum beyond 64 bits. `receipt_lines` also refuses paper that can't hold the widest amount, with any minus sign, and the tax codes beside it, and says how many columns would do.
-- **Bad arguments** stop a call: bad UTF-8, a negative amount or weight, a count under 1, a percentage outside 0 to 100, or a width outside 4 to 1,000 columns. That aborts the program, unless you call the `receipt_try_` form, as checkout.c does.
-- **Names.** Line feeds, carriage returns and spaces at the end of the name of an item, a discount, a payment or a refund are left out. Any other line feed begins a new line.
-- **Gift copies.** A price in a name or the header is hidden by how it looks, which doesn't catch every spelling. So "Gift card 25" and "25 - Euro" stay, and "Rioja 0.75 l" loses its size. "What's only tested" gives the limits. Where they matter, pass other names and another header when you ask for the gift copy. The sale needn't be the one that the receipt was printed from.
+- **Bad arguments.** A call stops on bad UTF-8, a negative amount or weight, a count under 1, a percentage outside 0 to 100, or a width outside 4 to 1,000 columns. That aborts the program, unless you call the `receipt_try_` form, as checkout.c does.
+- **Line feeds.** At the end of the name of an item, a discount, a payment or a refund, line feeds are left out, along with spaces and whatever prints as one, such as a carriage return. Any other line feed begins a new line, even at the end of the shop's name, a header or a footer.
+- **Amounts that you write into a text.** An amount such as "-US$5.00" or "12,50-" stays on one line with its minus sign and its currency, if they fit there. But text wraps at any ordinary space, so write "1 299,00 €" with no-break spaces.
 
 ## Freeing lines, and the next sale
 Free each list of lines once, in a way that matches the call that made it. Any other way may abort the program. Below, `lines` is a gift copy, or the `ok` of a receipt. A total or a refusal has nothing to free.
@@ -155,10 +156,10 @@ Subtotal                 90.00
 10% off                  -4.00
  T O T A L           8 6 . 0 0
 ```
-- Basket discounts are taken of the unmarked items alone, and spread over the tax groups by what those cost. A marked item keeps its own discounts, and prints like any other.
+- Basket discounts are taken of the unmarked items alone, and spread over the tax groups by what those cost. A marked item keeps its own discounts, prints like any other, and counts in the subtotal, the total and its group's row.
 - A fixed amount comes off in full. If it's more than what's left of the unmarked items, the sale is refused with `basket_below_zero`. A voucher that may pay for anything belongs in `payments`.
-- Mark a returned item if it was marked when sold.
-- An initializer that leaves the field out makes it false, so a checkout that marks nothing only has to be compiled with the new header. If you fill in an item field by field, start from `{0}`.
+- Mark a returned item if it was marked when sold. The returns' basket discounts then leave it out in the same way.
+- An item is unmarked if its initializer leaves the field out. If you fill in an item field by field, start from `{0}`.
 
 ## Returns, exchanges and refunds
 A sale has three lists for these, which you can leave empty. Pass no negative figure, since the library changes the signs.
@@ -180,13 +181,44 @@ Refund due                0.21
 ```
 "Refund due" has the role `refund_due`. A refusal over the returns' discounts or tax codes is `returned_item_below_zero`, `returned_basket_below_zero` or `returned_unknown_tax_code`, and a position counts among the returned items.
 
-NOTES.md has the rules for rounding, wrapping and gift copies.
+## Gift copies
+A gift copy has the shop's name, the header, each bought item's quantity and name, and `gift_footer` in place of `footer`. It doesn't check the sale's figures, so it's never refused.
+
+You may have written a price into one of those texts. Hiding just the sale's own amounts would give them away, so the library goes by how a number looks. A number prints as `***` in any of these cases:
+- It has just two digits after a point or a comma, as in "T-shirt 19.99 M", and isn't a date.
+- It has a dash for its cents, as in "Gift card 25,-".
+- It's next to a currency's sign, or to a name that src/currency.stet lists, as in "$25" and "25 Euro". One hyphen or minus sign may stand between the two, as in "25-Euro-Gutschein".
+
+All of such a number is hidden, as in "1'299.00", "1 299,00" and "1万5000円". So are the digits that a colon, an apostrophe or a raised dot joins to it, as in "199:50 kr". Any other number stays, and so do the items' counts and weights.
+
+A date such as 06.02.27 stays, even after a row of dots. There it may also be written as "06/02/27", "06-02-27", "06. 02. 2027" or "06 Feb", with an English month that has its capital. Before any other number, the last dot reads as a decimal point, so "Card......25" prints as `Card.....***`.
+
+Going by looks gets some texts wrong:
+- **Some prices stay.** A gift copy keeps a price whose currency isn't listed, as in "25 pounds", "25ドル", "5000日元" and "99p". It keeps one that has no currency, as in "Gift card 25", "25.0", "199:50" and "19⁹⁹", or that stands apart from it, as in "25 - Euro", "25 (€)", "EUR : 25" and the 25 of "25-50 €". It also keeps a price in words, and one that reads as a date, such as 3.19.99.
+- **Some prices are only partly hidden.** "5만 5000원" keeps its 5만, and "1 299,00" keeps its 1 if the space is a figure space (U+2007).
+- **Some other numbers are hidden.** "Rioja 0.75 l" loses its size, "Phone 15 799.00" its 15, and "Euro 2028 shirt" its year. A time written as 14.05 and a phone number such as 01.23.45.67.89 are hidden too.
+- **Some dates are hidden.** Any number beside a currency goes, even across a line feed. 元 and 원 count as currencies inside a word too, so "2027/01/07 元町店" loses its day. After a row of dots, a time is hidden, and so is the first number of "15 février" or "12月31日". So is "07.01.2027,14:05", which has no space before its time.
+
+Where that matters, pass other names and another header when you ask for the gift copy. The sale needn't be the one that the receipt was printed from.
+
+## Limits
+- **To return part of a sale, share out a fixed basket discount yourself.** A mug and a jug at 10.00 each, with 5.00 off, cost 15.00. Return the mug with 2.50 off to give back 7.50, since the whole 5.00 would give back only 5.00.
+- **Goods that come back one by one are each rounded anew.** Three cups at 9.95 with 10% off cost 26.86, but each comes back at 8.95, which makes 26.85. Added tax can likewise be a cent off in an exchange.
+- **Any payment beyond the total prints as "Change",** even a gift card.
+- **A name prints as it's given,** so it can pass for an amount or another line. "Card 25.00" may end in the column of amounts, and a name with a line feed may begin a line with "TOTAL". On a gift copy, a name that wraps before "6 x 500 ml" reads as another item.
+- **A tax code prints as it's given too.** The code `-` reads as a minus sign, and the blank Braille pattern (U+2800) counts as visible.
+- **Leave a call about 1 MB of stack.** One that runs out aborts the program.
+- **Two kinds of amount in a text can still be split.** A mark of text direction prints as a space, so a line may end there. Indian grouping, as in "-₹1,00,000.00", may be cut on very narrow paper.
+- **The printer's font has to agree with Unicode's widths for a terminal.** A line may overrun in a font that draws ×, ° or a Greek letter double-width, or gives a column to a sign such as U+0600.
+- **The library's own few words are English.**
+
+NOTES.md has the finer rules for rounding, layout, wrapping and hiding.
 
 ## What's proved
 The claims are in receipt.stet. They're about the lines that a call returns, and stop short of the C binding and the printer. An amount here is one that the library prints itself, and lists in a line's `amounts`. What happens to a price that you write into a name or another text is only tested.
 
 For every receipt and gift copy:
-- No line is wider than the paper, by Unicode's character widths, which count twice on a wide line. Your printer's font has to agree with those.
+- No line is wider than the paper, by Unicode's character widths, which count twice on a wide line.
 - No line holds a control character.
 - Each amount is in its line's text, whole, with its minus sign, and set off by spaces.
 
@@ -219,15 +251,14 @@ For every gift copy:
 - Hiding prices adds only asterisks, and removes only digits and the signs within a number, as in 1'299.00, 199:50 and 1万5000 (src/masking.stet). So "Levi's" and "万年筆" lose nothing. Which numbers it hides isn't proved, so a price in a name could stay, or a date could go. Nor is it proved to keep characters of no width, such as an accent that's written apart from its letter.
 
 ## What's only tested
-The printed text of generated sales and exchanges, and of some with 120 items or more, is compared with a plain model in tests/model.tests.
-- **Hiding a price that's written into a name** or another text on a gift copy, and that other numbers stay. It goes by how the number looks, and hides any that has two decimals or a dash for them, or is next to a currency's sign or a name that src/currency.stet lists, as in "T-shirt 19.99 M", "Gift card 25,-" and "Gift card $25". One hyphen or minus sign may stand between the two, as in "25-Euro-Gutschein". Digits that a colon, an apostrophe or a raised dot joins to a hidden number go with it, as in "199:50 kr". So it also hides the measure in "Rioja 0.75 l". Any other number stays, as in "Gift card 25", "Gift card 25.0", "99p", "19⁹⁹", "25 - Euro", "25 (€)", "EUR : 25" and "199:50" with no currency. So does a price in words, or one that reads as part of a date, such as 3.19.99.
-- **Keeping a date on a gift copy,** even after a row of dots, as in "Return by......06.02.27", "......06/02/27" and "......06 Feb". Any other two digits after a dot are hidden, such as the day of "......15 février", and so is a date's number that's next to a currency.
-- **Keeping an amount whole that's written into a text,** such as a footer. It's kept on one line with its minus sign and its currency, as in "-US$5.00" and "12,50-", if they fit there. But text wraps at any ordinary space, so write "1 299,00 €" with no-break spaces. NOTES.md says which number gets a sign that stands between two.
-- That line feeds and spaces at the end of a name change nothing.
-- Spaces, alignment and styles, where lines break, and the choice between one line and a stack, or a table and a stack.
-- That zero prints as 0.00, with no minus sign.
-- That bought or returned goods beyond 64 bits are refused, even if the others would cancel them.
-- That a mark doesn't change how an item's lines are laid out.
-- Which group bears a spare cent of a basket discount.
-- That a call with good arguments returns. Sums of widths and the places where a word is cut are checked at run time, as are the arguments from C.
-- Calls from C, on 7 to 80 columns and with 100,000 items bought or returned. So are the ways to free lines, each for 1,000 sales and after a call that stops. test/hosts.sh runs those.
+The printed text of generated sales and exchanges, and of some with 120 items or more, is compared with a plain model in tests/model.tests. No proof covers the following, so they rest on that and on the other tests.
+- A gift copy hides the prices that "Gift copies" describes, and keeps dates and other numbers.
+- An amount that you write into a text stays whole, with its minus sign and its currency.
+- Line feeds and spaces at the end of a name change nothing.
+- Spaces, alignment, styles and line breaks are right, as is the choice between one line and a stack, or a table and a stack.
+- Zero prints as 0.00, with no minus sign.
+- Bought or returned goods beyond 64 bits are refused, even if the others would cancel them.
+- A mark doesn't change how an item's lines are laid out.
+- A spare cent of a basket discount goes to the right group.
+- A call with good arguments returns. Sums of widths and the places where a word is cut are checked at run time, as are the arguments from C.
+- Calls from C work on 7 to 80 columns, and with 100,000 items bought or returned. Each way to free lines works for 1,000 sales, and after a call that stops. test/hosts.sh runs those, and the example above.
