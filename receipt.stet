@@ -162,6 +162,8 @@ pub proof fn marked_items_are_charged_in_full(sale: Sale) {
 
   if Bill.of(sale) returns bill {
     side_covers_marked_items(bill.bought, Goods.bought(sale), taxes_in_use(sale))
+
+    // The proof can do without this, but it's half of the reason.
     side_covers_marked_items(bill.returned, Goods.returned(sale), taxes_in_use(sale))
   }
 }
@@ -195,6 +197,8 @@ pub proof fn unmarked_sales_discount_every_item(sale: Sale) {
 
   if Bill.of(sale) returns bill {
     unmarked_side_discounts_every_item(bill.bought, Goods.bought(sale), taxes_in_use(sale))
+
+    // The proof can do without this, but it's half of the reason.
     unmarked_side_discounts_every_item(bill.returned, Goods.returned(sale), taxes_in_use(sale))
   }
 }

@@ -63,15 +63,12 @@ pub proof fn baskets_save_the_same(first: Side, second: Side, a: Goods, b: Goods
   require first.discountable.comes_from(discountable_subtotal_of(a.items), a.basket_discounts)
   require second.discountable.comes_from(discountable_subtotal_of(b.items), b.basket_discounts)
   claim first.discountable.savings == second.discountable.savings
-
-  prove discountable_subtotal_of(a.items) == discountable_subtotal_of(b.items)
 }
 
 pub proof fn unmarked_side_discounts_every_item(side: Side, goods: Goods, taxes: Taxes) {
   require side.is_for(goods, taxes) and has_no_mark(goods.items)
   claim discounts_every_item(side, goods)
 
-  prove discountable_subtotal_of(goods.items) == subtotal_of(goods.items)
   prove every code: Char {
     discountable_group_subtotal_of(goods.items, code) == group_subtotal_of(goods.items, code)
   }

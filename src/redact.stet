@@ -49,12 +49,12 @@ fn tokens_of(chars: [Char]) -> List<Token> {
   claim visible_in(result) == taking_room(chars) and numbers_are_real(result, taking_room(chars))
 
   visible = chars.filter(takes_room)
-  prove visible == taking_room(chars)
   var tokens = List<Token>(), passed = 0
   for at, c in chars {
     invariant passed == taking_room(chars[..at]).size
     invariant number_flags(tokens).size == passed
-    invariant visible_in(tokens) == taking_room(chars[..at])
+
+    // This is what lets a number's token be masked.
     invariant numbers_are_real(tokens, taking_room(chars))
 
     is_number = if takes_room(c) {
@@ -65,7 +65,6 @@ fn tokens_of(chars: [Char]) -> List<Token> {
     }
 
     proof visible_around(chars, at)
-    prove if is_number and takes_room(c) { is_number_at(taking_room(chars), passed) }
     if takes_room(c) { passed += 1 }
     add_character(edit tokens, c, is_number)
   }
