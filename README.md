@@ -207,7 +207,7 @@ Where that matters, pass other names and another header when you ask for the gif
 - **Any payment beyond the total prints as "Change",** even a gift card.
 - **A name prints as it's given,** so it can pass for an amount or another line. "Card 25.00" may end in the column of amounts, and a name with a line feed may begin a line with "TOTAL". On a gift copy, a name that wraps before "6 x 500 ml" reads as another item.
 - **A tax code prints as it's given too.** The code `-` reads as a minus sign, and the blank Braille pattern (U+2800) counts as visible.
-- **Leave a call about 1 MB of stack.** One that runs out aborts the program.
+- **Leave a call about 1 MB of stack,** since it may stop on a thread that has less.
 - **Two kinds of amount in a text can still be split.** A mark of text direction prints as a space, so a line may end there. Indian grouping, as in "-₹1,00,000.00", may be cut on very narrow paper.
 - **The printer's font has to agree with Unicode's widths for a terminal.** A line may overrun in a font that draws ×, ° or a Greek letter double-width, or gives a column to a sign such as U+0600.
 - **The library's own few words are English.**
