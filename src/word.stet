@@ -6,13 +6,19 @@ import ./stretch { Stretch, bind_signs }
 
 // The bond between each character and the next. All of them have to take room.
 pub fn bonds_of(chars: [Char]) -> List<Bond> {
+  if chars.size < 2 { return [] }
   kinds = kinds_of(chars)
-  var bonds = List<Bond>.filled_by(max(chars.size - 1, 0), at => {
+  var bonds = List<Bond>.filled_by(chars.size - 1, at => {
     bond_in_number(kinds[at], kinds[at + 1]) else bond_in_text(chars[at], chars[at + 1])
   })
 
-  may_have_signs = chars.size > 1 and (kinds.has(:figure) or chars.any(is_dash))
-  if may_have_signs { bind_signs(edit bonds, chars, stretches_of(chars, kinds)) }
+  if kinds.has(:figure) {
+    bind_signs(edit bonds, chars, stretches_of(chars, kinds))
+  } else if chars.any(is_dash) {
+    // The word is all one stretch, and may end in the signs of the next word's number.
+    bind_signs(edit bonds, chars, [Stretch { start: 0, earlier: [], text: chars, later: [] }])
+  }
+
   bonds
 }
 
